@@ -1,0 +1,106 @@
+// How weights at known positions bear on the wheels. The van is a rigid body at rest on level
+// ground. Moments are added up exactly, and only the final reading is rounded to grams.
+
+// These two are far beyond any vehicle. They're only here so that any sum of moments fits an i128.
+pub const max_grams = 1_000_000_000_000
+pub const max_micrometers = 1_000_000_000
+
+pub type Grams = Int where 0 <= it <= max_grams
+
+// Both of these are in micrometers.
+pub type Offset = Int where -max_micrometers <= it <= max_micrometers
+pub type Span = Int where 1 <= it <= max_micrometers
+
+// Measured from the middle of the front axle, as the driver sees it.
+pub data Position { back: Offset = 0, right: Offset = 0 }
+
+// A weight that's known exactly has the same value in all three fields.
+pub data Weight { low: Grams, expected: Grams, high: Grams } where low <= expected <= high
+
+pub data Load { weight: Weight, position: Position }
+pub data Chassis { wheelbase: Span, track: Span }
+
+// Something that scales under the wheels could measure.
+pub type Gauge = total | front | rear | left | right | right_minus_left
+
+type Lever = Int where -3 * max_micrometers <= it <= 3 * max_micrometers
+
+// A gram at `position` adds `lever / divisor` grams to a gauge.
+fn Chassis.lever(self, gauge: Gauge, position: Position) -> Lever {
+  match gauge {
+    :total => 1
+    :front => @wheelbase - position.back
+    :rear => position.back
+    :left => @track - 2 * position.right
+    :right => @track + 2 * position.right
+    :right_minus_left => 2 * position.right
+  }
+}
+
+fn Chassis.divisor(self, gauge: Gauge) -> Int {
+  claim result >= 1
+
+  match gauge {
+    :total => 1
+    :front | :rear => @wheelbase
+    :left | :right => 2 * @track
+    :right_minus_left => @track
+  }
+}
+
+// Returns a gauge's exact reading at the expected weights, times its divisor.
+fn Chassis.expected_moment(self, gauge: Gauge, loads: [Load]) -> i128 {
+  claim result == loads.sum(load => load.weight.expected * @lever(gauge, load.position))
+
+  loads.sum(load => i128(load.weight.expected) * @lever(gauge, load.position))
+}
+
+fn Chassis.nearest_grams(self, gauge: Gauge, loads: [Load]) -> i128 {
+  @expected_moment(gauge, loads).div_round(@divisor(gauge), :half_up) else never
+}
+
+// Returns a gauge's reading in whole grams, with every load at its expected weight. Only the front
+// and the left are rounded. Their opposites take the rest, so that each pair adds up to the total.
+pub fn Chassis.expected(self, gauge: Gauge, loads: [Load]) -> i128 {
+  total = @expected_moment(:total, loads)
+  match gauge {
+    :total => total
+    :front | :left => @nearest_grams(gauge, loads)
+    :rear => total - @nearest_grams(:front, loads)
+    :right => total - @nearest_grams(:left, loads)
+    :right_minus_left => total - 2 * @nearest_grams(:left, loads)
+  }
+}
+
+pub proof fn axles_and_sides_add_up(chassis: Chassis, loads: [Load]) {
+  spec total = loads.sum(load => load.weight.expected)
+  claim chassis.expected(:total, loads) == total
+  claim chassis.expected(:front, loads) + chassis.expected(:rear, loads) == total
+  claim chassis.expected(:left, loads) + chassis.expected(:right, loads) == total
+}
+
+// The rear axle balances the moment about the front one, to the nearest gram.
+pub proof fn rear_axle_obeys_the_lever_rule(chassis: Chassis, loads: [Load]) {
+  spec moment = loads.sum(load => load.weight.expected * load.position.back)
+  claim -chassis.wheelbase
+    <= 2 * (chassis.expected(:rear, loads) * chassis.wheelbase - moment)
+    <= chassis.wheelbase
+}
+
+pub proof fn overhang_lightens_the_front(
+  chassis: Chassis,
+  before: [Load],
+  extra: Load,
+  after: [Load],
+) {
+  spec overhang = extra.position.back - chassis.wheelbase
+
+  require after == before + [extra], overhang > 0, extra.weight.expected > 0
+
+  // The exact load always falls. In whole grams it never rises, and shows any fall of a gram.
+  claim chassis.expected_moment(:front, after) < chassis.expected_moment(:front, before)
+  claim chassis.expected(:front, after) <= chassis.expected(:front, before)
+  claim if extra.weight.expected * overhang >= chassis.wheelbase {
+    chassis.expected(:front, after) < chassis.expected(:front, before)
+  }
+}

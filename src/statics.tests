@@ -1,0 +1,36 @@
+import ./samples { chassis, exact }
+
+fn axles(loads: [Load]) -> (i128, i128) {
+  (chassis.expected(:front, loads), chassis.expected(:rear, loads))
+}
+
+test "a load is shared between the axles by its position" {
+  expect axles([]) == (0, 0)
+  expect axles([exact(1000, 0)]) == (1000, 0)
+  expect axles([exact(1000, 1000)]) == (750, 250)
+  expect axles([exact(1000, 4000)]) == (0, 1000)
+}
+
+test "a load beyond one axle lifts the other" {
+  expect axles([exact(1000, 5000)]) == (-250, 1250)
+  expect axles([exact(1000, -400)]) == (1100, -100)
+}
+
+test "half a gram on each axle isn't rounded up twice" { expect axles([exact(1, 2000)]) == (1, 0) }
+
+test "fractions of a gram are added up before they're rounded" {
+  expect axles(List.filled(1000, exact(1, 1000))) == (750, 250)
+}
+
+test "a load is shared between the sides by its position" {
+  loads = [exact(1000, 0, right_mm: 500)]
+  expect chassis.expected(:left, loads) == 250
+  expect chassis.expected(:right, loads) == 750
+  expect chassis.expected(:right_minus_left, loads) == 500
+}
+
+test "the heaviest loads on the longest levers don't overflow" {
+  tiny = Chassis { wheelbase: 1, track: 1 }
+  loads = List.filled(1000, exact(max_grams, 1_000_000))
+  expect tiny.expected(:rear, loads) == i128(max_grams) * max_micrometers * 1000
+}
