@@ -104,3 +104,72 @@ pub proof fn overhang_lightens_the_front(
     chassis.expected(:front, after) < chassis.expected(:front, before)
   }
 }
+
+// Says whether `actual` gives each load a weight in grams that's within its estimate.
+pub spec fn is_possible(actual: [Int], loads: [Load]) -> Bool {
+  actual.size == loads.size
+    and every i in 0..loads.size { loads[i].weight.low <= actual[i] <= loads[i].weight.high }
+}
+
+// A gauge's exact reading, times its divisor, if the loads really weigh `actual`.
+pub spec fn Chassis.actual_moment(self, gauge: Gauge, actual: [Int], loads: [Load]) -> Int {
+  range_list(0, min(actual.size, loads.size)).sum(i => actual[i] * @lever(gauge, loads[i].position))
+}
+
+pub type Extreme = lowest | highest
+
+// The heavy end isn't always the worse one. The front axle carries most when what's behind the
+// rear axle is at its lightest.
+fn Chassis.worst_end(self, gauge: Gauge, extreme: Extreme, load: Load) -> Grams {
+  adds_to_gauge = @lever(gauge, load.position) >= 0
+  if adds_to_gauge == (extreme is :highest) { load.weight.high } else { load.weight.low }
+}
+
+// The weights that take a gauge to an extreme.
+pub spec fn Chassis.worst_weights(self, gauge: Gauge, extreme: Extreme, loads: [Load]) -> [Int] {
+  claim is_possible(result, loads)
+
+  loads.map(load => Int(@worst_end(gauge, extreme, load)))
+}
+
+fn Chassis.extreme_moment(self, gauge: Gauge, extreme: Extreme, loads: [Load]) -> i128 {
+  claim result == @actual_moment(gauge, @worst_weights(gauge, extreme, loads), loads)
+
+  loads.sum(load => i128(@worst_end(gauge, extreme, load)) * @lever(gauge, load.position))
+}
+
+// Says whether a gauge's exact reading goes beyond `grams`, in the direction of `extreme`.
+pub spec fn Chassis.goes_beyond(
+  self,
+  gauge: Gauge,
+  extreme: Extreme,
+  grams: Int,
+  actual: [Int],
+  loads: [Load],
+) -> Bool {
+  match extreme {
+    :lowest => @actual_moment(gauge, actual, loads) < grams * @divisor(gauge)
+    :highest => @actual_moment(gauge, actual, loads) > grams * @divisor(gauge)
+  }
+}
+
+// Returns the lowest or highest reading that the estimates allow, rounded outward to whole grams.
+pub fn Chassis.worst(self, gauge: Gauge, extreme: Extreme, loads: [Load]) -> i128 {
+  // It's beyond a whole number of grams just when the exact reading at the worst weights is.
+  claim every grams: Int {
+    @goes_beyond(gauge, extreme, grams, @worst_weights(gauge, extreme, loads), loads)
+      == if extreme is :highest { result > grams } else { result < grams }
+  }
+
+  rounding: Round = if extreme is :highest { :ceiling } else { :floor }
+  @extreme_moment(gauge, extreme, loads).div_round(@divisor(gauge), rounding) else never
+}
+
+// No weights within the estimates take a gauge further than the worst weights do.
+pub proof fn nothing_is_worse(chassis: Chassis, gauge: Gauge, actual: [Int], loads: [Load]) {
+  require is_possible(actual, loads)
+
+  claim chassis.actual_moment(gauge, chassis.worst_weights(gauge, :lowest, loads), loads)
+    <= chassis.actual_moment(gauge, actual, loads)
+    <= chassis.actual_moment(gauge, chassis.worst_weights(gauge, :highest, loads), loads)
+}

@@ -1,4 +1,4 @@
-import ./samples { chassis, exact }
+import ./samples { chassis, estimated, exact }
 
 fn axles(loads: [Load]) -> (i128, i128) {
   (chassis.expected(:front, loads), chassis.expected(:rear, loads))
@@ -33,4 +33,28 @@ test "the heaviest loads on the longest levers don't overflow" {
   tiny = Chassis { wheelbase: 1, track: 1 }
   loads = List.filled(1000, exact(max_grams, 1_000_000))
   expect tiny.expected(:rear, loads) == i128(max_grams) * max_micrometers * 1000
+}
+
+fn range(gauge: Gauge, loads: [Load]) -> (i128, i128) {
+  (chassis.worst(gauge, :lowest, loads), chassis.worst(gauge, :highest, loads))
+}
+
+test "each gauge has its own worst end of each estimate" {
+  loads = [estimated(1000, 2000, 2000, right_mm: 500), estimated(400, 800, 5000, right_mm: -1000)]
+  expect range(:total, loads) == (1400, 2800)
+  expect range(:front, loads) == (500 - 200, 1000 - 100)
+  expect range(:rear, loads) == (500 + 500, 1000 + 1000)
+  expect range(:right_minus_left, loads) == (500 - 800, 1000 - 400)
+}
+
+test "a worst case is rounded outward" {
+  expect range(:front, [exact(1, 1000)]) == (0, 1)
+  expect range(:front, [exact(1, 5000)]) == (-1, 0)
+}
+
+test "the expected load lies between the worst cases" (van: Chassis, loads: List<Load>) {
+  for gauge in [Gauge.total, :front, :rear, :left, :right] {
+    expect van.worst(gauge, :lowest, loads) <= van.expected(gauge, loads)
+    expect van.expected(gauge, loads) <= van.worst(gauge, :highest, loads)
+  }
 }
