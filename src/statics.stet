@@ -21,7 +21,7 @@ pub data Load { weight: Weight, position: Position }
 pub data Chassis { wheelbase: Span, track: Span }
 
 // Something that scales under the wheels could measure.
-pub type Gauge = total | front | rear | left | right | right_minus_left
+pub type Gauge = total | front | rear | left | right | left_minus_right | right_minus_left
 
 type Lever = Int where -3 * max_micrometers <= it <= 3 * max_micrometers
 
@@ -33,6 +33,7 @@ fn Chassis.lever(self, gauge: Gauge, position: Position) -> Lever {
     :rear => position.back
     :left => @track - 2 * position.right
     :right => @track + 2 * position.right
+    :left_minus_right => -2 * position.right
     :right_minus_left => 2 * position.right
   }
 }
@@ -44,7 +45,7 @@ fn Chassis.divisor(self, gauge: Gauge) -> Int {
     :total => 1
     :front | :rear => @wheelbase
     :left | :right => 2 * @track
-    :right_minus_left => @track
+    :left_minus_right | :right_minus_left => @track
   }
 }
 
@@ -68,6 +69,7 @@ pub fn Chassis.expected(self, gauge: Gauge, loads: [Load]) -> i128 {
     :front | :left => @nearest_grams(gauge, loads)
     :rear => total - @nearest_grams(:front, loads)
     :right => total - @nearest_grams(:left, loads)
+    :left_minus_right => 2 * @nearest_grams(:left, loads) - total
     :right_minus_left => total - 2 * @nearest_grams(:left, loads)
   }
 }

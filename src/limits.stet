@@ -1,0 +1,121 @@
+// Decides whether a loading is within a van's limits.
+import ./statics { Chassis, Extreme, Gauge, Grams, Load, is_possible }
+
+pub data Ratings {
+  max_total: Grams,
+  max_front: Grams,
+  max_rear: Grams,
+  min_front: Grams = 0,
+  max_side_difference: Grams? = none,
+}
+
+pub table Limit    | gauge: Gauge      | extreme: Extreme {
+  max_front        | :front            | :highest
+  max_rear         | :rear             | :highest
+  max_total        | :total            | :highest
+  min_front        | :front            | :lowest
+  min_rear         | :rear             | :lowest
+  min_left         | :left             | :lowest
+  min_right        | :right            | :lowest
+  max_left_excess  | :left_minus_right | :highest
+  max_right_excess | :right_minus_left | :highest
+}
+
+// Returns none if the van has no such limit. A minimum of 0 keeps those wheels on the ground.
+fn Ratings.bound(self, limit: Limit) -> Grams? {
+  match limit {
+    :max_front => @max_front
+    :max_rear => @max_rear
+    :max_total => @max_total
+    :min_front => @min_front
+    :min_rear | :min_left | :min_right => 0
+    :max_left_excess | :max_right_excess => @max_side_difference
+  }
+}
+
+// The van and everything on board, for one trip.
+pub data Loading { chassis: Chassis, ratings: Ratings, loads: List<Load> }
+
+// How a loading compares with one limit, in grams. The margin is what's left in the worst case,
+// and is negative if the limit is broken.
+pub data Comparison { expected: i128, worst: i128, bound: Grams, margin: i128 }
+
+pub fn Loading.compare(self, limit: Limit) -> Comparison? {
+  bound = try @ratings.bound(limit)
+  worst = @chassis.worst(limit.gauge, limit.extreme, @loads)
+  margin = if limit.extreme is :highest { bound - worst } else { worst - bound }
+  Comparison { expected: @chassis.expected(limit.gauge, @loads), worst, bound, margin }
+}
+
+pub fn Loading.may_break(self, limit: Limit) -> Bool {
+  claim result == @breaks(limit, @worst_weights(limit))
+
+  @compare(limit) is some(comparison) and comparison.margin < 0
+}
+
+pub spec fn Loading.breaks(self, limit: Limit, actual: [Int]) -> Bool {
+  @ratings.bound(limit) is some(bound)
+    and @chassis.goes_beyond(limit.gauge, limit.extreme, bound, actual, @loads)
+}
+
+pub spec fn Loading.worst_weights(self, limit: Limit) -> [Int] {
+  @chassis.worst_weights(limit.gauge, limit.extreme, @loads)
+}
+
+// What "within limits" means if the loads really weigh `actual`. This is written from the physics,
+// with no rounding, and mustn't share the code's levers or its table of limits.
+pub spec fn Loading.is_safe(self, actual: [Int]) -> Bool {
+  indexes = range_list(0, min(actual.size, @loads.size))
+  total = indexes.sum(i => actual[i])
+
+  // These are times the wheelbase.
+  rear = indexes.sum(i => actual[i] * @loads[i].position.back)
+  front = total * @chassis.wheelbase - rear
+
+  // This is the right side's load less the left's, times the track.
+  difference = 2 * indexes.sum(i => actual[i] * @loads[i].position.right)
+  max_difference = min(total, @ratings.max_side_difference else total) * @chassis.track
+
+  total <= @ratings.max_total
+    and @ratings.min_front * @chassis.wheelbase <= front <= @ratings.max_front * @chassis.wheelbase
+    and 0 <= rear <= @ratings.max_rear * @chassis.wheelbase
+    and -max_difference <= difference <= max_difference
+}
+
+pub fn Loading.is_within_limits(self) -> Bool {
+  claim result == every limit: Limit { not @breaks(limit, @worst_weights(limit)) }
+
+  not Limit.all.any(limit => @may_break(limit))
+}
+
+pub proof fn within_limits_is_safe_at_any_weights(loading: Loading, actual: [Int]) {
+  require is_possible(actual, loading.loads)
+
+  claim if loading.is_within_limits() { loading.is_safe(actual) }
+
+  safe_means_no_limit_is_broken(loading, actual)
+  prove every limit: Limit {
+    if loading.breaks(limit, actual) { loading.breaks(limit, loading.worst_weights(limit)) }
+  } by {
+    statics.nothing_is_worse(loading.chassis, limit.gauge, actual, loading.loads)
+  }
+}
+
+pub proof fn outside_limits_is_unsafe_at_some_weights(loading: Loading) {
+  claim loading.is_within_limits() or any limit: Limit {
+    is_possible(loading.worst_weights(limit), loading.loads)
+      and not loading.is_safe(loading.worst_weights(limit))
+  }
+
+  prove every limit: Limit {
+    if loading.breaks(limit, loading.worst_weights(limit)) {
+      not loading.is_safe(loading.worst_weights(limit))
+    }
+  } by {
+    safe_means_no_limit_is_broken(loading, loading.worst_weights(limit))
+  }
+}
+
+proof fn safe_means_no_limit_is_broken(loading: Loading, actual: [Int]) {
+  claim loading.is_safe(actual) == every limit: Limit { not loading.breaks(limit, actual) }
+}

@@ -1,0 +1,53 @@
+import ./samples { chassis, estimated, exact }
+
+const ratings = Ratings { max_total: 3500, max_front: 1800, max_rear: 2200 }
+
+// The empty van has 1,200 g on the front axle and 800 g on the rear.
+fn loaded(cargo: [Load], rated: Ratings = ratings) -> Loading {
+  Loading { chassis, ratings: rated, loads: [exact(1200, 0), exact(800, 4000)] + cargo }
+}
+
+fn Loading.broken(self) -> List<Limit> { Limit.all.filter(limit => @may_break(limit)) }
+
+test "a load may reach a limit, but not pass it" {
+  expect loaded([exact(600, 0)]).is_within_limits()
+  expect loaded([exact(601, 0)]).broken() == [:max_front]
+  expect loaded([exact(1401, 4000)]).broken() == [:max_rear]
+  expect loaded([exact(1501, 3000)]).broken() == [:max_total]
+}
+
+test "a quarter of a gram too much is too much" {
+  expect loaded([exact(600, 0), exact(1, 3000)]).compare(:max_front)
+    == Comparison { expected: 1800, worst: 1801, bound: 1800, margin: -1 }
+}
+
+test "the heavy end of an estimate can break a limit" {
+  expect loaded([estimated(1000, 1402, 4000)]).broken() == [:max_rear]
+}
+
+test "the light end of an estimate behind the rear axle can overload the front" {
+  expect loaded([exact(700, 0), exact(400, 5000)]).is_within_limits()
+  expect loaded([exact(700, 0), estimated(300, 500, 5000)]).broken() == [:max_front]
+}
+
+test "a heavy overhang can leave too little on the front" {
+  steerable = Ratings { ..ratings, min_front: 1100 }
+  expect loaded([exact(400, 5000)], steerable).is_within_limits()
+  expect loaded([estimated(300, 401, 5000)], steerable).broken() == [:min_front]
+}
+
+test "either side can be too much heavier than the other" {
+  level = Ratings { ..ratings, max_side_difference: 100 }
+  expect loaded([exact(100, 2000, -1000)], level).is_within_limits()
+  expect loaded([exact(101, 2000, -1000)], level).broken() == [:max_left_excess]
+  expect loaded([exact(101, 2000, 1000)], level).broken() == [:max_right_excess]
+  expect loaded([exact(101, 2000, 1000)]).is_within_limits()
+}
+
+test "wheels off the ground are never within limits" {
+  strong = Ratings { max_total: 9000, max_front: 9000, max_rear: 9000 }
+  expect loaded([exact(1201, 8000)], strong).broken() == [:min_front]
+  expect loaded([exact(801, -4000)], strong).broken() == [:min_rear]
+  expect loaded([exact(1001, 0, 3000)], strong).broken() == [:min_left]
+  expect loaded([exact(1001, 0, -3000)], strong).broken() == [:min_right]
+}
