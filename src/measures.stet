@@ -1,0 +1,84 @@
+// Reads numbers with units, such as `12 mm`, and estimates, such as `21 kg +- 5%`.
+import decimal
+import ./estimates { Estimate }
+import ./outline { Line }
+
+// Each is read as a whole number of the base unit that's beside it.
+pub type Dimension =
+  | mass        // milligrams
+  | length      // micrometers
+  | volume      // milliliters
+  | per_length  // milligrams per meter
+  | per_area    // milligrams per square meter
+  | density     // milligrams per liter
+  | fraction    // hundredths of a percent
+
+pub const hundred_percent = 10_000
+
+// A unit is 10 to the power of `places` base units.
+table Unit  | symbol: Str | dimension: Dimension | places: Int {
+  g         | "g"         | :mass                | 3
+  kg        | "kg"        | :mass                | 6
+  mm        | "mm"        | :length              | 3
+  cm        | "cm"        | :length              | 4
+  m         | "m"         | :length              | 6
+  l         | "l"         | :volume              | 3
+  g_per_m   | "g/m"       | :per_length          | 3
+  kg_per_m  | "kg/m"      | :per_length          | 6
+  g_per_m2  | "g/m2"      | :per_area            | 3
+  kg_per_m2 | "kg/m2"     | :per_area            | 6
+  kg_per_m3 | "kg/m3"     | :density             | 3
+  kg_per_l  | "kg/l"      | :density             | 6
+  percent   | "%"         | :fraction            | 2
+}
+
+type BaseUnits = Int where it >= 0
+
+fn read_measure(edit line: Line, dimensions: [Dimension]) -> (Dimension, BaseUnits) {
+  units = Unit.all.filter(unit => dimensions.has(unit.dimension))
+  digits = line.eat_number() else fail line.expected("a number in {symbols(units)}")
+  if digits.has('-') or decimal.split(digits) is none {
+    fail line.mistake("expected a number such as 1200 or 12.5, but found `{digits}`")
+  }
+
+  for unit in units {
+    if not line.eat(unit.symbol) { continue }
+    amount = decimal.read(digits, unit.places) else fail line.mistake(
+      "{digits} {unit.symbol} is too large, or has more than {unit.places} decimal places"
+    )
+    return (unit.dimension, amount)
+  }
+
+  fail line.expected("{symbols(units)} after {digits}")
+}
+
+fn symbols(units: [Unit]) -> Text { units.map(unit => unit.symbol).join(" or ") }
+
+pub fn read_exact(edit line: Line, dimension: Dimension) -> BaseUnits {
+  read_measure(edit line, [dimension]).1
+}
+
+// Reads `A`, `A to B`, `A +- B` or `A +- N%`, in any one of `dimensions`.
+pub fn read_estimate(edit line: Line, dimensions: [Dimension]) -> (Dimension, Estimate) {
+  (dimension, first) = read_measure(edit line, dimensions)
+  if line.eat("to") {
+    high = read_exact(edit line, dimension)
+    if high < first { fail line.mistake("a range has to begin with its lower end") }
+    return (dimension, Estimate { low: first, expected: first + (high - first) / 2, high })
+  }
+
+  tolerance: i128 = if line.eat("+-") { read_tolerance(edit line, dimension, first) } else { 0 }
+  if tolerance > first {
+    fail line.mistake("a tolerance can't be larger than its value")
+  }
+
+  (dimension, Estimate { low: first - tolerance, expected: first, high: first + tolerance })
+}
+
+// A percentage is of `value`, unless that's a percentage itself: `50% +- 10%` is 40% to 60%.
+fn read_tolerance(edit line: Line, dimension: Dimension, value: BaseUnits) -> i128 {
+  (written_as, tolerance) = read_measure(edit line, [dimension, :fraction])
+  if written_as == dimension { return tolerance }
+
+  (i128(value) * tolerance).div_round(hundred_percent, :ceiling) else never
+}
