@@ -1,0 +1,103 @@
+// Where a thing is and how many there are, given the assemblies that it's in.
+import ./estimates { Estimate }
+import ./measures
+import ./outline { Line }
+import ./statics { Load, Offset, Position }
+
+pub type Quantity = Int where it >= 0
+
+// The defaults are those of a thing that's in no assembly. `is_located` says that some line has
+// given a distance along the van.
+pub data Placement {
+  position: Position = Position {},
+  is_located: Bool = false,
+  quantity: Quantity = 1,
+}
+
+// What one line says about its own placement.
+data Relative { back: Int? = none, right: Int? = none, quantity: Quantity? = none }
+
+table OutOfRange | message: Str {
+  too_far        | "this is more than 1,000 m from the front axle"
+  too_many       | "this quantity is too large"
+}
+
+fn Placement.nest(self, inner: Relative) -> Placement {
+  claim if succeeds {
+    result.position.back == @position.back + (inner.back else 0)
+      and result.position.right == @position.right + (inner.right else 0)
+      and result.quantity == @quantity * (inner.quantity else 1)
+  }
+
+  back = moved(@position.back, inner.back else 0) else fail OutOfRange.too_far
+  right = moved(@position.right, inner.right else 0) else fail OutOfRange.too_far
+  Placement {
+    position: Position { back, right },
+    is_located: @is_located or inner.back is not none,
+    quantity: @quantity.checked_mul(inner.quantity else 1) else fail OutOfRange.too_many,
+  }
+}
+
+fn moved(offset: Offset, distance: Int) -> Offset? { Offset.of(try offset.checked_add(distance)) }
+
+// Reads `qty`, `back` or `forward`, and `left` or `right`, which are optional and in any order.
+pub fn read(edit line: Line, outer: Placement) -> Placement {
+  var inner = Relative {}
+  loop {
+    if read_distance(edit line, "back", "forward") is some(back) {
+      if inner.back is not none { fail line.mistake("give only one `back` or `forward`") }
+      inner.back = back
+    } else if read_distance(edit line, "right", "left") is some(right) {
+      if inner.right is not none { fail line.mistake("give only one `left` or `right`") }
+      inner.right = right
+    } else if line.eat("qty") {
+      if inner.quantity is not none { fail line.mistake("give only one `qty`") }
+      inner.quantity = read_quantity(edit line) else fail line.mistake("`qty` needs a whole number")
+    } else {
+      return outer.nest(inner) catch e { fail line.mistake(e.message) }
+    }
+  }
+}
+
+// Reads an optional `left` or `right`, for a load that's on the axle at `back`.
+pub fn read_along_axle(edit line: Line, back: Offset) -> Placement {
+  right = read_distance(edit line, "right", "left")
+  Placement {}.nest(Relative { back, right }) catch e { fail line.mistake(e.message) }
+}
+
+fn read_distance(edit line: Line, positive: Str, negative: Str) -> Int? {
+  if line.eat(positive) { return measures.read_exact(edit line, :length) }
+  if line.eat(negative) { return -measures.read_exact(edit line, :length) }
+  none
+}
+
+fn read_quantity(edit line: Line) -> Quantity? {
+  digits = try line.eat_number()
+  Quantity.of(try digits.parse_digits(10))
+}
+
+// A forgotten position mustn't put a thing on the front axle.
+pub fn Placement.located(self, line: Line) -> Position {
+  if not @is_located {
+    fail line.mistake(
+      "this has no position: give it, or an assembly that it's in, a `back` or a `forward`"
+    )
+  }
+
+  @position
+}
+
+// Returns the load of all the copies of a thing. One copy weighs the product of `factors`, in units
+// of which `per_gram` make a gram. Rounding comes last, so 1,000 screws of 0.4 g weigh 400 g.
+pub fn Placement.load(self, factors: [Estimate], per_gram: Int, line: Line) -> Load {
+  require per_gram >= 1
+
+  too_heavy = "this weight is too large to work with"
+  var product = Estimate.exactly(@quantity)
+  for factor in factors {
+    product = product.times(factor) else fail line.mistake(too_heavy)
+  }
+
+  weight = product.to_weight(per_gram) else fail line.mistake(too_heavy)
+  Load { weight, position: @located(line) }
+}

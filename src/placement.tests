@@ -1,0 +1,37 @@
+import ./outline { Mistake }
+import ./samples { exact }
+
+// Each line of `levels` is inside the one before it. One copy weighs 0.4 g.
+fn screws(levels: [Str]) -> Load {
+  statements = outline.parse(levels.map(level => "level {level}").join("\n"))
+  var placement = Placement {}
+  for statement in statements {
+    var line = statement.line()
+    placement = read(edit line, placement)
+    line.expect_end()
+  }
+
+  placement.load([Estimate.exactly(400)], 1000, statements[statements.size - 1].line())
+}
+
+fn refusal(levels: [Str]) -> Text {
+  _ = screws(levels) catch Mistake(mistake) { return mistake.message }
+  panic("it was accepted")
+}
+
+test "positions add up and quantities multiply, before any rounding" {
+  expect screws(["back 2 m left 30 cm qty 2", "", "qty 500 right 50 mm forward 0.1 m"])
+    == exact(400, 1900, -250)
+  expect screws(["qty 0", "qty 500 back 0 mm"]) == exact(0, 0)
+}
+
+test "a placement that's missing, repeated or out of range is refused" {
+  expect refusal(["left 1 m", "qty 2"]).starts_with("this has no position")
+  expect refusal(["back 1 m forward 1 m"]) == "give only one `back` or `forward`"
+  expect refusal(["left 1 m left 1 m"]) == "give only one `left` or `right`"
+  expect refusal(["qty 1 qty 2"]) == "give only one `qty`"
+  expect refusal([each("qty", "qty 1.5", "qty -1")]) == "`qty` needs a whole number"
+  expect refusal(["back 1000 m", "back 1 mm"]) == "this is more than 1,000 m from the front axle"
+  expect refusal(["qty 9999999999", "qty 9999999999"]) == "this quantity is too large"
+  expect refusal(["back 1 m qty 9999999999999"]) == "this weight is too large to work with"
+}
