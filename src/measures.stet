@@ -13,6 +13,7 @@ pub type Dimension =
   | density     // milligrams per liter
   | fraction    // hundredths of a percent
 
+pub const milligrams_per_gram = 1000
 pub const hundred_percent = 10_000
 
 // A unit is 10 to the power of `places` base units.

@@ -105,6 +105,11 @@ pub fn Statement.line(self) -> Line { Line { number: @line_number, rest: @tokens
 
 pub fn Statement.mistake(self, message: Str) -> Mistake { Mistake { line: @line_number, message } }
 
+// The mistake of a statement that begins with none of the `allowed` keywords.
+pub fn Statement.unknown(self, allowed: [Str]) -> Mistake {
+  @mistake("`{@keyword}` can't be used here: expected one of {allowed.join(", ")}")
+}
+
 pub fn Line.mistake(self, message: Str) -> Mistake { Mistake { line: @number, message } }
 
 pub fn Line.expected(self, wanted: Str) -> Mistake {

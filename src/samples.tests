@@ -14,3 +14,16 @@ pub fn estimated(low: Grams, high: Grams, back_mm: Int, right_mm: Int = 0) -> Lo
 pub fn exact(grams: Grams, back_mm: Int, right_mm: Int = 0) -> Load {
   estimated(grams, grams, back_mm, right_mm)
 }
+
+// This takes lines 1 to 9 of a file.
+pub const van_block = """
+  van "Test van" \{
+    wheelbase 4 m
+    track 2 m
+    empty-front 1200 kg
+    empty-rear 800 kg
+    max-front 1800 kg
+    max-rear 2200 kg
+    max-total 3500 kg
+  }
+  """
