@@ -1,0 +1,35 @@
+// A conversion, and the trips that it has to be fit for.
+import ./limits { Loading }
+import ./statics { Load }
+import ./vans { Van }
+
+pub data Item { name: Text, contents: Contents }
+
+// A load already has its final position, and the weight of all its copies.
+pub type Contents = load(Load) | assembly(List<Item>)
+
+pub data Trip { name: Text, cargo: List<Item> }
+
+// The fittings are on board for every trip.
+pub data Plan { van: Van, fittings: List<Item>, trips: List<Trip> }
+
+// Returns what `items` weigh on this trip, and where.
+pub fn Trip.loads_of(self, items: [Item]) -> List<Load> {
+  var loads = List<Load>()
+  @add_loads(items, edit loads)
+  loads
+}
+
+fn Trip.add_loads(self, items: [Item], edit loads: List<Load>) {
+  for item in items {
+    match item.contents {
+      :load(load) => loads.push(load)
+      :assembly(members) => @add_loads(members, edit loads)
+    }
+  }
+}
+
+pub fn Plan.loading(self, trip: Trip) -> Loading {
+  loads = @van.empty + trip.loads_of(@fittings) + trip.loads_of(trip.cargo)
+  Loading { chassis: @van.chassis, ratings: @van.ratings, loads }
+}

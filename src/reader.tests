@@ -1,0 +1,58 @@
+import ./samples { estimated, exact, van_block }
+import ./statics { Load }
+
+// The first of `lines` is line 1. The van comes after them.
+fn plan_of(lines: [Str]) -> Plan { read(lines.join("\n") + "\n" + van_block) }
+
+// Returns a trip's loads, apart from the empty van's.
+fn Plan.loads(self, trip: Size = 0) -> List<Load> { copy @loading(@trips[trip]).loads[2..] }
+
+fn refusal(lines: [Str]) -> Text {
+  _ = plan_of(lines) catch mistake {
+    return if mistake.line is some(line) { "{line}: {mistake.message}" } else { mistake.message }
+  }
+
+  panic("it was accepted")
+}
+
+test "an assembly moves and multiplies what's in it, and nothing after it" {
+  plan = plan_of([
+    `assembly "Kitchen" back 2 m left 400 mm qty 2 {`,
+    `  assembly "Drawer" qty 3 back 100 mm {`,
+    `    part "Runner" 250 g +- 10 g qty 2 right 50 mm`,
+    `  }`,
+    `  part "Sink" 3 kg`,
+    `}`,
+    `part "Winch" 30 kg forward 700 mm`,
+    `trip "Bare" {`,
+    `}`,
+  ])
+  expect plan.loads()
+    == [estimated(2880, 3120, 2100, -350), exact(6000, 2000, -400), exact(30_000, -700)]
+}
+
+test "cargo is only on board for its own trip" {
+  plan =
+    plan_of([`trip "Cycling" {`, `part "Bike" 15 kg qty 2 back 5 m`, `}`, `trip "Bare" {`, `}`])
+  expect plan.loads(0) == [exact(30_000, 5000)]
+  expect plan.loads(1).is_empty()
+}
+
+test "a file needs one van, and trips with different names" {
+  expect read("") fails Mistake { line: none, message: "there's no `van`" }
+  expect refusal([van_block]) == "10: a file can only have one van"
+  expect refusal([]) == "there's no `trip` to report on"
+  expect refusal([`trip "A" {`, `}`, `trip "A" {`, `}`]) == `3: there's already a trip named "A"`
+}
+
+test "nothing that's written is ignored" {
+  expect refusal([`prat "Sink" 3 kg back 1 m`]).starts_with("1: `prat` can't be used here")
+  expect refusal([`assembly "A" {`, `trip "B" {`, `}`, `}`])
+    .starts_with("2: `trip` can't be used here")
+  expect refusal([`part "Sink" 3 kg back 1 m x 2`])
+    == "1: expected the end of the line, but found `x`"
+  expect refusal([`part "Sink" 3 kg back 1 m {`, `part "Tap" 1 kg`, `}`])
+    == "1: expected the end of the line, but found `\{`"
+  expect refusal([`assembly "A" back 1 m { part "Tap" 1 kg }`])
+    == "1: expected the end of the line, but found `part`"
+}
