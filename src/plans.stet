@@ -33,3 +33,5 @@ pub fn Plan.loading(self, trip: Trip) -> Loading {
   loads = @van.empty + trip.loads_of(@fittings) + trip.loads_of(trip.cargo)
   Loading { chassis: @van.chassis, ratings: @van.ratings, loads }
 }
+
+pub fn Plan.is_within_limits(self) -> Bool { @trips.all(trip => @loading(trip).is_within_limits()) }

@@ -1,0 +1,61 @@
+// Writes the report. Weights are in kilograms with three decimal places, so every gram shows.
+import decimal
+import unicode
+import ./limits { Limit, Loading }
+import ./plans { Plan, Trip }
+
+pub fn render(plan: Plan) -> Text {
+  paragraphs = [summary(plan)] + plan.trips.flat_map(trip => trip_paragraphs(plan, trip))
+  paragraphs.join("\n")
+}
+
+fn summary(plan: Plan) -> Text {
+  passed = plan.trips.count(trip => plan.loading(trip).is_within_limits())
+  "{plan.van.name}: {passed} of {plan.trips.size.with_noun("trip")} within limits\n"
+}
+
+fn trip_paragraphs(plan: Plan, trip: Trip) -> List<Text> {
+  loading = plan.loading(trip)
+  verdict = if loading.is_within_limits() { "within limits" } else { "OUTSIDE LIMITS" }
+  ["== {trip.name}: {verdict} ==\n", margins_table(loading)]
+}
+
+table label(limit: Limit) -> Str {
+  :max_front        => "Front axle"
+  :max_rear         => "Rear axle"
+  :max_total        => "Total"
+  :min_front        => "Front axle, minimum"
+  :min_rear         => "Rear axle, minimum"
+  :min_left         => "Left side, minimum"
+  :min_right        => "Right side, minimum"
+  :max_left_excess  => "Left minus right"
+  :max_right_excess => "Right minus left"
+}
+
+fn margins_table(loading: Loading) -> Text {
+  var rows: List<List<Text>> = [["Loads (kg)", "Expected", "Worst case", "Limit", "Margin"]]
+  for limit in Limit.all {
+    comparison = loading.compare(limit) else continue
+    is_broken = comparison.margin < 0
+
+    // It goes without saying that the wheels are on the ground.
+    if limit.extreme is :lowest and comparison.bound == 0 and not is_broken { continue }
+
+    var row: List<Text> = [
+      label(limit),
+      kilograms(comparison.expected),
+      kilograms(comparison.worst),
+      kilograms(comparison.bound),
+      kilograms(comparison.margin),
+    ]
+    if is_broken {
+      row.push(if limit.extreme is :highest { "OVER" } else { "UNDER" })
+    }
+
+    rows.push(row)
+  }
+
+  unicode.format_table(rows, [:left, :right, :right, :right, :right])
+}
+
+fn kilograms(grams: i128) -> Text { decimal.text(grams, 3).with_commas() }
