@@ -48,3 +48,30 @@ pub fn Estimate.to_weight(self, per_gram: Int) -> Weight? {
   expected = @expected.div_round(per_gram, :half_up) else never
   Weight { low: Int(low), expected: Int(expected), high: Int(high) }
 }
+
+// A weight that's the product of `factors`, in units of which `per_gram` make a gram.
+pub data Formula { factors: List<Estimate>, per_gram: Int } where per_gram >= 1
+
+spec fn Formula.exact(self, copies: Int, count: Int, end: fn(Estimate) -> Int) -> Int {
+  if not 0 < count <= @factors.size { return copies }
+  @exact(copies, count - 1, end) * end(@factors[count - 1])
+}
+
+// Returns the weight of all the copies, or none if that's too large. Rounding comes last, so 1,000
+// screws of 0.4 g weigh 400 g.
+pub fn Formula.weight(self, copies: Amount) -> Weight? {
+  claim if result is some(weight) {
+    weight.low * @per_gram <= @exact(copies, @factors.size, factor => factor.low)
+      and weight.high * @per_gram >= @exact(copies, @factors.size, factor => factor.high)
+  }
+
+  var product = Estimate.exactly(copies)
+  for done, factor in @factors {
+    invariant product.low == @exact(copies, done, each => each.low)
+    invariant product.high == @exact(copies, done, each => each.high)
+
+    product = try product.times(factor)
+  }
+
+  product.to_weight(@per_gram)
+}

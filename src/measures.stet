@@ -1,6 +1,6 @@
 // Reads numbers with units, such as `12 mm`, and estimates, such as `21 kg +- 5%`.
 import decimal
-import ./estimates { Estimate }
+import ./estimates { Estimate, Formula }
 import ./outline { Line }
 
 // Each is read as a whole number of the base unit that's beside it.
@@ -36,13 +36,12 @@ table Unit  | symbol: Str | dimension: Dimension | places: Int {
 type BaseUnits = Int where it >= 0
 
 fn read_measure(edit line: Line, dimensions: [Dimension]) -> (Dimension, BaseUnits) {
-  units = Unit.all.filter(unit => dimensions.has(unit.dimension))
-  digits = line.eat_number() else fail line.expected("a number in {symbols(units)}")
+  digits = line.eat_number() else fail line.expected("a number in {symbols(dimensions)}")
   if digits.has('-') or decimal.split(digits) is none {
     fail line.mistake("expected a number such as 1200 or 12.5, but found `{digits}`")
   }
 
-  for unit in units {
+  for unit in units(dimensions) {
     if not line.eat(unit.symbol) { continue }
     amount = decimal.read(digits, unit.places) else fail line.mistake(
       "{digits} {unit.symbol} is too large, or has more than {unit.places} decimal places"
@@ -50,10 +49,17 @@ fn read_measure(edit line: Line, dimensions: [Dimension]) -> (Dimension, BaseUni
     return (unit.dimension, amount)
   }
 
-  fail line.expected("{symbols(units)} after {digits}")
+  fail line.expected("{symbols(dimensions)} after {digits}")
 }
 
-fn symbols(units: [Unit]) -> Text { units.map(unit => unit.symbol).join(" or ") }
+fn units(dimensions: [Dimension]) -> List<Unit> {
+  Unit.all.filter(unit => dimensions.has(unit.dimension))
+}
+
+// Lists the units for a message, as in "g or kg".
+pub fn symbols(dimensions: [Dimension]) -> Text {
+  units(dimensions).map(unit => unit.symbol).join(" or ")
+}
 
 pub fn read_exact(edit line: Line, dimension: Dimension) -> BaseUnits {
   read_measure(edit line, [dimension]).1
@@ -82,4 +88,9 @@ fn read_tolerance(edit line: Line, dimension: Dimension, value: BaseUnits) -> i1
   if written_as == dimension { return tolerance }
 
   (i128(value) * tolerance).div_round(hundred_percent, :ceiling) else never
+}
+
+// Reads a weight that's given directly, and may be an estimate.
+pub fn read_weight(edit line: Line) -> Formula {
+  Formula { factors: [read_estimate(edit line, [:mass]).1], per_gram: milligrams_per_gram }
 }

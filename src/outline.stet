@@ -110,6 +110,10 @@ pub fn Statement.unknown(self, allowed: [Str]) -> Mistake {
   @mistake("`{@keyword}` can't be used here: expected one of {allowed.join(", ")}")
 }
 
+pub fn Statement.defined_twice(self, name: Str) -> Mistake {
+  @mistake("there's already a {@keyword} named \"{name}\"")
+}
+
 pub fn Line.mistake(self, message: Str) -> Mistake { Mistake { line: @number, message } }
 
 pub fn Line.expected(self, wanted: Str) -> Mistake {

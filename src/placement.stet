@@ -1,5 +1,5 @@
 // Where a thing is and how many there are, given the assemblies that it's in.
-import ./estimates { Estimate }
+import ./estimates { Formula }
 import ./measures
 import ./outline { Line }
 import ./statics { Load, Offset, Position }
@@ -87,17 +87,9 @@ pub fn Placement.located(self, line: Line) -> Position {
   @position
 }
 
-// Returns the load of all the copies of a thing. One copy weighs the product of `factors`, in units
-// of which `per_gram` make a gram. Rounding comes last, so 1,000 screws of 0.4 g weigh 400 g.
-pub fn Placement.load(self, factors: [Estimate], per_gram: Int, line: Line) -> Load {
-  require per_gram >= 1
-
-  too_heavy = "this weight is too large to work with"
-  var product = Estimate.exactly(@quantity)
-  for factor in factors {
-    product = product.times(factor) else fail line.mistake(too_heavy)
-  }
-
-  weight = product.to_weight(per_gram) else fail line.mistake(too_heavy)
+// Returns the load of all the copies of a thing, given what one weighs.
+pub fn Placement.load(self, one_copy: Formula, line: Line) -> Load {
+  weight =
+    one_copy.weight(@quantity) else fail line.mistake("this weight is too large to work with")
   Load { weight, position: @located(line) }
 }

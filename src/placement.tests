@@ -11,7 +11,8 @@ fn screws(levels: [Str]) -> Load {
     line.expect_end()
   }
 
-  placement.load([Estimate.exactly(400)], 1000, statements[statements.size - 1].line())
+  screw = Formula { factors: [estimates.Estimate.exactly(400)], per_gram: 1000 }
+  placement.load(screw, statements[statements.size - 1].line())
 }
 
 fn refusal(levels: [Str]) -> Text {

@@ -1,9 +1,17 @@
 // Reads a van file into a Plan. README.md describes the format.
-import ./measures { milligrams_per_gram }
-import ./outline { Mistake, Statement }
+import ./estimates { Formula }
+import ./materials { Materials }
+import ./measures
+import ./outline { Line, Mistake, Statement }
 import ./placement { Placement }
 import ./plans { Item, Plan, Trip }
 import ./vans
+
+// These can only be at the top of a file, where everything else is a fitting.
+const top_keywords = ["van", "material", "trip"]
+
+// The things that one line defines and others name.
+type Reader { materials: Materials }
 
 pub fn read(text: Str) -> Plan {
   // A file with no trips mustn't pass for one whose trips are all within limits.
@@ -11,19 +19,19 @@ pub fn read(text: Str) -> Plan {
 
   statements = outline.parse(text)
   van = read_only_van(statements)
+  reader = Reader { materials: materials.read(statements) }
 
   var fittings = List<Item>()
   for statement in statements {
-    if statement.keyword is not "van" | "trip" {
-      fittings.push(read_item(statement, Placement {}, ["van", "trip"]))
-    }
+    if top_keywords.has(statement.keyword) { continue }
+    fittings.push(reader.read_item(statement, Placement {}, top_keywords))
   }
 
   var trips = List<Trip>(), trip_names = Set<Text>()
   for statement in statements {
     if statement.keyword != "trip" { continue }
-    trip = read_trip(statement)
-    if not trip_names.add(trip.name) { fail defined_twice(statement, trip.name) }
+    trip = reader.read_trip(statement)
+    if not trip_names.add(trip.name) { fail statement.defined_twice(trip.name) }
     trips.push(trip)
   }
 
@@ -32,10 +40,6 @@ pub fn read(text: Str) -> Plan {
   }
 
   Plan { van, fittings, trips }
-}
-
-fn defined_twice(statement: Statement, name: Str) -> Mistake {
-  statement.mistake("there's already a {statement.keyword} named \"{name}\"")
 }
 
 fn read_only_van(statements: [Statement]) -> vans.Van {
@@ -50,34 +54,40 @@ fn read_only_van(statements: [Statement]) -> vans.Van {
 }
 
 // `other_keywords` are those that the caller reads itself, and are only for a mistake's message.
-fn read_item(statement: Statement, outer: Placement, other_keywords: [Str]) -> Item {
+fn Reader.read_item(self, statement: Statement, outer: Placement, other_keywords: [Str]) -> Item {
   match statement.keyword {
-    "assembly" => read_assembly(statement, outer)
-    "part" => read_part(statement, outer)
-    else => fail statement.unknown(other_keywords + ["assembly", "part"])
+    "assembly" => @read_assembly(statement, outer)
+    "part" => read_part(statement, outer, line => measures.read_weight(edit line))
+    "sheet" => read_part(statement, outer, line => @materials.read_sheet(edit line))
+    "cable" => read_part(statement, outer, line => @materials.read_cable(edit line))
+    else => fail statement.unknown(other_keywords + ["assembly", "part", "sheet", "cable"])
   }
 }
 
-fn read_assembly(statement: Statement, outer: Placement) -> Item {
+fn Reader.read_assembly(self, statement: Statement, outer: Placement) -> Item {
   var line = statement.line()
   name = line.expect_name()
   placed = placement.read(edit line, outer)
   line.expect_block()
-  Item { name, contents: :assembly(statement.block.map(member => read_item(member, placed, []))) }
+  Item { name, contents: :assembly(statement.block.map(member => @read_item(member, placed, []))) }
 }
 
-fn read_part(statement: Statement, outer: Placement) -> Item {
+fn read_part(
+  statement: Statement,
+  outer: Placement,
+  read_weight: fn(edit Line) -> Formula fails Mistake,
+) -> Item {
   var line = statement.line()
   name = line.expect_name()
-  (_, milligrams) = measures.read_estimate(edit line, [:mass])
+  weight = read_weight(edit line)
   placed = placement.read(edit line, outer)
   line.expect_end()
-  Item { name, contents: :load(placed.load([milligrams], milligrams_per_gram, line)) }
+  Item { name, contents: :load(placed.load(weight, line)) }
 }
 
-fn read_trip(statement: Statement) -> Trip {
+fn Reader.read_trip(self, statement: Statement) -> Trip {
   var line = statement.line()
   name = line.expect_name()
   line.expect_block()
-  Trip { name, cargo: statement.block.map(member => read_item(member, Placement {}, [])) }
+  Trip { name, cargo: statement.block.map(member => @read_item(member, Placement {}, [])) }
 }

@@ -80,8 +80,8 @@ fn read_rating(take line: Line) -> Grams {
 }
 
 fn read_axle_load(take line: Line, back: Offset) -> Load {
-  (_, milligrams) = measures.read_estimate(edit line, [:mass])
+  weight = measures.read_weight(edit line)
   on_axle = placement.read_along_axle(edit line, back)
   line.expect_end()
-  on_axle.load([milligrams], milligrams_per_gram, line)
+  on_axle.load(weight, line)
 }
