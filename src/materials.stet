@@ -29,7 +29,7 @@ pub fn read(statements: [Statement]) -> Materials {
 }
 
 // Reads `of "NAME"`, and returns that material's rate. `user` is what's being made from it.
-fn Materials.read_rate(self, edit line: Line, needed: Dimension, user: Str) -> Estimate {
+pub fn Materials.read_rate(self, edit line: Line, needed: Dimension, user: Str) -> Estimate {
   line.expect_word("of")
   name = line.expect_name()
   material = @by_name.get(name) else fail line.mistake("there's no material named \"{name}\"")

@@ -5,10 +5,12 @@ import ./vans { Van }
 
 pub data Item { name: Text, contents: Contents }
 
-// A load already has its final position, and the weight of all its copies.
-pub type Contents = load(Load) | assembly(List<Item>)
+// A load already has its final position, and the weight of all its copies. What a tank holds
+// depends on the trip.
+pub type Contents = load(Load) | tank | assembly(List<Item>)
 
-pub data Trip { name: Text, cargo: List<Item> }
+// `tank_loads` has the contents of every tank, by its name.
+pub data Trip { name: Text, tank_loads: Map<Text, Load>, cargo: List<Item> }
 
 // The fittings are on board for every trip.
 pub data Plan { van: Van, fittings: List<Item>, trips: List<Trip> }
@@ -24,6 +26,7 @@ fn Trip.add_loads(self, items: [Item], edit loads: List<Load>) {
   for item in items {
     match item.contents {
       :load(load) => loads.push(load)
+      :tank => loads.push(@tank_loads.get(item.name) else panic("a trip fills every tank"))
       :assembly(members) => @add_loads(members, edit loads)
     }
   }

@@ -5,13 +5,32 @@ import ./measures
 import ./outline { Line, Mistake, Statement }
 import ./placement { Placement }
 import ./plans { Item, Plan, Trip }
+import ./statics { Load }
+import ./tanks { Tank }
 import ./vans
 
-// These can only be at the top of a file, where everything else is a fitting.
-const top_keywords = ["van", "material", "trip"]
+// Where a statement is: at the top of the file or in an assembly there, or directly in a trip or in
+// an assembly there.
+type Scope = file | fitting | trip | cargo
+
+const item_keywords: List<Str> = ["assembly", "part", "sheet", "cable"]
+
+fn Scope.keywords(self) -> List<Str> {
+  match self {
+    :file => item_keywords + ["tank", "van", "material", "trip"]
+    :fitting => item_keywords + ["tank"]
+    :trip => item_keywords + ["fill"]
+    :cargo => item_keywords
+  }
+}
+
+table members_scope(assembly: Scope) -> Scope {
+  :file or :fitting => :fitting
+  :trip or :cargo   => :cargo
+}
 
 // The things that one line defines and others name.
-type Reader { materials: Materials }
+type Reader { materials: Materials, tanks: Map<Text, Tank> = Map() }
 
 pub fn read(text: Str) -> Plan {
   // A file with no trips mustn't pass for one whose trips are all within limits.
@@ -19,12 +38,12 @@ pub fn read(text: Str) -> Plan {
 
   statements = outline.parse(text)
   van = read_only_van(statements)
-  reader = Reader { materials: materials.read(statements) }
+  var reader = Reader { materials: materials.read(statements) }
 
   var fittings = List<Item>()
   for statement in statements {
-    if top_keywords.has(statement.keyword) { continue }
-    fittings.push(reader.read_item(statement, Placement {}, top_keywords))
+    if statement.keyword is "van" | "material" | "trip" { continue }
+    fittings.push(reader.read_item(statement, Placement {}, :file))
   }
 
   var trips = List<Trip>(), trip_names = Set<Text>()
@@ -53,23 +72,24 @@ fn read_only_van(statements: [Statement]) -> vans.Van {
   van else fail Mistake { line: none, message: "there's no `van`" }
 }
 
-// `other_keywords` are those that the caller reads itself, and are only for a mistake's message.
-fn Reader.read_item(self, statement: Statement, outer: Placement, other_keywords: [Str]) -> Item {
+fn Reader.read_item(edit self, statement: Statement, outer: Placement, scope: Scope) -> Item {
   match statement.keyword {
-    "assembly" => @read_assembly(statement, outer)
+    "assembly" => @read_assembly(statement, outer, members_scope(scope))
     "part" => read_part(statement, outer, line => measures.read_weight(edit line))
     "sheet" => read_part(statement, outer, line => @materials.read_sheet(edit line))
     "cable" => read_part(statement, outer, line => @materials.read_cable(edit line))
-    else => fail statement.unknown(other_keywords + ["assembly", "part", "sheet", "cable"])
+    "tank" if scope is :file | :fitting => @read_tank(statement, outer)
+    else => fail statement.unknown(scope.keywords())
   }
 }
 
-fn Reader.read_assembly(self, statement: Statement, outer: Placement) -> Item {
+fn Reader.read_assembly(edit self, statement: Statement, outer: Placement, scope: Scope) -> Item {
   var line = statement.line()
   name = line.expect_name()
   placed = placement.read(edit line, outer)
   line.expect_block()
-  Item { name, contents: :assembly(statement.block.map(member => @read_item(member, placed, []))) }
+  members = statement.block.map(member => @read_item(member, placed, scope))
+  Item { name, contents: :assembly(members) }
 }
 
 fn read_part(
@@ -85,9 +105,43 @@ fn read_part(
   Item { name, contents: :load(placed.load(weight, line)) }
 }
 
-fn Reader.read_trip(self, statement: Statement) -> Trip {
+fn Reader.read_tank(edit self, statement: Statement, outer: Placement) -> Item {
+  var line = statement.line()
+  name = line.expect_name()
+  if @tanks.has(name) { fail statement.defined_twice(name) }
+  @tanks[name] = tanks.read(edit line, @materials, outer)
+  Item { name, contents: :tank }
+}
+
+fn Reader.read_trip(edit self, statement: Statement) -> Trip {
+  // A tank that's forgotten mustn't count as empty.
+  claim if succeeds {
+    every tank, _ in @tanks { result.tank_loads.has(tank) }
+  }
+
   var line = statement.line()
   name = line.expect_name()
   line.expect_block()
-  Trip { name, cargo: statement.block.map(member => @read_item(member, Placement {}, [])) }
+
+  var tank_loads = Map<Text, Load>(), cargo = List<Item>()
+  for member in statement.block {
+    match member.keyword {
+      "fill" => @read_fill(member, edit tank_loads)
+      else => cargo.push(@read_item(member, Placement {}, :trip))
+    }
+  }
+
+  for tank, _ in @tanks {
+    if not tank_loads.has(tank) { fail line.mistake("this trip has no `fill` for \"{tank}\"") }
+  }
+
+  Trip { name, tank_loads, cargo }
+}
+
+fn Reader.read_fill(self, statement: Statement, edit tank_loads: Map<Text, Load>) {
+  var line = statement.line()
+  name = line.expect_name()
+  tank = @tanks.get(name) else fail line.mistake("there's no tank named \"{name}\"")
+  if tank_loads.has(name) { fail line.mistake("this trip already fills \"{name}\"") }
+  tank_loads[name] = tank.read_fill(edit line)
 }

@@ -92,3 +92,40 @@ test "a material has to be defined once, and suit its use" {
   expect refusal([`sheet "Tray" 1 m x 1 m of "Aluminum"`, stock])
     == `1: a sheet with no thickness needs a material in g/m2 or kg/m2, and "Aluminum" isn't`
 }
+
+const gas_locker = """
+  material "Propane" 0.5 kg/l
+  assembly "Locker" back 3 m qty 2 \{
+    tank "Gas" 20 l of "Propane" left 100 mm
+  }
+  """
+
+fn filled(level: Str) -> List<Load> {
+  plan_of([`trip "A" {`, "fill \"Gas\" {level}", `}`, gas_locker]).loads()
+}
+
+test "a trip fills every copy of a tank, by percentage or by volume" {
+  expect filled(each("100%", "20 l")) == [exact(20_000, 3000, -100)]
+  expect filled(each("12.5%", "2.5 l")) == [exact(2500, 3000, -100)]
+  expect filled(each("0%", "0 l")) == [exact(0, 3000, -100)]
+  expect filled("0% to 100%") == [estimated(0, 20_000, 3000, -100)]
+  expect filled(each("100.01%", "20.001 l", "95% +- 6%")) fails Mistake {
+    line: 2,
+    message: "that's more than the tank holds",
+  }
+}
+
+test "a trip has to fill each tank exactly once" {
+  fill = `fill "Gas" 5%`
+  expect refusal([`trip "A" {`, `}`, gas_locker]) == "1: this trip has no `fill` for \"Gas\""
+  expect refusal([`trip "A" {`, fill, fill, `}`, gas_locker]) == `3: this trip already fills "Gas"`
+  expect refusal([`trip "A" {`, fill, `}`]) == `2: there's no tank named "Gas"`
+}
+
+test "a tank is a fitting, with a position and a name of its own" {
+  tank = `tank "Gas" 5 l of "Propane" back 1 m`
+  expect refusal([tank, gas_locker]) == `4: there's already a tank named "Gas"`
+  expect refusal([`tank "Spare" 5 l of "Propane"`, gas_locker])
+    .starts_with("1: this has no position")
+  expect refusal([`trip "A" {`, `assembly "B" {`, tank, `}`, `}`]).starts_with("3: `tank` can't be")
+}
