@@ -6,10 +6,10 @@ import ./vans { Van }
 pub data Item { name: Text, contents: Contents }
 
 // A load already has its final position, and the weight of all its copies. What a tank holds
-// depends on the trip.
-pub type Contents = load(Load) | tank | assembly(List<Item>)
+// depends on the trip, and a seat is only a place for passengers.
+pub type Contents = load(Load) | tank | seat | assembly(List<Item>)
 
-// `tank_loads` has the contents of every tank, by its name.
+// `tank_loads` has the contents of every tank, by its name. `cargo` includes the passengers.
 pub data Trip { name: Text, tank_loads: Map<Text, Load>, cargo: List<Item> }
 
 // The fittings are on board for every trip.
@@ -27,6 +27,7 @@ fn Trip.add_loads(self, items: [Item], edit loads: List<Load>) {
     match item.contents {
       :load(load) => loads.push(load)
       :tank => loads.push(@tank_loads.get(item.name) else panic("a trip fills every tank"))
+      :seat => {}
       :assembly(members) => @add_loads(members, edit loads)
     }
   }

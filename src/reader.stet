@@ -5,7 +5,7 @@ import ./measures
 import ./outline { Line, Mistake, Statement }
 import ./placement { Placement }
 import ./plans { Item, Plan, Trip }
-import ./statics { Load }
+import ./statics { Load, Position }
 import ./tanks { Tank }
 import ./vans
 
@@ -17,9 +17,9 @@ const item_keywords: List<Str> = ["assembly", "part", "sheet", "cable"]
 
 fn Scope.keywords(self) -> List<Str> {
   match self {
-    :file => item_keywords + ["tank", "van", "material", "trip"]
-    :fitting => item_keywords + ["tank"]
-    :trip => item_keywords + ["fill"]
+    :file => item_keywords + ["tank", "seat", "van", "material", "trip"]
+    :fitting => item_keywords + ["tank", "seat"]
+    :trip => item_keywords + ["fill", "passenger"]
     :cargo => item_keywords
   }
 }
@@ -30,7 +30,11 @@ table members_scope(assembly: Scope) -> Scope {
 }
 
 // The things that one line defines and others name.
-type Reader { materials: Materials, tanks: Map<Text, Tank> = Map() }
+type Reader {
+  materials: Materials,
+  tanks: Map<Text, Tank> = Map(),
+  seats: Map<Text, Position> = Map(),
+}
 
 pub fn read(text: Str) -> Plan {
   // A file with no trips mustn't pass for one whose trips are all within limits.
@@ -79,6 +83,7 @@ fn Reader.read_item(edit self, statement: Statement, outer: Placement, scope: Sc
     "sheet" => read_part(statement, outer, line => @materials.read_sheet(edit line))
     "cable" => read_part(statement, outer, line => @materials.read_cable(edit line))
     "tank" if scope is :file | :fitting => @read_tank(statement, outer)
+    "seat" if scope is :file | :fitting => @read_seat(statement, outer)
     else => fail statement.unknown(scope.keywords())
   }
 }
@@ -113,6 +118,16 @@ fn Reader.read_tank(edit self, statement: Statement, outer: Placement) -> Item {
   Item { name, contents: :tank }
 }
 
+fn Reader.read_seat(edit self, statement: Statement, outer: Placement) -> Item {
+  var line = statement.line()
+  name = line.expect_name()
+  if @seats.has(name) { fail statement.defined_twice(name) }
+  placed = placement.read(edit line, outer)
+  line.expect_end()
+  @seats[name] = placed.located(line)
+  Item { name, contents: :seat }
+}
+
 fn Reader.read_trip(edit self, statement: Statement) -> Trip {
   // A tank that's forgotten mustn't count as empty.
   claim if succeeds {
@@ -123,10 +138,11 @@ fn Reader.read_trip(edit self, statement: Statement) -> Trip {
   name = line.expect_name()
   line.expect_block()
 
-  var tank_loads = Map<Text, Load>(), cargo = List<Item>()
+  var tank_loads = Map<Text, Load>(), passengers = List<Item>(), cargo = List<Item>()
   for member in statement.block {
     match member.keyword {
       "fill" => @read_fill(member, edit tank_loads)
+      "passenger" => passengers.push(@read_passenger(member))
       else => cargo.push(@read_item(member, Placement {}, :trip))
     }
   }
@@ -135,6 +151,7 @@ fn Reader.read_trip(edit self, statement: Statement) -> Trip {
     if not tank_loads.has(tank) { fail line.mistake("this trip has no `fill` for \"{tank}\"") }
   }
 
+  cargo.push(Item { name: "Passengers", contents: :assembly(passengers) })
   Trip { name, tank_loads, cargo }
 }
 
@@ -144,4 +161,16 @@ fn Reader.read_fill(self, statement: Statement, edit tank_loads: Map<Text, Load>
   tank = @tanks.get(name) else fail line.mistake("there's no tank named \"{name}\"")
   if tank_loads.has(name) { fail line.mistake("this trip already fills \"{name}\"") }
   tank_loads[name] = tank.read_fill(edit line)
+}
+
+// A passenger takes the seat's position, but not its quantity.
+fn Reader.read_passenger(self, statement: Statement) -> Item {
+  var line = statement.line()
+  name = line.expect_name()
+  weight = measures.read_weight(edit line)
+  line.expect_word("in")
+  seat = line.expect_name()
+  line.expect_end()
+  position = @seats.get(seat) else fail line.mistake("there's no seat named \"{seat}\"")
+  Item { name, contents: :load(Placement { position, is_located: true }.load(weight, line)) }
 }

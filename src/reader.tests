@@ -129,3 +129,28 @@ test "a tank is a fitting, with a position and a name of its own" {
     .starts_with("1: this has no position")
   expect refusal([`trip "A" {`, `assembly "B" {`, tank, `}`, `}`]).starts_with("3: `tank` can't be")
 }
+
+test "a passenger counts once, at the seat" {
+  plan = plan_of([
+    `assembly "Rear seats" back 2 m qty 2 {`,
+    `  seat "Row" right 300 mm`,
+    `}`,
+    `trip "Two" {`,
+    `  passenger "Ann" 70 kg +- 5 kg in "Row"`,
+    `  passenger "Bo" 30 kg in "Row"`,
+    `}`,
+    `trip "Parked" {`,
+    `}`,
+  ])
+  expect plan.loads(0) == [estimated(65_000, 75_000, 2000, 300), exact(30_000, 2000, 300)]
+  expect plan.loads(1).is_empty()
+}
+
+test "a seat is a fitting, with a position and a name of its own" {
+  seat = `seat "Cab" back 1 m`
+  expect refusal([seat, seat]) == `2: there's already a seat named "Cab"`
+  expect refusal([`seat "Cab"`]).starts_with("1: this has no position")
+  expect refusal([`trip "A" {`, seat, `}`]).starts_with("2: `seat` can't be used here")
+  expect refusal([`trip "A" {`, `passenger "Ann" 70 kg in "Cab"`, `}`])
+    == `2: there's no seat named "Cab"`
+}
