@@ -88,6 +88,23 @@ pub fn Loading.is_within_limits(self) -> Bool {
   not Limit.all.any(limit => @may_break(limit))
 }
 
+// Returns how many more grams the van can take in the worst case, if they're well placed. That's
+// less than the total's margin if the axles would fill up first. Outside limits, there's none.
+pub fn Loading.remaining_payload(self) -> i128? {
+  claim (result is not none) == @is_within_limits()
+  claim if result is some(grams) {
+    0 <= grams <= @ratings.max_total - @loads.sum(load => load.weight.high)
+  }
+
+  if not @is_within_limits() { return none }
+
+  min(@margin(:max_total), @margin(:max_front) + @margin(:max_rear))
+}
+
+fn Loading.margin(self, limit: Limit) -> i128 {
+  (@compare(limit) else panic("every van has this limit")).margin
+}
+
 pub proof fn within_limits_is_safe_at_any_weights(loading: Loading, actual: [Int]) {
   require is_possible(actual, loading.loads)
 

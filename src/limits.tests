@@ -51,3 +51,11 @@ test "wheels off the ground are never within limits" {
   expect loaded([exact(1001, 0, 3000)], strong).broken() == [:min_left]
   expect loaded([exact(1001, 0, -3000)], strong).broken() == [:min_right]
 }
+
+test "the remaining payload allows for estimates, and for the axles" {
+  cargo = [estimated(100, 300, 2000)]
+  expect loaded(cargo).remaining_payload() == 1200
+  expect loaded(cargo, Ratings { ..ratings, max_total: 9000 }).remaining_payload() == 1700
+  expect loaded([exact(1500, 3000)]).remaining_payload() == 0
+  expect loaded([exact(601, 0)]).remaining_payload() is none
+}

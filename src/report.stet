@@ -3,6 +3,7 @@ import decimal
 import unicode
 import ./limits { Limit, Loading }
 import ./plans { Plan, Trip }
+import ./statics
 
 pub fn render(plan: Plan) -> Text {
   paragraphs = [summary(plan)] + plan.trips.flat_map(trip => trip_paragraphs(plan, trip))
@@ -17,7 +18,7 @@ fn summary(plan: Plan) -> Text {
 fn trip_paragraphs(plan: Plan, trip: Trip) -> List<Text> {
   loading = plan.loading(trip)
   verdict = if loading.is_within_limits() { "within limits" } else { "OUTSIDE LIMITS" }
-  ["== {trip.name}: {verdict} ==\n", margins_table(loading)]
+  ["== {trip.name}: {verdict} ==\n", margins_table(loading), overview(loading)]
 }
 
 table label(limit: Limit) -> Str {
@@ -57,5 +58,40 @@ fn margins_table(loading: Loading) -> Text {
 
   unicode.format_table(rows, [:left, :right, :right, :right, :right])
 }
+
+fn overview(loading: Loading) -> Text {
+  rows: List<List<Text>> = [
+    ["Remaining payload", payload(loading)],
+    ["Balance point", balance_point(loading)],
+    ["Side to side", sides(loading)],
+  ]
+  unicode.format_table(rows, [:left, :left])
+}
+
+fn payload(loading: Loading) -> Text {
+  grams = loading.remaining_payload() else return "none, until this trip is within limits"
+  "{kilograms(grams)} kg in the worst case"
+}
+
+fn balance_point(loading: Loading) -> Text {
+  point = statics.balance_point(loading.loads) else return "none, since nothing has any weight"
+  along = if point.back_mm < 0 { "ahead of" } else { "behind" }
+  side = if point.right_mm < 0 { "left" } else { "right" }
+  across = if point.right_mm == 0 { "on" } else { "{millimeters(point.right_mm)} {side} of" }
+  "{millimeters(point.back_mm)} {along} the front axle, {across} the center line"
+}
+
+fn sides(loading: Loading) -> Text {
+  Loading { chassis, loads, .. } = loading
+  left = kilograms(chassis.expected(:left, loads))
+  right = kilograms(chassis.expected(:right, loads))
+  difference = max(
+    chassis.worst(:left_minus_right, :highest, loads),
+    chassis.worst(:right_minus_left, :highest, loads),
+  )
+  "{left} kg left, {right} kg right, at worst {kilograms(difference)} kg apart"
+}
+
+fn millimeters(offset: i128) -> Text { "{offset.abs().text().with_commas()} mm" }
 
 fn kilograms(grams: i128) -> Text { decimal.text(grams, 3).with_commas() }

@@ -5,6 +5,8 @@
 pub const max_grams = 1_000_000_000_000
 pub const max_micrometers = 1_000_000_000
 
+const micrometers_per_mm = 1000
+
 pub type Grams = Int where 0 <= it <= max_grams
 
 // Both of these are in micrometers.
@@ -104,6 +106,36 @@ pub proof fn overhang_lightens_the_front(
   claim chassis.expected(:front, after) <= chassis.expected(:front, before)
   claim if extra.weight.expected * overhang >= chassis.wheelbase {
     chassis.expected(:front, after) < chassis.expected(:front, before)
+  }
+}
+
+pub data BalancePoint { back_mm: i128, right_mm: i128 }
+
+// Returns the center of the expected weights, or none if they add up to nothing.
+pub fn balance_point(loads: [Load]) -> BalancePoint? {
+  spec grams = loads.sum(load => load.weight.expected)
+  claim (result is none) == (grams == 0)
+
+  // The whole weight at this point has the loads' moments, to the nearest millimeter.
+  claim if result is some(point) {
+    -500 * grams
+        <= point.back_mm * 1000 * grams
+          - loads.sum(load => load.weight.expected * load.position.back)
+        <= 500 * grams
+      and -500 * grams
+        <= point.right_mm * 1000 * grams
+          - loads.sum(load => load.weight.expected * load.position.right)
+        <= 500 * grams
+  }
+
+  total = loads.sum(load => i128(load.weight.expected))
+  if total == 0 { return none }
+
+  back = loads.sum(load => i128(load.weight.expected) * load.position.back)
+  right = loads.sum(load => i128(load.weight.expected) * load.position.right)
+  BalancePoint {
+    back_mm: back.div_round(total * micrometers_per_mm, :half_up) else never,
+    right_mm: right.div_round(total * micrometers_per_mm, :half_up) else never,
   }
 }
 

@@ -1,0 +1,24 @@
+import ./limits { Ratings }
+import ./samples { chassis, estimated, exact }
+
+fn carrying(take loads: List<statics.Load>) -> Loading {
+  Loading { chassis, ratings: Ratings { max_total: 3500, max_front: 1800, max_rear: 2200 }, loads }
+}
+
+test "the overview gives the payload and the balance" {
+  expect overview(carrying([exact(1000, 0), estimated(800, 1200, 3000, -500)])) == """
+    Remaining payload  1.300 kg in the worst case
+    Balance point      1,500 mm behind the front axle, 250 mm left of the center line
+    Side to side       1.250 kg left, 0.750 kg right, at worst 0.600 kg apart
+
+    """
+  expect payload(carrying([exact(1801, 0)])) == "none, until this trip is within limits"
+}
+
+test "the balance point is worded for where it is" {
+  expect balance_point(carrying([exact(5, -20, 7)]))
+    == "20 mm ahead of the front axle, 7 mm right of the center line"
+  expect balance_point(carrying([exact(5, 20)]))
+    == "20 mm behind the front axle, on the center line"
+  expect balance_point(carrying([exact(0, 20)])) == "none, since nothing has any weight"
+}
