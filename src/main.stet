@@ -2,6 +2,7 @@
 import cli
 import io
 import system
+import ./contributors { Count, Detail }
 import ./reader
 import ./report
 
@@ -9,6 +10,8 @@ import ./report
 // Exits with 0 if every trip is within limits, 1 if any isn't, or 2 if the file is refused.
 data Options {
   file: cli.FileOrDash,  // the van file, or - for standard input
+  top: Count = 5,        // name the N heaviest items at each level
+  depth: Count = 1,      // list N levels of nested assemblies
 }
 
 Options is cli.Cli { file as "FILE" }
@@ -39,7 +42,7 @@ fn main() -> u8 {
     return complain(:bad_input, "{place}: {mistake.message}")
   }
 
-  output = report.render(plan)
+  output = report.render(plan, Detail { top: options.top, depth: options.depth })
   io.with_stdout(add => add(output)) catch e {
     return complain(:output_lost, "the report is incomplete: {e}")
   }

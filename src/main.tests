@@ -47,6 +47,29 @@ test "the report shows an axle that would leave the ground" with scenarios {
   })
 }
 
+test "--top and --depth choose the contributors that are listed" with scenarios {
+  lines = [
+    `assembly "Rack" back 5 m right 500 mm {`,
+    `  part "Frame" 10 kg`,
+    `  part "Bike" 15 kg qty 2`,
+    `}`,
+    `part "Mat" 2 kg back 1 m`,
+    `trip "Bare" {`,
+    `}`,
+  ]
+  with_van(lines, () => {
+    expect run_command("van --top 1 --depth 2").stdout.ends_with("""
+      Heaviest (kg)  Weight    Front    Rear    Left   Right
+      Rack           40.000  -10.000  50.000  10.000  30.000
+        Bike         30.000   -7.500  37.500   7.500  22.500
+        (1 more)     10.000   -2.500  12.500   2.500   7.500
+      (1 more)        2.000    1.500   0.500   1.000   1.000
+
+      """)
+    expect run_command("van --top 0").exit_code == 2
+  })
+}
+
 fn refused(message: Str) -> CommandResult {
   CommandResult { exit_code: 2, stderr: "camper-weight: {message}\n" }
 }

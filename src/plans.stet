@@ -15,26 +15,27 @@ pub data Trip { name: Text, tank_loads: Map<Text, Load>, cargo: List<Item> }
 // The fittings are on board for every trip.
 pub data Plan { van: Van, fittings: List<Item>, trips: List<Trip> }
 
-// Returns what `items` weigh on this trip, and where.
-pub fn Trip.loads_of(self, items: [Item]) -> List<Load> {
+// Returns what an item weighs on this trip, and where.
+pub fn Trip.loads_of(self, item: Item) -> List<Load> {
   var loads = List<Load>()
-  @add_loads(items, edit loads)
+  @add_loads(item, edit loads)
   loads
 }
 
-fn Trip.add_loads(self, items: [Item], edit loads: List<Load>) {
-  for item in items {
-    match item.contents {
-      :load(load) => loads.push(load)
-      :tank => loads.push(@tank_loads.get(item.name) else panic("a trip fills every tank"))
-      :seat => {}
-      :assembly(members) => @add_loads(members, edit loads)
-    }
+fn Trip.add_loads(self, item: Item, edit loads: List<Load>) {
+  match item.contents {
+    :load(load) => loads.push(load)
+    :tank => loads.push(@tank_loads.get(item.name) else panic("a trip fills every tank"))
+    :seat => {}
+    :assembly(members) => for member in members { @add_loads(member, edit loads) }
   }
 }
 
+// Everything that a trip adds to the empty van.
+pub fn Plan.on_board(self, trip: Trip) -> List<Item> { @fittings + trip.cargo }
+
 pub fn Plan.loading(self, trip: Trip) -> Loading {
-  loads = @van.empty + trip.loads_of(@fittings) + trip.loads_of(trip.cargo)
+  loads = @van.empty + @on_board(trip).flat_map(item => trip.loads_of(item))
   Loading { chassis: @van.chassis, ratings: @van.ratings, loads }
 }
 

@@ -1,12 +1,13 @@
 // Writes the report. Weights are in kilograms with three decimal places, so every gram shows.
 import decimal
 import unicode
+import ./contributors { Contributor, Detail }
 import ./limits { Limit, Loading }
 import ./plans { Plan, Trip }
-import ./statics
+import ./statics { Chassis, Gauge }
 
-pub fn render(plan: Plan) -> Text {
-  paragraphs = [summary(plan)] + plan.trips.flat_map(trip => trip_paragraphs(plan, trip))
+pub fn render(plan: Plan, detail: Detail) -> Text {
+  paragraphs = [summary(plan)] + plan.trips.flat_map(trip => trip_paragraphs(plan, trip, detail))
   paragraphs.join("\n")
 }
 
@@ -15,10 +16,16 @@ fn summary(plan: Plan) -> Text {
   "{plan.van.name}: {passed} of {plan.trips.size.with_noun("trip")} within limits\n"
 }
 
-fn trip_paragraphs(plan: Plan, trip: Trip) -> List<Text> {
+fn trip_paragraphs(plan: Plan, trip: Trip, detail: Detail) -> List<Text> {
   loading = plan.loading(trip)
   verdict = if loading.is_within_limits() { "within limits" } else { "OUTSIDE LIMITS" }
-  ["== {trip.name}: {verdict} ==\n", margins_table(loading), overview(loading)]
+  ranked = contributors.rank(trip, plan.on_board(trip), detail)
+  [
+    "== {trip.name}: {verdict} ==\n",
+    margins_table(loading),
+    overview(loading),
+    contributors_table(loading.chassis, ranked),
+  ]
 }
 
 table label(limit: Limit) -> Str {
@@ -90,6 +97,31 @@ fn sides(loading: Loading) -> Text {
     chassis.worst(:right_minus_left, :highest, loads),
   )
   "{left} kg left, {right} kg right, at worst {kilograms(difference)} kg apart"
+}
+
+fn contributors_table(chassis: Chassis, ranked: [Contributor]) -> Text {
+  if ranked.is_empty() { return "Nothing is added to the empty van.\n" }
+
+  var rows: List<List<Text>> = [["Heaviest (kg)", "Weight", "Front", "Rear", "Left", "Right"]]
+  add_contributors(chassis, ranked, "", edit rows)
+  unicode.format_table(rows, [:left, :right, :right, :right, :right, :right])
+}
+
+fn add_contributors(
+  chassis: Chassis,
+  ranked: [Contributor],
+  indent: Str,
+  edit rows: List<List<Text>>,
+) {
+  for contributor in ranked {
+    var row: List<Text> = ["{indent}{contributor.name}"]
+    for gauge in [Gauge.total, :front, :rear, :left, :right] {
+      row.push(kilograms(chassis.expected(gauge, contributor.loads)))
+    }
+
+    rows.push(row)
+    add_contributors(chassis, contributor.members, "{indent}  ", edit rows)
+  }
 }
 
 fn millimeters(offset: i128) -> Text { "{offset.abs().text().with_commas()} mm" }

@@ -20,8 +20,9 @@ expect_text() {
 
 examples=$(dirname "$0")/../examples
 
-expect_exit 0 "$PROGRAM" "$examples/panel-van.van"
+expect_exit 1 "$PROGRAM" "$examples/panel-van.van"
 expect_text out '== Weekend for two: within limits =='
+expect_text out '== Summer with bikes: OUTSIDE LIMITS =='
 
 expect_exit 2 "$PROGRAM" missing
 expect_text err 'no such file or folder'
