@@ -1,4 +1,5 @@
 // These tests run the real main on a simulated machine.
+import tasks
 import server/scenarios { CommandResult, run_command, start_command, write_file }
 import ./samples { van_block }
 
@@ -92,5 +93,17 @@ test "a reader that goes away ends the tool with 141" with scenarios {
     process = start_command("van")
     process.close_output()
     expect process.wait_for_exit(1m) == 141
+  })
+}
+
+const example: [u8] = embed "../examples/panel-van.van"
+
+test "a damaged file is refused or reported, with no panic or hang" (position: u16, new_byte: u8?) {
+  var input = copy example
+  index = Int(position) % input.size
+  if new_byte is some(byte) { input[index] = byte } else { input.truncate(index) }
+  _ = tasks.isolated(limits: tasks.Limits { cpu: :total(5s), memory: 1 << 28 }, () => {
+    plan = reader.read(input.utf8_lossy()) catch _ { return 0 }
+    report.render(plan, Detail { top: 3, depth: 3 }).size
   })
 }

@@ -1,0 +1,40 @@
+#!/bin/sh
+# Runs the built program, $PROGRAM, on a very long file and on the deepest one that it allows.
+set -eu
+
+van() {
+  cat <<END
+van "Large" {
+  wheelbase 4 m
+  track 2 m
+  empty-front 1200 kg
+  empty-rear 800 kg
+  max-front 1800 kg
+  max-rear 2200 kg
+  max-total 3500 kg
+}
+END
+}
+
+{
+  van
+  awk 'BEGIN {
+    for (i = 0; i < 200000; i++) printf "part \"Screw %d\" 2 g +- 1 g back 1 m\n", i
+    for (i = 0; i < 20; i++) printf "trip \"Trip %d\" {\n}\n", i
+  }'
+} > long.van
+"$PROGRAM" long.van > out
+grep -q '^Large: 20 of 20 trips within limits$' out
+grep -Eq '^Front axle +1,500.000 +1,650.000 +1,800.000 +150.000$' out
+
+{
+  van
+  awk 'BEGIN {
+    for (i = 0; i < 999; i++) print "assembly \"Box\" back 1 mm {"
+    print "part \"Core\" 4 kg back 1 mm"
+    for (i = 0; i < 999; i++) print "}"
+    print "trip \"Trip\" {\n}"
+  }'
+} > deep.van
+"$PROGRAM" deep.van --depth 1000 > out
+grep -Eq '^ +Core +4.000 +3.000 +1.000 ' out
