@@ -94,8 +94,10 @@ fn parse_block(lines: [Str], edit next: Size, opened: Int?) -> List<Statement> {
 }
 
 pub fn parse(text: Str) -> List<Statement> {
+  // Editors show a lone CR as a line break, so a comment mustn't hide what comes after one.
+  normalized = text.trim_prefix("\u{feff}").replace("\r\n", "\n").replace("\r", "\n")
   var next: Size = 0
-  parse_block(text.trim_prefix("\u{feff}").lines(), edit next, none) catch TooDeep(_) {
+  parse_block(normalized.lines(), edit next, none) catch TooDeep(_) {
     fail Mistake { line: next, message: "blocks are nested too deeply" }
   }
 }

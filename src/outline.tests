@@ -6,6 +6,11 @@ test "blocks nest, and comments and blank lines are skipped" {
   expect outer.block[0].block[0].line_number == 5
 }
 
+test "a comment ends at any kind of line break" {
+  statements = parse("# Note{each("\n", "\r\n", "\r")}part")
+  expect statements.map(statement => statement.line_number) == [2]
+}
+
 test "units and tolerances need no spaces" {
   spaced = tokenize("8.2 kg/m2 +- 5 %", 1)
   expect spaced == [:number("8.2"), :word("kg/m2"), :word("+-"), :number("5"), :word("%")]
