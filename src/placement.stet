@@ -2,7 +2,7 @@
 import ./estimates { Formula }
 import ./measures
 import ./outline { Line }
-import ./statics { Load, Offset, Position }
+import ./statics { Load, Offset, Position, max_micrometers }
 
 pub type Quantity = Int where it >= 0
 
@@ -23,10 +23,17 @@ table OutOfRange | message: Str {
 }
 
 fn Placement.nest(self, inner: Relative) -> Placement {
+  spec exact_back = @position.back + (inner.back else 0)
+  spec exact_right = @position.right + (inner.right else 0)
+  spec copies = @quantity * (inner.quantity else 1)
+  claim succeeds
+    == (-max_micrometers <= exact_back <= max_micrometers
+      and -max_micrometers <= exact_right <= max_micrometers
+      and copies <= Int.max_value())
   claim if succeeds {
-    result.position.back == @position.back + (inner.back else 0)
-      and result.position.right == @position.right + (inner.right else 0)
-      and result.quantity == @quantity * (inner.quantity else 1)
+    result.position.back == exact_back
+      and result.position.right == exact_right
+      and result.quantity == copies
   }
 
   back = moved(@position.back, inner.back else 0) else fail OutOfRange.too_far
