@@ -13,3 +13,16 @@
 5. Everything on board is counted as many times as its quantities say, at the place where it sits.
 6. Rounding a calculated weight never narrows its estimate.
 7. A mistake in the file is refused, with its line. It never becomes a lighter van.
+
+## Other rules that a user would notice
+- Each line is rounded to whole grams once, after its quantities: the low end down, the high end up, and the expected weight to the nearest. So a calculated weight can be a gram wide with no tolerance, and rule 4 is about these rounded estimates.
+- The expected value of `A to B` is its middle. A tolerance on a percentage is in points, so `50% +- 10%` is 40% to 60%. `±` can stand for `+-`.
+- A load that's exactly at its limit is within it. Worst cases are rounded toward the limit, and each limit has its own, so they needn't add up.
+- The front and the left are rounded to the nearest gram, and the rear and the right take the rest. Each contributor's row is rounded by itself, so only the Weight column is sure to add up downward.
+- Minimums of 0 are only listed when they're broken. Sides are judged as a whole, with one track for both axles, and single wheels aren't judged.
+- Contributors are ranked by expected weight, with ties in the file's order, and fittings before cargo. A tank's contents count toward its assembly, and passengers are one entry of their own. The empty van, and things with no weight, aren't listed.
+- Every thing needs a `back` or a `forward`, on its own line or on an assembly that it's in. With no `left` or `right`, it's on the center line.
+- A tank's capacity and level are those of each copy. A seat can take any number of passengers, and each counts once, whatever the seat's quantity, even 0.
+- Tanks and seats can't be defined in a trip. The names of materials, tanks, seats and trips are unique within their kind, and have to match exactly. A name can be used above the line that defines it.
+- Only the first mistake is reported, and then there's no report. A number with a comma or a sign, or one that's finer than a milligram, a micrometer, a milliliter or 0.01%, is a mistake. Limits are in whole grams.
+- So that the arithmetic and the stack can't overflow, a position is within 1,000 m of the front axle, a line weighs at most a million tonnes, and blocks nest at most 999 deep.
