@@ -85,7 +85,7 @@ For any list of weights and positions:
 On the way to that list:
 - Multiplying out a calculated weight and rounding it to grams never narrows its estimate.
 - Each level of nesting adds its offset and multiplies its quantity exactly.
-- A file is only accepted if it has a trip, and a trip only if it fills every tank.
+- A file is only accepted if it has a trip, and a trip only if it fills every tank that was found. Finding the tanks is only tested.
 
 ## What's only tested
 
