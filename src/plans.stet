@@ -1,6 +1,6 @@
 // A conversion, and the trips that it has to be fit for.
 import ./limits { Loading }
-import ./statics { Load }
+import ./statics { Load, is_possible }
 import ./vans { Van }
 
 pub data Item { name: Text, contents: Contents }
@@ -15,14 +15,28 @@ pub data Trip { name: Text, tank_loads: Map<Text, Load>, cargo: List<Item> }
 // The fittings are on board for every trip.
 pub data Plan { van: Van, fittings: List<Item>, trips: List<Trip> }
 
+// One load for each part, passenger and filled tank in `item`, however deeply it's nested.
+pub spec fn Trip.loads_within(self, item: Item) -> [Load] {
+  match item.contents {
+    :load(load) => [load]
+    :tank => if @tank_loads.get(item.name) is some(load) { [load] } else { [] }
+    :seat => []
+    :assembly(members) => members.flat_map(member => @loads_within(member))
+  }
+}
+
 // Returns what an item weighs on this trip, and where.
 pub fn Trip.loads_of(self, item: Item) -> List<Load> {
+  claim result == @loads_within(item)
+
   var loads = List<Load>()
   @add_loads(item, edit loads)
   loads
 }
 
 fn Trip.add_loads(self, item: Item, edit loads: List<Load>) {
+  claim loads == old loads + @loads_within(item)
+
   match item.contents {
     :load(load) => loads.push(load)
     :tank => loads.push(@tank_loads.get(item.name) else panic("a trip fills every tank"))
@@ -35,8 +49,33 @@ fn Trip.add_loads(self, item: Item, edit loads: List<Load>) {
 pub fn Plan.on_board(self, trip: Trip) -> List<Item> { @fittings + trip.cargo }
 
 pub fn Plan.loading(self, trip: Trip) -> Loading {
+  claim result.chassis == @van.chassis and result.ratings == @van.ratings
+
+  // The empty van, the fittings and this trip's cargo each count once, and nothing else does.
+  claim result.loads
+    == @van.empty
+      + @fittings.flat_map(item => trip.loads_within(item))
+      + trip.cargo.flat_map(item => trip.loads_within(item))
+
   loads = @van.empty + @on_board(trip).flat_map(item => trip.loads_of(item))
   Loading { chassis: @van.chassis, ratings: @van.ratings, loads }
 }
 
-pub fn Plan.is_within_limits(self) -> Bool { @trips.all(trip => @loading(trip).is_within_limits()) }
+pub fn Plan.is_within_limits(self) -> Bool {
+  claim result == every trip in @trips { @loading(trip).is_within_limits() }
+
+  @trips.all(trip => @loading(trip).is_within_limits())
+}
+
+pub proof fn within_limits_is_safe_on_every_trip(plan: Plan, index: Size, actual: [Int]) {
+  require index < plan.trips.size
+
+  spec trip = plan.trips[index]
+  claim if plan.is_within_limits() returns true and plan.loading(trip) returns loading {
+    if is_possible(actual, loading.loads) { loading.is_safe(actual) }
+  }
+
+  if plan.loading(trip) returns loading and is_possible(actual, loading.loads) {
+    limits.within_limits_is_safe_at_any_weights(loading, actual)
+  }
+}
