@@ -30,6 +30,16 @@ fn complain(outcome: Outcome, message: Str) -> u8 {
 }
 
 fn main() -> u8 {
+  // Given a valid command line, 0 and 1 are only ever the verdict on the plan that was read. These
+  // claims spell out the codes, so that they don't share a slip in the table.
+  claim if result <= 1 and cli.read never failed {
+    any reader.read(_) returned plan { (result == 0) == plan.is_within_limits() }
+  }
+
+  claim if reader.read failed _ { result == 2 and io.with_stdout never called }
+  claim if io.with_stdout returned _ { result <= 1 }
+  claim if io.with_stdout failed _ { result == 3 }
+
   options = cli.read<Options>(program) catch e { return cli.report(e) }
   source = options.file.text()
   bytes = io.reader_or_stdin(options.file.path()).read_all() catch e {
