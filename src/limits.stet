@@ -41,6 +41,17 @@ pub data Loading { chassis: Chassis, ratings: Ratings, loads: List<Load> }
 pub data Comparison { expected: i128, worst: i128, bound: Grams, margin: i128 }
 
 pub fn Loading.compare(self, limit: Limit) -> Comparison? {
+  claim never panics
+  claim (result is none) == (@ratings.bound(limit) is none)
+
+  // The margin is the most that the limit could be tightened by, and still be kept.
+  claim if result is some(comparison) {
+    @ratings.bound(limit) == comparison.bound
+      and not @breaks_if_tightened(limit, comparison.margin)
+      and @breaks_if_tightened(limit, comparison.margin + 1)
+      and comparison.worst == tightened(limit, comparison.bound, comparison.margin)
+  }
+
   bound = try @ratings.bound(limit)
   worst = @chassis.worst(limit.gauge, limit.extreme, @loads)
   margin = if limit.extreme is :highest { bound - worst } else { worst - bound }
@@ -56,6 +67,16 @@ pub fn Loading.may_break(self, limit: Limit) -> Bool {
 pub spec fn Loading.breaks(self, limit: Limit, actual: [Int]) -> Bool {
   @ratings.bound(limit) is some(bound)
     and @chassis.goes_beyond(limit.gauge, limit.extreme, bound, actual, @loads)
+}
+
+pub spec fn tightened(limit: Limit, bound: Int, grams: Int) -> Int {
+  if limit.extreme is :highest { bound - grams } else { bound + grams }
+}
+
+pub spec fn Loading.breaks_if_tightened(self, limit: Limit, grams: Int) -> Bool {
+  bound = @ratings.bound(limit) else return false
+  tighter = tightened(limit, bound, grams)
+  @chassis.goes_beyond(limit.gauge, limit.extreme, tighter, @worst_weights(limit), @loads)
 }
 
 pub spec fn Loading.worst_weights(self, limit: Limit) -> [Int] {
@@ -102,6 +123,10 @@ pub fn Loading.remaining_payload(self) -> i128? {
 }
 
 fn Loading.margin(self, limit: Limit) -> i128 {
+  proved require @ratings.bound(limit) is not none
+
+  claim never panics
+
   (@compare(limit) else panic("every van has this limit")).margin
 }
 
@@ -135,4 +160,70 @@ pub proof fn outside_limits_is_unsafe_at_some_weights(loading: Loading) {
 
 proof fn safe_means_no_limit_is_broken(loading: Loading, actual: [Int]) {
   claim loading.is_safe(actual) == every limit: Limit { not loading.breaks(limit, actual) }
+}
+
+// Says whether this is `before` with `extra` on board as well.
+spec fn Loading.adds(self, extra: [Load], before: Loading) -> Bool {
+  @chassis == before.chassis and @ratings == before.ratings and @loads == before.loads + extra
+}
+
+// The whole payload can be put on board, by filling the front axle's margin and then the rear's.
+pub proof fn the_payload_fits(before: Loading, front: Load, rear: Load, after: Loading) {
+  require before.is_within_limits(), after.adds([front, rear], before)
+
+  spec payload = before.remaining_payload() else 0
+  spec on_front = min(payload, before.margin(:max_front))
+  claim 0 <= on_front <= payload
+  claim if front.is_centered(on_front, 0)
+      and rear.is_centered(payload - on_front, before.chassis.wheelbase) {
+    after.is_within_limits()
+  }
+
+  if front.is_centered(on_front, 0)
+      and rear.is_centered(payload - on_front, before.chassis.wheelbase) {
+    prove every limit: Limit { not after.breaks(limit, after.worst_weights(limit)) } by {
+      prove not before.may_break(limit)
+      margins_can_be_used(before, limit, front, rear, after)
+    }
+  }
+}
+
+// However it's spread out, no more than that fits, apart from the one gram that can be lost by
+// rounding both axles' margins down.
+pub proof fn no_more_than_the_payload_fits(before: Loading, extra: [Load], after: Loading) {
+  require after.adds(extra, before), after.is_within_limits()
+
+  claim if before.remaining_payload() is some(payload) {
+    extra.sum(load => load.weight.high) <= payload + 1
+  }
+
+  statics.weight_anywhere(before.chassis, before.loads, extra, after.loads)
+  prove not after.may_break(:max_total)
+  prove not after.may_break(:max_front)
+  prove not after.may_break(:max_rear)
+}
+
+proof fn margins_can_be_used(
+  before: Loading,
+  limit: Limit,
+  front: Load,
+  rear: Load,
+  after: Loading,
+) {
+  require not before.may_break(limit), after.adds([front, rear], before)
+  require front.is_centered(front.weight.high, 0)
+  require rear.is_centered(rear.weight.high, before.chassis.wheelbase)
+  require front.weight.high <= before.margin(:max_front)
+  require rear.weight.high <= before.margin(:max_rear)
+  require front.weight.high + rear.weight.high <= before.margin(:max_total)
+
+  claim not after.may_break(limit)
+
+  statics.weight_on_the_axles(
+    before.chassis, limit.gauge, limit.extreme, before.loads, front, rear, after.loads,
+  )
+  if before.compare(limit) is some(was) and after.compare(limit) is some(now) {
+    prove was.margin >= 0
+    prove now.margin >= 0 by { cases limit }
+  }
 }

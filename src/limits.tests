@@ -59,3 +59,10 @@ test "the remaining payload allows for estimates, and for the axles" {
   expect loaded([exact(1500, 3000)]).remaining_payload() == 0
   expect loaded([exact(601, 0)]).remaining_payload() is none
 }
+
+test "rounding both axles' margins down can leave room for one more gram" {
+  roomy = Ratings { ..ratings, max_total: 9000 }
+  cargo: List<Load> = [exact(599, 0), exact(1399, 4000), exact(1, 2000)]
+  expect loaded(cargo, roomy).remaining_payload() == 0
+  expect loaded(cargo + [exact(1, 2000)], roomy).is_within_limits()
+}

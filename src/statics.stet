@@ -1,5 +1,6 @@
 // How weights at known positions bear on the wheels. The van is a rigid body at rest on level
 // ground. Moments are added up exactly, and only the final reading is rounded to grams.
+part proofs/statics
 
 // These two are far beyond any vehicle. They're only here so that any sum of moments fits an i128.
 pub const max_grams = 1_000_000_000_000
@@ -26,6 +27,9 @@ pub data Chassis { wheelbase: Span, track: Span }
 pub type Gauge = total | front | rear | left | right | left_minus_right | right_minus_left
 
 type Lever = Int where -3 * max_micrometers <= it <= 3 * max_micrometers
+
+// The longest list of the heaviest loads on the longest levers stays far inside an i128.
+pub spec fn has_headroom(reading: Int) -> Bool { -(1 << 120) <= reading <= 1 << 120 }
 
 // A gram at `position` adds `lever / divisor` grams to a gauge.
 fn Chassis.lever(self, gauge: Gauge, position: Position) -> Lever {
@@ -54,17 +58,28 @@ fn Chassis.divisor(self, gauge: Gauge) -> Int {
 // Returns a gauge's exact reading at the expected weights, times its divisor.
 fn Chassis.expected_moment(self, gauge: Gauge, loads: [Load]) -> i128 {
   claim result == loads.sum(load => load.weight.expected * @lever(gauge, load.position))
+  claim has_headroom(result)
 
+  proof sum_bounds(
+    loads,
+    load => load.weight.expected * @lever(gauge, load.position),
+    -(1 << 72),
+    1 << 72,
+  )
   loads.sum(load => i128(load.weight.expected) * @lever(gauge, load.position))
 }
 
 fn Chassis.nearest_grams(self, gauge: Gauge, loads: [Load]) -> i128 {
+  claim has_headroom(result)
+
   @expected_moment(gauge, loads).div_round(@divisor(gauge), :half_up) else never
 }
 
 // Returns a gauge's reading in whole grams, with every load at its expected weight. Only the front
 // and the left are rounded. Their opposites take the rest, so that each pair adds up to the total.
 pub fn Chassis.expected(self, gauge: Gauge, loads: [Load]) -> i128 {
+  claim never panics
+
   total = @expected_moment(:total, loads)
   match gauge {
     :total => total
@@ -168,7 +183,14 @@ pub spec fn Chassis.worst_weights(self, gauge: Gauge, extreme: Extreme, loads: [
 
 fn Chassis.extreme_moment(self, gauge: Gauge, extreme: Extreme, loads: [Load]) -> i128 {
   claim result == @actual_moment(gauge, @worst_weights(gauge, extreme, loads), loads)
+  claim has_headroom(result)
 
+  proof sum_bounds(
+    loads,
+    load => @worst_end(gauge, extreme, load) * @lever(gauge, load.position),
+    -(1 << 72),
+    1 << 72,
+  )
   loads.sum(load => i128(@worst_end(gauge, extreme, load)) * @lever(gauge, load.position))
 }
 
@@ -189,6 +211,8 @@ pub spec fn Chassis.goes_beyond(
 
 // Returns the lowest or highest reading that the estimates allow, rounded outward to whole grams.
 pub fn Chassis.worst(self, gauge: Gauge, extreme: Extreme, loads: [Load]) -> i128 {
+  claim has_headroom(result)
+
   // It's beyond a whole number of grams just when the exact reading at the worst weights is.
   claim every grams: Int {
     @goes_beyond(gauge, extreme, grams, @worst_weights(gauge, extreme, loads), loads)
@@ -206,4 +230,9 @@ pub proof fn nothing_is_worse(chassis: Chassis, gauge: Gauge, actual: [Int], loa
   claim chassis.actual_moment(gauge, chassis.worst_weights(gauge, :lowest, loads), loads)
     <= chassis.actual_moment(gauge, actual, loads)
     <= chassis.actual_moment(gauge, chassis.worst_weights(gauge, :highest, loads), loads)
+}
+
+// Says whether this weighs exactly `grams`, and is on the center line at `back`.
+pub spec fn Load.is_centered(self, grams: Int, back: Int) -> Bool {
+  @weight.low == grams and @weight.high == grams and @position.back == back and @position.right == 0
 }
