@@ -1,7 +1,7 @@
 // Reads numbers with units, such as `12 mm`, and estimates, such as `21 kg +- 5%`.
 import decimal
 import ./estimates { Estimate, Formula }
-import ./outline { Line }
+import ./outline { Line, Token }
 
 // Each is read as a whole number of the base unit that's beside it.
 pub type Dimension =
@@ -35,7 +35,27 @@ table Unit  | symbol: Str | dimension: Dimension | places: Int {
 
 type BaseUnits = Int where it >= 0
 
+spec fn is_word_at(tokens: [Token], at: Int, word: Str) -> Bool {
+  tokens.get(at) is some(:word(found)) and found == word
+}
+
+// The measure that's written as a number at `tokens[at]` and a unit after it, in base units.
+spec fn measure_at(tokens: [Token], at: Int) -> Int? {
+  some(:number(digits)) = tokens.get(at) else return none
+  unit = try Unit.all.first_where(each => is_word_at(tokens, at + 1, each.symbol))
+  decimal.read(digits, unit.places)
+}
+
 fn read_measure(edit line: Line, dimensions: [Dimension]) -> (Dimension, BaseUnits) {
+  spec written = (old line).rest
+  claim if succeeds {
+    written.size >= 2 and line.rest == written[2..] and measure_at(written, 0) == result.1
+  }
+
+  claim if succeeds {
+    dimensions.has(result.0) and (result.0 is :fraction) == is_word_at(written, 1, "%")
+  }
+
   digits = line.eat_number() else fail line.expected("a number in {symbols(dimensions)}")
   if digits.has('-') or decimal.split(digits) is none {
     fail line.mistake("expected a number such as 1200 or 12.5, but found `{digits}`")
@@ -65,8 +85,32 @@ pub fn read_exact(edit line: Line, dimension: Dimension) -> BaseUnits {
   read_measure(edit line, [dimension]).1
 }
 
+// Says whether `estimate` is the one that `written` begins with.
+spec fn is_read_as(written: [Token], estimate: Estimate) -> Bool {
+  Estimate { low, expected, high } = estimate
+  first = measure_at(written, 0) else return false
+
+  // A range keeps both ends, and its middle is rounded down.
+  if is_word_at(written, 2, "to") {
+    second = measure_at(written, 3) else return false
+    return low == first and high == second and 0 <= low + high - 2 * expected <= 1
+  }
+
+  spread = high - first
+  if expected != first or low != first - spread { return false }
+  if not is_word_at(written, 2, "+-") { return spread == 0 }
+
+  tolerance = measure_at(written, 3) else return false
+  if is_word_at(written, 1, "%") or not is_word_at(written, 4, "%") { return spread == tolerance }
+
+  // A percentage is rounded up, by less than a base unit.
+  (spread - 1) * 10_000 < first * tolerance <= spread * 10_000
+}
+
 // Reads `A`, `A to B`, `A +- B` or `A +- N%`, in any one of `dimensions`.
 pub fn read_estimate(edit line: Line, dimensions: [Dimension]) -> (Dimension, Estimate) {
+  claim if succeeds { is_read_as((old line).rest, result.1) }
+
   (dimension, first) = read_measure(edit line, dimensions)
   if line.eat("to") {
     high = read_exact(edit line, dimension)

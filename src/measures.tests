@@ -44,3 +44,16 @@ test "a number that could be misread is refused" {
     expect refusal("{digits} kg") == "expected a number such as 1200 or 12.5, but found `{digits}`"
   }
 }
+
+type Percent = Int where 0 <= it <= 100
+
+// The claims only cover what's accepted.
+test "every estimate that makes sense is accepted" (a: u32, b: u32, percent: Percent) {
+  small = i128(min(a, b))
+  large = i128(max(a, b))
+  expect read("{small} g to {large} g") == (small * 1000, (small + large) * 500, large * 1000)
+  expect read("{large} g +- {small} g")
+    == ((large - small) * 1000, large * 1000, (large + small) * 1000)
+  expect read("{large} g +- {percent}%")
+    == (large * 10 * (100 - percent), large * 1000, large * 10 * (100 + percent))
+}

@@ -5,10 +5,10 @@ import scan
 pub data Mistake { line: Int?, message: Text }
 
 // A name is in quotes. A word is a keyword, a unit or a sign.
-type Token = name(Text) | number(Text) | word(Text)
+pub type Token = name(Text) | number(Text) | word(Text)
 
 // The part of a line that hasn't been read yet.
-pub type Line { pub readonly number: Int, rest: [Token] }
+pub type Line { pub readonly number: Int, pub readonly rest: [Token] }
 
 // A block's opening brace stays among the tokens, so that a reader can't overlook the block.
 pub type Statement {
