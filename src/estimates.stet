@@ -57,17 +57,32 @@ spec fn Formula.exact(self, copies: Int, count: Int, end: fn(Estimate) -> Int) -
   @exact(copies, count - 1, end) * end(@factors[count - 1])
 }
 
+// Each end of the exact product moves outward by less than a gram, and its expected value moves to
+// the nearest gram.
+pub spec fn Formula.rounds_to(self, weight: Weight, copies: Int) -> Bool {
+  low = @exact(copies, @factors.size, factor => factor.low)
+  expected = @exact(copies, @factors.size, factor => factor.expected)
+  high = @exact(copies, @factors.size, factor => factor.high)
+  weight.low * @per_gram <= low < (weight.low + 1) * @per_gram
+    and (weight.high - 1) * @per_gram < high <= weight.high * @per_gram
+    and -@per_gram <= 2 * (weight.expected * @per_gram - expected) <= @per_gram
+}
+
 // Returns the weight of all the copies, or none if that's too large. Rounding comes last, so 1,000
 // screws of 0.4 g weigh 400 g.
 pub fn Formula.weight(self, copies: Amount) -> Weight? {
-  claim if result is some(weight) {
-    weight.low * @per_gram <= @exact(copies, @factors.size, factor => factor.low)
-      and weight.high * @per_gram >= @exact(copies, @factors.size, factor => factor.high)
+  claim if result is some(weight) { @rounds_to(weight, copies) }
+  claim if result is none {
+    @exact(copies, @factors.size, factor => factor.high) > max_grams * @per_gram
+      or any count in 1..=@factors.size {
+        @exact(copies, count, factor => factor.high) > i128.max_value()
+      }
   }
 
   var product = Estimate.exactly(copies)
   for done, factor in @factors {
     invariant product.low == @exact(copies, done, each => each.low)
+    invariant product.expected == @exact(copies, done, each => each.expected)
     invariant product.high == @exact(copies, done, each => each.high)
 
     product = try product.times(factor)

@@ -34,6 +34,7 @@ fn Placement.nest(self, inner: Relative) -> Placement {
     result.position.back == exact_back
       and result.position.right == exact_right
       and result.quantity == copies
+      and result.is_located == (@is_located or inner.back is not none)
   }
 
   back = moved(@position.back, inner.back else 0) else fail OutOfRange.too_far
@@ -96,6 +97,10 @@ pub fn Placement.located(self, line: Line) -> Position {
 
 // Returns the load of all the copies of a thing, given what one weighs.
 pub fn Placement.load(self, one_copy: Formula, line: Line) -> Load {
+  claim if succeeds {
+    @is_located and result.position == @position and one_copy.rounds_to(result.weight, @quantity)
+  }
+
   weight =
     one_copy.weight(@quantity) else fail line.mistake("this weight is too large to work with")
   Load { weight, position: @located(line) }
