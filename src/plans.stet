@@ -9,8 +9,22 @@ pub data Item { name: Text, contents: Contents }
 // depends on the trip, and a seat is only a place for passengers.
 pub type Contents = load(Load) | tank | seat | assembly(List<Item>)
 
+pub spec fn Item.tank_names(self) -> [Text] {
+  match @contents {
+    :load(_) | :seat => []
+    :tank => [@name]
+    :assembly(members) => members.flat_map(member => member.tank_names())
+  }
+}
+
 // `tank_loads` has the contents of every tank, by its name. `cargo` includes the passengers.
 pub data Trip { name: Text, tank_loads: Map<Text, Load>, cargo: List<Item> }
+
+// Says whether every tank on board is among `fittings`, and has a level on this trip.
+pub spec fn Trip.fills_every_tank(self, fittings: [Item]) -> Bool {
+  @cargo.flat_map(item => item.tank_names()).is_empty()
+    and every tank in fittings.flat_map(item => item.tank_names()) { @tank_loads.has(tank) }
+}
 
 // The fittings are on board for every trip.
 pub data Plan { van: Van, fittings: List<Item>, trips: List<Trip> }

@@ -39,6 +39,9 @@ type Reader {
 pub fn read(text: Str) -> Plan {
   // A file with no trips mustn't pass for one whose trips are all within limits.
   claim if succeeds { not result.trips.is_empty() }
+  claim if succeeds {
+    every trip in result.trips { trip.fills_every_tank(result.fittings) }
+  }
 
   statements = outline.parse(text)
   van = read_only_van(statements)
@@ -46,12 +49,17 @@ pub fn read(text: Str) -> Plan {
 
   var fittings = List<Item>()
   for statement in statements {
+    invariant reader.tanks.keys() == fittings.flat_map(item => item.tank_names())
+
     if statement.keyword is "van" | "material" | "trip" { continue }
     fittings.push(reader.read_item(statement, Placement {}, :file))
   }
 
   var trips = List<Trip>(), trip_names = Set<Text>()
   for statement in statements {
+    invariant reader.tanks.keys() == fittings.flat_map(item => item.tank_names())
+    invariant every each in trips { each.fills_every_tank(fittings) }
+
     if statement.keyword != "trip" { continue }
     trip = reader.read_trip(statement)
     if not trip_names.add(trip.name) { fail statement.defined_twice(trip.name) }
@@ -77,6 +85,9 @@ fn read_only_van(statements: [Statement]) -> vans.Van {
 }
 
 fn Reader.read_item(edit self, statement: Statement, outer: Placement, scope: Scope) -> Item {
+  claim if succeeds { @tanks.keys() == (old @tanks).keys() + result.tank_names() }
+  claim if succeeds and scope is :trip | :cargo { result.tank_names().is_empty() }
+
   match statement.keyword {
     "assembly" => @read_assembly(statement, outer, members_scope(scope))
     "part" => read_part(statement, outer, line => measures.read_weight(edit line))
@@ -89,11 +100,22 @@ fn Reader.read_item(edit self, statement: Statement, outer: Placement, scope: Sc
 }
 
 fn Reader.read_assembly(edit self, statement: Statement, outer: Placement, scope: Scope) -> Item {
+  claim if succeeds { @tanks.keys() == (old @tanks).keys() + result.tank_names() }
+  claim if succeeds and scope is :trip | :cargo { result.tank_names().is_empty() }
+
   var line = statement.line()
   name = line.expect_name()
   placed = placement.read(edit line, outer)
   line.expect_block()
-  members = statement.block.map(member => @read_item(member, placed, scope))
+
+  var members = List<Item>()
+  for member in statement.block {
+    invariant @tanks.keys() == (old @tanks).keys() + members.flat_map(item => item.tank_names())
+    invariant if scope is :trip | :cargo { members.flat_map(item => item.tank_names()).is_empty() }
+
+    members.push(@read_item(member, placed, scope))
+  }
+
   Item { name, contents: :assembly(members) }
 }
 
@@ -134,12 +156,19 @@ fn Reader.read_trip(edit self, statement: Statement) -> Trip {
     every tank, _ in @tanks { result.tank_loads.has(tank) }
   }
 
+  claim if succeeds { @tanks.keys() == (old @tanks).keys() }
+  claim if succeeds { result.cargo.flat_map(item => item.tank_names()).is_empty() }
+
   var line = statement.line()
   name = line.expect_name()
   line.expect_block()
 
   var tank_loads = Map<Text, Load>(), passengers = List<Item>(), cargo = List<Item>()
   for member in statement.block {
+    invariant @tanks.keys() == (old @tanks).keys()
+    invariant cargo.flat_map(item => item.tank_names()).is_empty()
+    invariant passengers.flat_map(item => item.tank_names()).is_empty()
+
     match member.keyword {
       "fill" => @read_fill(member, edit tank_loads)
       "passenger" => passengers.push(@read_passenger(member))
