@@ -17,6 +17,14 @@ pub spec fn Item.tank_names(self) -> [Text] {
   }
 }
 
+pub spec fn Item.load_count(self) -> Int {
+  match @contents {
+    :load(_) | :tank => 1
+    :seat => 0
+    :assembly(members) => members.sum(member => member.load_count())
+  }
+}
+
 // `tank_loads` has the contents of every tank, by its name. `cargo` includes the passengers.
 pub data Trip { name: Text, tank_loads: Map<Text, Load>, cargo: List<Item> }
 

@@ -36,6 +36,23 @@ type Reader {
   seats: Map<Text, Position> = Map(),
 }
 
+// How many lines of `statement` put a weight on board. A trip's own lines are counted separately.
+spec fn weighed_lines(statement: Statement) -> Int {
+  match statement.keyword {
+    "part" | "sheet" | "cable" | "tank" | "passenger" => 1
+    "assembly" => statement.block.sum(member => weighed_lines(member))
+    else => 0
+  }
+}
+
+spec fn load_count(items: [Item]) -> Int { items.sum(item => item.load_count()) }
+
+// Says whether there's a trip for each `trip` statement, with a load for each of its weighed lines.
+spec fn are_trips_of(trips: [Trip], statements: [Statement]) -> Bool {
+  trips.map(trip => load_count(trip.cargo))
+    == statements.filter(each => each.keyword == "trip").map(each => each.block.sum(weighed_lines))
+}
+
 pub fn read(text: Str) -> Plan {
   // A file with no trips mustn't pass for one whose trips are all within limits.
   claim if succeeds { not result.trips.is_empty() }
@@ -43,12 +60,19 @@ pub fn read(text: Str) -> Plan {
     every trip in result.trips { trip.fills_every_tank(result.fittings) }
   }
 
+  // No trip is dropped, and nor is any line that has a weight.
+  claim if succeeds {
+    load_count(result.fittings) == outline.parse(text).sum(weighed_lines)
+      and are_trips_of(result.trips, outline.parse(text))
+  }
+
   statements = outline.parse(text)
   van = read_only_van(statements)
   var reader = Reader { materials: materials.read(statements) }
 
   var fittings = List<Item>()
-  for statement in statements {
+  for done, statement in statements {
+    invariant load_count(fittings) == statements[..done].sum(weighed_lines)
     invariant reader.tanks.keys() == fittings.flat_map(item => item.tank_names())
 
     if statement.keyword is "van" | "material" | "trip" { continue }
@@ -56,7 +80,8 @@ pub fn read(text: Str) -> Plan {
   }
 
   var trips = List<Trip>(), trip_names = Set<Text>()
-  for statement in statements {
+  for done, statement in statements {
+    invariant are_trips_of(trips, statements[..done])
     invariant reader.tanks.keys() == fittings.flat_map(item => item.tank_names())
     invariant every each in trips { each.fills_every_tank(fittings) }
 
@@ -85,6 +110,7 @@ fn read_only_van(statements: [Statement]) -> vans.Van {
 }
 
 fn Reader.read_item(edit self, statement: Statement, outer: Placement, scope: Scope) -> Item {
+  claim if succeeds { result.load_count() == weighed_lines(statement) }
   claim if succeeds { @tanks.keys() == (old @tanks).keys() + result.tank_names() }
   claim if succeeds and scope is :trip | :cargo { result.tank_names().is_empty() }
 
@@ -100,6 +126,7 @@ fn Reader.read_item(edit self, statement: Statement, outer: Placement, scope: Sc
 }
 
 fn Reader.read_assembly(edit self, statement: Statement, outer: Placement, scope: Scope) -> Item {
+  claim if succeeds { result.load_count() == statement.block.sum(weighed_lines) }
   claim if succeeds { @tanks.keys() == (old @tanks).keys() + result.tank_names() }
   claim if succeeds and scope is :trip | :cargo { result.tank_names().is_empty() }
 
@@ -109,7 +136,8 @@ fn Reader.read_assembly(edit self, statement: Statement, outer: Placement, scope
   line.expect_block()
 
   var members = List<Item>()
-  for member in statement.block {
+  for done, member in statement.block {
+    invariant load_count(members) == statement.block[..done].sum(weighed_lines)
     invariant @tanks.keys() == (old @tanks).keys() + members.flat_map(item => item.tank_names())
     invariant if scope is :trip | :cargo { members.flat_map(item => item.tank_names()).is_empty() }
 
@@ -156,6 +184,10 @@ fn Reader.read_trip(edit self, statement: Statement) -> Trip {
     every tank, _ in @tanks { result.tank_loads.has(tank) }
   }
 
+  claim if succeeds {
+    load_count(result.cargo) == statement.block.sum(weighed_lines)
+  }
+
   claim if succeeds { @tanks.keys() == (old @tanks).keys() }
   claim if succeeds { result.cargo.flat_map(item => item.tank_names()).is_empty() }
 
@@ -164,7 +196,9 @@ fn Reader.read_trip(edit self, statement: Statement) -> Trip {
   line.expect_block()
 
   var tank_loads = Map<Text, Load>(), passengers = List<Item>(), cargo = List<Item>()
-  for member in statement.block {
+  for done, member in statement.block {
+    invariant load_count(cargo) + load_count(passengers)
+      == statement.block[..done].sum(weighed_lines)
     invariant @tanks.keys() == (old @tanks).keys()
     invariant cargo.flat_map(item => item.tank_names()).is_empty()
     invariant passengers.flat_map(item => item.tank_names()).is_empty()

@@ -21,6 +21,12 @@ table Setting         | keyword: Str {
 }
 
 pub fn read(van: Statement) -> Van {
+  claim if succeeds {
+    result.empty is [front, rear]
+      and front.position.back == 0
+      and rear.position.back == result.chassis.wheelbase
+  }
+
   var line = van.line()
   name = line.expect_name()
   line.expect_block()
