@@ -47,6 +47,29 @@ pub spec fn Trip.loads_within(self, item: Item) -> [Load] {
   }
 }
 
+// A tank with no level is all that `loads_within` can leave out, and the reader allows none.
+pub proof fn no_load_is_left_out(trip: Trip, item: Item) {
+  require every tank in item.tank_names() { trip.tank_loads.has(tank) }
+
+  claim trip.loads_within(item).size == item.load_count()
+
+  if item.contents is :assembly(members) {
+    prove every member in members { trip.loads_within(member).size == member.load_count() } by {
+      no_load_is_left_out(trip, member)
+    }
+
+    counts_add_up(trip, members)
+  }
+}
+
+proof fn counts_add_up(trip: Trip, items: [Item]) {
+  require every item in items { trip.loads_within(item).size == item.load_count() }
+
+  claim items.flat_map(item => trip.loads_within(item)).size == items.sum(item => item.load_count())
+
+  if not items.is_empty() { counts_add_up(trip, items[..items.size - 1]) }
+}
+
 // Returns what an item weighs on this trip, and where.
 pub fn Trip.loads_of(self, item: Item) -> List<Load> {
   claim result == @loads_within(item)
