@@ -106,6 +106,15 @@ pub proof fn rear_axle_obeys_the_lever_rule(chassis: Chassis, loads: [Load]) {
     <= chassis.wheelbase
 }
 
+// The sides balance the moment about the center line, each to the nearest gram.
+pub proof fn sides_obey_the_lever_rule(chassis: Chassis, loads: [Load]) {
+  spec moment = loads.sum(load => load.weight.expected * load.position.right)
+  spec difference = chassis.expected(:right, loads) - chassis.expected(:left, loads)
+  claim -chassis.track <= difference * chassis.track - 2 * moment <= chassis.track
+  claim chassis.expected(:right_minus_left, loads) == difference
+  claim chassis.expected(:left_minus_right, loads) == -difference
+}
+
 pub proof fn overhang_lightens_the_front(
   chassis: Chassis,
   before: [Load],
