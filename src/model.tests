@@ -4,26 +4,41 @@ import ./contributors { Detail }
 import ./reader
 import ./report
 
-type Distance = Int where -3000 <= it <= 3000
+type Distance = Int where -5000 <= it <= 5000
 type Copies = Int where 0 <= it <= 3
 type Small = Int where 0 <= it <= 20_000
-type Percent = Int where 0 <= it <= 100
 
-// How far above its worst case a limit is set, so that every verdict is a close one.
+// How much room a limit leaves at its worst case, so that every verdict is a close one.
 type Slack = Int where -1 <= it <= 2
 
 data Spot { back: Distance, right: Distance, copies: Copies }
 
+type Notation = exact | range | tolerance | percentage
+
+// The seeds of a measure, which `amount` spreads over whatever range suits it.
+data Guess { notation: Notation, value: Small, spread: Small }
+
+data Level { guess: Guess, is_in_liters: Bool }
+
 type Step =
   | open(Spot)
   | close
-  | part(Spot, low: Small, tolerance: Small)
-  | sheet(Spot, length: Small, width: Percent)
-  | cable(Spot, length: Small)
-  | tank(Spot, level: Percent)
-  | passenger(Spot, grams: Small)
+  | part(Spot, weight: Guess)
+  | sheet(Spot, length: Guess, width: Guess, thickness: Guess?)
+  | cable(Spot, length: Guess)
+  | tank(Spot, capacity: Guess, level: Level)
+  | seat(Spot, passenger: Guess)
 
 type Steps = List<Step> where it.size <= 8
+
+data Axle { weight: Guess, right: Distance }
+data Stock { ply: Guess, wire: Guess, metal: Guess, fuel: Guess }
+
+// All that's drawn for one file.
+data Sketch { front: Axle, rear: Axle, is_light: Bool, stock: Stock, fittings: Steps }
+
+// A measure as it's written, and its ends in hundredths of its unit.
+data Amount { text: Text, low: Int, high: Int }
 
 // In grams and millimeters.
 data Mass { low: Int, expected: Int, high: Int, back: Int, right: Int }
@@ -31,130 +46,349 @@ data Mass { low: Int, expected: Int, high: Int, back: Int, right: Int }
 const wheelbase = 3665
 const track = 1730
 
-// The van is so heavy that no load here can lift a wheel.
-const empty_axle = 10_000_000_000
+type Model {
+  axles: Text = "",
+  fittings: Text = "",
+  trip: Text = "",
+  open: List<Spot> = [],
+  masses: List<Mass> = [],
+}
 
-type Model { fittings: Text = "", trip: Text = "", open: List<Spot> = [], masses: List<Mass> = [] }
+// Drawn numbers lean toward 0, and a product of those would seldom weigh a gram.
+fn scatter(seed: Small, most: Int) -> Int { seed * 2_654_435_761 % (most + 1) }
+
+// Returns a measure whose ends are both from 0 to `most`.
+fn Guess.amount(self, most: Int, unit: Str) -> Amount {
+  low = scatter(@value, most)
+  width = scatter(@spread, most - low)
+  match @notation {
+    :exact => Amount { text: "{low} {unit}", low: 100 * low, high: 100 * low }
+    :range => Amount {
+      text: "{low} {unit} to {low + width} {unit}",
+      low: 100 * low,
+      high: 100 * (low + width),
+    }
+    :percentage if unit != "%" => {
+      middle = low / 2
+      percent = scatter(@spread, 100)
+      Amount {
+        text: "{middle} {unit} +- {percent}%",
+        low: middle * (100 - percent),
+        high: middle * (100 + percent),
+      }
+    }
+    else => {
+      half = width / 2
+      Amount {
+        text: "{low + half} {unit} +- {half} {unit}",
+        low: 100 * low,
+        high: 100 * (low + 2 * half),
+      }
+    }
+  }
+}
+
+type Material = ply | wire | metal | fuel
+
+fn Stock.rate(self, material: Material) -> Amount {
+  match material {
+    :ply => @ply.amount(9000, "g/m2")
+    :wire => @wire.amount(400, "g/m")
+    :metal => @metal.amount(2700, "kg/m3")
+    :fuel => @fuel.amount(1000, "kg/m3")
+  }
+}
+
+fn sideways(right: Int) -> Text {
+  if right < 0 { "left {-right} mm" } else { "right {right} mm" }
+}
 
 fn Spot.words(self) -> Text {
   along = if @back < 0 { "forward" } else { "back" }
-  across = if @right < 0 { "left" } else { "right" }
-  "{along} {@back.abs()} mm {across} {@right.abs()} mm qty {@copies}"
+  "{along} {@back.abs()} mm {sideways(@right)} qty {@copies}"
 }
 
-fn nearest(numerator: Int, denominator: Int) -> Int {
-  (2 * numerator + denominator).floor_div(2 * denominator)
+fn nearest(numerator: i128, denominator: i128) -> Int {
+  Int((2 * numerator + denominator).floor_div(2 * denominator))
 }
 
-// One copy weighs from `low / per_gram` to `high / per_gram` grams.
-fn Model.add(edit self, spot: Spot, low: Int, high: Int, per_gram: Int, is_single: Bool = false) {
+// One copy weighs the product of `amounts`, in units of which `per_gram` make a gram.
+fn Model.add(edit self, spot: Spot, amounts: [Amount], per_gram: Int, is_single: Bool = false) {
   spots = @open + [spot]
-  var copies = 1
+  var copies: i128 = 1
   for level in spots {
     if not is_single { copies *= level.copies }
   }
 
+  var low = copies, middle = copies, high = copies, divisor = i128(per_gram)
+  for amount in amounts {
+    low *= 2 * amount.low
+    middle *= amount.low + amount.high
+    high *= 2 * amount.high
+    divisor *= 200
+  }
+
   @masses.push(Mass {
-    low: low * copies / per_gram,
-    expected: nearest((low + high) * copies, 2 * per_gram),
-    high: (high * copies).ceil_div(per_gram),
+    low: Int(low / divisor),
+    expected: nearest(middle, divisor),
+    high: Int((high + divisor - 1) / divisor),
     back: spots.sum(level => level.back),
     right: spots.sum(level => level.right),
   })
 }
 
-fn Model.apply(edit self, step: Step, name: Str) {
+// A heavy van keeps its wheels on the ground under most loads, and a light one often doesn't.
+fn Model.add_axle(edit self, keyword: Str, axle: Axle, back: Distance, is_light: Bool) {
+  weight = axle.weight.amount(if is_light { 60_000 } else { 10_000_000_000 }, "g")
+  right = axle.right / 10
+  @axles.add("{keyword} {weight.text} {sideways(right)}\n")
+  @add(Spot { back, right, copies: 1 }, [weight], 1)
+}
+
+fn Model.apply(edit self, step: Step, name: Str, stock: Stock) {
   match step {
     :open(spot) => {
       @fittings.add("assembly {name} {spot.words()} \{\n")
       @open.push(spot)
     }
     :close => if @open.pop() is not none { @fittings.add("}\n") }
-    :part(spot, low, tolerance) => {
-      @fittings.add("part {name} {low + tolerance} g +- {tolerance} g {spot.words()}\n")
-      @add(spot, low, low + 2 * tolerance, 1)
+    :part(spot, guess) => {
+      weight = guess.amount(60_000, "g")
+      @fittings.add("part {name} {weight.text} {spot.words()}\n")
+      @add(spot, [weight], 1)
     }
-    :sheet(spot, length, width) => {
-      @fittings.add("sheet {name} {length} mm x {width} cm of \"Ply\" {spot.words()}\n")
-      @add(spot, length * width * 7000, length * width * 9000, 100_000)
+    :sheet(spot, length, width, thickness) => {
+      var sides: List<Amount> = [length.amount(20_000, "mm"), width.amount(100, "cm")]
+      if thickness is some(guess) { sides.push(guess.amount(30, "mm")) }
+      material: Material = if thickness is none { :ply } else { :metal }
+      size = sides.map(side => side.text).join(" x ")
+      @fittings.add("sheet {name} {size} of \"{material.name}\" {spot.words()}\n")
+      @add(spot, sides + [stock.rate(material)], 100_000)
     }
-    :cable(spot, length) => {
-      @fittings.add("cable {name} {length} mm of \"Wire\" {spot.words()}\n")
-      @add(spot, length * 190, length * 190, 1000)
+    :cable(spot, guess) => {
+      length = guess.amount(20_000, "mm")
+      @fittings.add("cable {name} {length.text} of \"wire\" {spot.words()}\n")
+      @add(spot, [length, stock.rate(:wire)], 1000)
     }
-    :tank(spot, level) => {
-      @fittings.add("tank {name} 25 l of \"Fuel\" {spot.words()}\n")
-      @trip.add("fill {name} {level}%\n")
-      @add(spot, 25 * 833 * level, 25 * 833 * level, 100)
+    :tank(spot, guess, level) => {
+      capacity = guess.amount(200, "l")
+      @fittings.add("tank {name} {capacity.text} of \"fuel\" {spot.words()}\n")
+      if level.is_in_liters {
+        liters = level.guess.amount(capacity.high / 100, "l")
+        @trip.add("fill {name} {liters.text}\n")
+        @add(spot, [liters, stock.rate(:fuel)], 1)
+      } else {
+        percent = level.guess.amount(100, "%")
+        @trip.add("fill {name} {percent.text}\n")
+        @add(spot, [percent, capacity, stock.rate(:fuel)], 100)
+      }
     }
-    :passenger(spot, grams) => {
+    :seat(spot, guess) => {
       @fittings.add("seat {name} {spot.words()}\n")
-      @trip.add("passenger {name} {grams} g in {name}\n")
-      @add(spot, grams, grams, 1, is_single: true)
+      weight = guess.amount(120_000, "g")
+      @trip.add("passenger {name} {weight.text} in {name}\n")
+      @add(spot, [weight], 1, is_single: true)
     }
   }
 }
 
-// Returns the highest front, rear and total loads.
-fn Model.worst(self) -> (Int, Int, Int) {
-  var front = 0, rear = 0, total = 0
-  for ends in 0..(1 << @masses.size) {
-    var grams = 2 * empty_axle, moment = empty_axle * wheelbase
-    for i, mass in @masses {
-      actual = if ((ends >> i) & 1) == 1 { mass.high } else { mass.low }
-      grams += actual
-      moment += actual * mass.back
-    }
+// The total, and its moments about the front axle and the center line, at one choice of ends.
+data Case { grams: Int = 0, back: Int = 0, right: Int = 0 }
 
-    front = max(front, (grams * wheelbase - moment).ceil_div(wheelbase))
-    rear = max(rear, moment.ceil_div(wheelbase))
-    total = max(total, grams)
+fn Case.adding(self, grams: Int, mass: Mass) -> Case {
+  Case {
+    grams: @grams + grams,
+    back: @back + grams * mass.back,
+    right: @right + grams * mass.right,
+  }
+}
+
+fn Model.cases(self) -> List<Case> {
+  var cases: List<Case> = [Case {}]
+  for mass in @masses {
+    lighter = cases.map(case => case.adding(mass.low, mass))
+    cases = if mass.low == mass.high {
+      lighter
+    } else {
+      lighter + cases.map(case => case.adding(mass.high, mass))
+    }
   }
 
-  (front, rear, total)
+  cases
 }
 
-// Returns the weights, in grams, on the first line that begins with `label`.
-fn printed(output: Str, label: Str) -> List<Int> {
-  lines = output.lines()
-  line = lines.first_where(text => text.starts_with(label)) else panic("a line is missing")
-  line.words().filter_map(word => word.replace(",", "").replace(".", "").to_int())
+// The expected loads. The rear and the right take what the front and the left leave.
+data Shares { total: Int, front: Int, rear: Int, left: Int, right: Int }
+
+fn shares_of(masses: [Mass]) -> Shares {
+  total = masses.sum(mass => mass.expected)
+  front = nearest(masses.sum(mass => mass.expected * (wheelbase - mass.back)), wheelbase)
+  left = nearest(masses.sum(mass => mass.expected * (track / 2 - mass.right)), track)
+  Shares { total, front, rear: total - front, left, right: total - left }
 }
 
-test "the report agrees with trying every end of every estimate" (steps: Steps, slack: [Slack; 3]) {
+// A row of the table of loads, before it's compared with a limit.
+data Row { label: Text, expected: Int, worst: Int, setting: Setting?, is_minimum: Bool }
+
+table Setting         | keyword: Str {
+  max_front           | "max-front"
+  max_rear            | "max-rear"
+  max_total           | "max-total"
+  min_front           | "min-front"
+  max_side_difference | "max-side-difference"
+}
+
+// Returns the highest `moment` of any case, in grams and rounded up.
+fn highest(cases: [Case], divisor: Int, moment: fn(Case) -> Int) -> Int {
+  (cases.map(moment).max() else panic("there's always a case")).ceil_div(divisor)
+}
+
+fn lowest(cases: [Case], divisor: Int, moment: fn(Case) -> Int) -> Int {
+  -highest(cases, divisor, case => -moment(case))
+}
+
+fn Row.new(label: Str, setting: Setting?, expected: Int, worst: Int) -> Row {
+  Row { label, expected, worst, setting, is_minimum: label.ends_with("minimum") }
+}
+
+fn Model.rows(self) -> List<Row> {
+  cases = @cases()
+  Shares { total, front, rear, left, right } = shares_of(@masses)
+  [
+    Row(
+      "Front axle",
+      :max_front,
+      front,
+      highest(cases, wheelbase, c => c.grams * wheelbase - c.back),
+    ),
+    Row("Rear axle", :max_rear, rear, highest(cases, wheelbase, c => c.back)),
+    Row("Total", :max_total, total, highest(cases, 1, c => c.grams)),
+    Row(
+      "Front axle, minimum",
+      :min_front,
+      front,
+      lowest(cases, wheelbase, c => c.grams * wheelbase - c.back),
+    ),
+    Row("Rear axle, minimum", none, rear, lowest(cases, wheelbase, c => c.back)),
+    Row("Left side, minimum", none, left, lowest(cases, track, c => c.grams * track / 2 - c.right)),
+    Row(
+      "Right side, minimum",
+      none,
+      right,
+      lowest(cases, track, c => c.grams * track / 2 + c.right),
+    ),
+    Row(
+      "Left minus right",
+      :max_side_difference,
+      left - right,
+      highest(cases, track, c => -2 * c.right),
+    ),
+    Row(
+      "Right minus left",
+      :max_side_difference,
+      right - left,
+      highest(cases, track, c => 2 * c.right),
+    ),
+  ]
+}
+
+// An optional limit that has no slack is left out of the file.
+data Slacks { front: Slack, rear: Slack, total: Slack, min_front: Slack?, sides: Slack? }
+
+fn Slacks.limits_near(self, rows: [Row]) -> Map<Setting, Int> {
+  var limits = Map<Setting, Int>()
+  for setting in Setting.all {
+    slack: Slack? = match setting {
+      :max_front => @front
+      :max_rear => @rear
+      :max_total => @total
+      :min_front => @min_front
+      :max_side_difference => @sides
+    }
+
+    spare = slack else continue
+    worst = rows.filter(row => row.setting == setting).map(row => row.worst).sorted()
+    limits[setting] =
+      max(0, if setting is :min_front { worst[0] - spare } else { worst[worst.size - 1] + spare })
+  }
+
+  limits
+}
+
+fn Row.limit(self, limits: Map<Setting, Int>) -> Int? {
+  if @setting is some(setting) and limits.get(setting) is some(limit) { return limit }
+  if @is_minimum { 0 } else { none }
+}
+
+fn Row.margin(self, limit: Int) -> Int {
+  if @is_minimum { @worst - limit } else { limit - @worst }
+}
+
+fn is_safe(rows: [Row], limits: Map<Setting, Int>) -> Bool {
+  not rows.any(row => row.limit(limits) is some(limit) and row.margin(limit) < 0)
+}
+
+fn kilograms(grams: Int) -> Text {
+  sign = if grams < 0 { "-" } else { "" }
+  "{sign}{(grams.abs() / 1000).with_commas()}.{(grams.abs() % 1000).zero_pad(3)}"
+}
+
+fn loads_lines(rows: [Row], limits: Map<Setting, Int>) -> List<Text> {
+  var lines: List<Text> = ["Loads (kg) Expected Worst case Limit Margin"]
+  for row in rows {
+    limit = row.limit(limits) else continue
+    margin = row.margin(limit)
+    if row.is_minimum and limit == 0 and margin >= 0 { continue }
+
+    flag = if margin >= 0 { "" } else if row.is_minimum { " UNDER" } else { " OVER" }
+    cells = [row.expected, row.worst, limit, margin].map(kilograms)
+    lines.push("{row.label} {cells.join(" ")}{flag}")
+  }
+
+  lines
+}
+
+// Returns the lines of each paragraph. They keep their indents, but not the padding of columns.
+fn paragraphs_of(output: Str) -> List<List<Text>> {
+  output.split_text("\n\n").map(paragraph => paragraph.lines().map(line => {
+    " ".repeat(line.size - line.trim_start().size) + line.words().list().join(" ")
+  }))
+}
+
+fn Sketch.model(self) -> Model {
   var model = Model {}
-  for i, step in steps { model.apply(step, "\"Item {i}\"") }
-  (front, rear, total) = model.worst()
-  plan = reader.read("""
-    van "Model" \{
-      wheelbase {wheelbase} mm
-      track {track} mm
-      empty-front {empty_axle} g
-      empty-rear {empty_axle} g
-      max-front {front + slack[0]} g
-      max-rear {rear + slack[1]} g
-      max-total {total + slack[2]} g
-    }
-    material "Ply" 7 kg/m2 to 9 kg/m2
-    material "Wire" 190 g/m
-    material "Fuel" 0.833 kg/l
-    trip "Trip" \{
-    {model.trip}}
-    {model.fittings}{"}\n".repeat(model.open.size)}
-    """)
-  output = report.render(plan, Detail { top: 2, depth: 2 })
+  model.add_axle("empty-front", @front, 0, @is_light)
+  model.add_axle("empty-rear", @rear, wheelbase, @is_light)
+  for i, step in @fittings { model.apply(step, "\"Item {i}\"", @stock) }
+  while not model.open.is_empty() { model.apply(:close, "", @stock) }
+  model
+}
 
-  grams = 2 * empty_axle + model.masses.sum(mass => mass.expected)
-  on_front = empty_axle
-    + nearest(model.masses.sum(mass => mass.expected * (wheelbase - mass.back)), wheelbase)
-  on_left =
-    empty_axle + nearest(model.masses.sum(mass => mass.expected * (track / 2 - mass.right)), track)
-  expect printed(output, "Front axle") == [on_front, front, front + slack[0], slack[0]]
-  expect printed(output, "Rear axle") == [grams - on_front, rear, rear + slack[1], slack[1]]
-  expect printed(output, "Total") == [grams, total, total + slack[2], slack[2]]
-  expect printed(output, "Side to side")[..2] == [on_left, grams - on_left]
+fn Sketch.file(self, model: Model, limits: Map<Setting, Int>) -> Text {
+  var text = "van \"Model\" \{\nwheelbase {wheelbase} mm\ntrack {track} mm\n{model.axles}"
+  for setting, grams in limits { text.add("{setting.keyword} {grams} g\n") }
+  text.add("}\n")
+  for material in Material.all {
+    text.add("material \"{material.name}\" {@stock.rate(material).text}\n")
+  }
 
-  is_safe = slack.all(spare => spare >= 0)
-  expect output.contains("== Trip: within limits ==") == is_safe
-  expect plan.is_within_limits() == is_safe
+  text.add("trip \"Trip\" \{\n{model.trip}}\n")
+  text + model.fittings
+}
+
+test "the report agrees with trying every end of every estimate" (sketch: Sketch, slacks: Slacks) {
+  model = sketch.model()
+  rows = model.rows()
+  limits = slacks.limits_near(rows)
+  plan = reader.read(sketch.file(model, limits))
+  printed = paragraphs_of(report.render(plan, Detail { top: 2, depth: 2 }))
+
+  verdict = if is_safe(rows, limits) { "within limits" } else { "OUTSIDE LIMITS" }
+  expect printed[1] == ["== Trip: {verdict} =="]
+  expect printed[2] == loads_lines(rows, limits)
+  shares = shares_of(model.masses)
+  expect printed[3][2].starts_with(
+    "Side to side {kilograms(shares.left)} kg left, {kilograms(shares.right)} kg right"
+  )
+  expect plan.is_within_limits() == is_safe(rows, limits)
 }
