@@ -13,6 +13,8 @@ type Slack = Int where -1 <= it <= 2
 
 data Spot { back: Distance, right: Distance, copies: Copies }
 
+const max_trips = 3
+
 type Notation = exact | range | tolerance | percentage
 
 // The seeds of a measure, which `amount` spreads over whatever range suits it.
@@ -26,16 +28,18 @@ type Step =
   | part(Spot, weight: Guess)
   | sheet(Spot, length: Guess, width: Guess, thickness: Guess?)
   | cable(Spot, length: Guess)
-  | tank(Spot, capacity: Guess, level: Level)
-  | seat(Spot, passenger: Guess)
+  | tank(Spot, capacity: Guess, levels: [Level; max_trips])
+  | seat(Spot, passengers: [Guess?; max_trips])
 
 type Steps = List<Step> where it.size <= 8
+type Cargo = List<Step> where it.size <= 5
+type Trips = List<Cargo> where 1 <= it.size <= max_trips
 
 data Axle { weight: Guess, right: Distance }
 data Stock { ply: Guess, wire: Guess, metal: Guess, fuel: Guess }
 
 // All that's drawn for one file.
-data Sketch { front: Axle, rear: Axle, is_light: Bool, stock: Stock, fittings: Steps }
+data Sketch { front: Axle, rear: Axle, is_light: Bool, stock: Stock, fittings: Steps, trips: Trips }
 
 // A measure as it's written, and its ends in hundredths of its unit.
 data Amount { text: Text, low: Int, high: Int }
@@ -46,7 +50,10 @@ data Mass { low: Int, expected: Int, high: Int, back: Int, right: Int }
 const wheelbase = 3665
 const track = 1730
 
+// One trip's view of the file. Its axles and fittings are written the same for every trip.
 type Model {
+  trip_index: Size,
+  is_in_trip: Bool = false,
   axles: Text = "",
   fittings: Text = "",
   trip: Text = "",
@@ -145,16 +152,25 @@ fn Model.add_axle(edit self, keyword: Str, axle: Axle, back: Distance, is_light:
   @add(Spot { back, right, copies: 1 }, [weight], 1)
 }
 
+fn Model.write(edit self, line: Str) {
+  if @is_in_trip { @trip.add(line) } else { @fittings.add(line) }
+}
+
+fn Model.apply_all(edit self, steps: [Step], prefix: Str, stock: Stock) {
+  for i, step in steps { @apply(step, "\"{prefix} {i}\"", stock) }
+  while not @open.is_empty() { @apply(:close, "", stock) }
+}
+
 fn Model.apply(edit self, step: Step, name: Str, stock: Stock) {
   match step {
     :open(spot) => {
-      @fittings.add("assembly {name} {spot.words()} \{\n")
+      @write("assembly {name} {spot.words()} \{\n")
       @open.push(spot)
     }
-    :close => if @open.pop() is not none { @fittings.add("}\n") }
+    :close => if @open.pop() is not none { @write("}\n") }
     :part(spot, guess) => {
       weight = guess.amount(60_000, "g")
-      @fittings.add("part {name} {weight.text} {spot.words()}\n")
+      @write("part {name} {weight.text} {spot.words()}\n")
       @add(spot, [weight], 1)
     }
     :sheet(spot, length, width, thickness) => {
@@ -162,17 +178,18 @@ fn Model.apply(edit self, step: Step, name: Str, stock: Stock) {
       if thickness is some(guess) { sides.push(guess.amount(30, "mm")) }
       material: Material = if thickness is none { :ply } else { :metal }
       size = sides.map(side => side.text).join(" x ")
-      @fittings.add("sheet {name} {size} of \"{material.name}\" {spot.words()}\n")
+      @write("sheet {name} {size} of \"{material.name}\" {spot.words()}\n")
       @add(spot, sides + [stock.rate(material)], 100_000)
     }
     :cable(spot, guess) => {
       length = guess.amount(20_000, "mm")
-      @fittings.add("cable {name} {length.text} of \"wire\" {spot.words()}\n")
+      @write("cable {name} {length.text} of \"wire\" {spot.words()}\n")
       @add(spot, [length, stock.rate(:wire)], 1000)
     }
-    :tank(spot, guess, level) => {
+    :tank(spot, guess, levels) => {
+      level = levels[@trip_index]
       capacity = guess.amount(200, "l")
-      @fittings.add("tank {name} {capacity.text} of \"fuel\" {spot.words()}\n")
+      @write("tank {name} {capacity.text} of \"fuel\" {spot.words()}\n")
       if level.is_in_liters {
         liters = level.guess.amount(capacity.high / 100, "l")
         @trip.add("fill {name} {liters.text}\n")
@@ -183,8 +200,9 @@ fn Model.apply(edit self, step: Step, name: Str, stock: Stock) {
         @add(spot, [percent, capacity, stock.rate(:fuel)], 100)
       }
     }
-    :seat(spot, guess) => {
-      @fittings.add("seat {name} {spot.words()}\n")
+    :seat(spot, passengers) => {
+      @write("seat {name} {spot.words()}\n")
+      guess = passengers[@trip_index] else return
       weight = guess.amount(120_000, "g")
       @trip.add("passenger {name} {weight.text} in {name}\n")
       @add(spot, [weight], 1, is_single: true)
@@ -355,40 +373,51 @@ fn paragraphs_of(output: Str) -> List<List<Text>> {
   }))
 }
 
-fn Sketch.model(self) -> Model {
-  var model = Model {}
+fn Sketch.model(self, trip_index: Size) -> Model {
+  var model = Model { trip_index }
   model.add_axle("empty-front", @front, 0, @is_light)
   model.add_axle("empty-rear", @rear, wheelbase, @is_light)
-  for i, step in @fittings { model.apply(step, "\"Item {i}\"", @stock) }
-  while not model.open.is_empty() { model.apply(:close, "", @stock) }
+  model.apply_all(@fittings, "Fitting", @stock)
+
+  // A trip can't define a tank or a seat.
+  model.is_in_trip = true
+  cargo = @trips[trip_index].filter(step => step is not :tank(_, _, _) | :seat(_, _))
+  model.apply_all(cargo, "Cargo", @stock)
   model
 }
 
-fn Sketch.file(self, model: Model, limits: Map<Setting, Int>) -> Text {
-  var text = "van \"Model\" \{\nwheelbase {wheelbase} mm\ntrack {track} mm\n{model.axles}"
+fn Sketch.file(self, models: [Model], limits: Map<Setting, Int>) -> Text {
+  var text = "van \"Model\" \{\nwheelbase {wheelbase} mm\ntrack {track} mm\n{models[0].axles}"
   for setting, grams in limits { text.add("{setting.keyword} {grams} g\n") }
   text.add("}\n")
   for material in Material.all {
     text.add("material \"{material.name}\" {@stock.rate(material).text}\n")
   }
 
-  text.add("trip \"Trip\" \{\n{model.trip}}\n")
-  text + model.fittings
+  for i, model in models { text.add("trip \"Trip {i}\" \{\n{model.trip}}\n") }
+  text + models[0].fittings
 }
 
 test "the report agrees with trying every end of every estimate" (sketch: Sketch, slacks: Slacks) {
-  model = sketch.model()
-  rows = model.rows()
-  limits = slacks.limits_near(rows)
-  plan = reader.read(sketch.file(model, limits))
+  models = List.filled_by(sketch.trips.size, i => sketch.model(i))
+  tables = models.map(model => model.rows())
+  limits = slacks.limits_near(tables.flat_map(rows => rows))
+  plan = reader.read(sketch.file(models, limits))
   printed = paragraphs_of(report.render(plan, Detail { top: 2, depth: 2 }))
 
-  verdict = if is_safe(rows, limits) { "within limits" } else { "OUTSIDE LIMITS" }
-  expect printed[1] == ["== Trip: {verdict} =="]
-  expect printed[2] == loads_lines(rows, limits)
-  shares = shares_of(model.masses)
-  expect printed[3][2].starts_with(
-    "Side to side {kilograms(shares.left)} kg left, {kilograms(shares.right)} kg right"
-  )
-  expect plan.is_within_limits() == is_safe(rows, limits)
+  passed = tables.count(rows => is_safe(rows, limits))
+  expect plan.is_within_limits() == (passed == models.size)
+  expect printed[0] == ["Model: {passed} of {models.size.with_noun("trip")} within limits"]
+  expect printed.size == 1 + 4 * models.size
+
+  for i, rows in tables {
+    section = printed[1 + 4 * i..]
+    verdict = if is_safe(rows, limits) { "within limits" } else { "OUTSIDE LIMITS" }
+    expect section[0] == ["== Trip {i}: {verdict} =="]
+    expect section[1] == loads_lines(rows, limits)
+    shares = shares_of(models[i].masses)
+    expect section[2][2].starts_with(
+      "Side to side {kilograms(shares.left)} kg left, {kilograms(shares.right)} kg right"
+    )
+  }
 }
