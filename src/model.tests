@@ -6,6 +6,7 @@ import ./report
 
 type Distance = Int where -5000 <= it <= 5000
 type Copies = Int where 0 <= it <= 3
+type Few = Int where 1 <= it <= 4
 type Small = Int where 0 <= it <= 20_000
 
 // How much room a limit leaves at its worst case, so that every verdict is a close one.
@@ -44,8 +45,9 @@ data Sketch { front: Axle, rear: Axle, is_light: Bool, stock: Stock, fittings: S
 // A measure as it's written, and its ends in hundredths of its unit.
 data Amount { text: Text, low: Int, high: Int }
 
-// In grams and millimeters.
-data Mass { low: Int, expected: Int, high: Int, back: Int, right: Int }
+// In grams and millimeters. `path` names the assemblies that it's in, and then the thing itself.
+// It's empty for the van's own weight.
+data Mass { path: List<Text>, low: Int, expected: Int, high: Int, back: Int, right: Int }
 
 const wheelbase = 3665
 const track = 1730
@@ -57,7 +59,7 @@ type Model {
   axles: Text = "",
   fittings: Text = "",
   trip: Text = "",
-  open: List<Spot> = [],
+  open: List<(Text, Spot)> = [],
   masses: List<Mass> = [],
 }
 
@@ -115,16 +117,28 @@ fn Spot.words(self) -> Text {
   "{along} {@back.abs()} mm {sideways(@right)} qty {@copies}"
 }
 
+// A half is rounded away from zero.
 fn nearest(numerator: i128, denominator: i128) -> Int {
-  Int((2 * numerator + denominator).floor_div(2 * denominator))
+  size = Int((2 * numerator.abs() + denominator) / (2 * denominator))
+  if numerator < 0 { -size } else { size }
 }
 
 // One copy weighs the product of `amounts`, in units of which `per_gram` make a gram.
-fn Model.add(edit self, spot: Spot, amounts: [Amount], per_gram: Int, is_single: Bool = false) {
-  spots = @open + [spot]
+fn Model.add(
+  edit self,
+  name: Str?,
+  spot: Spot,
+  amounts: [Amount],
+  per_gram: Int,
+  is_passenger: Bool = false,
+) {
+  var path: List<Text> = if is_passenger { ["Passengers"] } else { @open.map(level => level.0) }
+  if name is some(own) { path.push(own) }
+
+  spots = @open.map(level => level.1) + [spot]
   var copies: i128 = 1
   for level in spots {
-    if not is_single { copies *= level.copies }
+    if not is_passenger { copies *= level.copies }
   }
 
   var low = copies, middle = copies, high = copies, divisor = i128(per_gram)
@@ -136,6 +150,7 @@ fn Model.add(edit self, spot: Spot, amounts: [Amount], per_gram: Int, is_single:
   }
 
   @masses.push(Mass {
+    path: path.map(quoted => quoted.replace("\"", "")),
     low: Int(low / divisor),
     expected: nearest(middle, divisor),
     high: Int((high + divisor - 1) / divisor),
@@ -149,7 +164,7 @@ fn Model.add_axle(edit self, keyword: Str, axle: Axle, back: Distance, is_light:
   weight = axle.weight.amount(if is_light { 60_000 } else { 10_000_000_000 }, "g")
   right = axle.right / 10
   @axles.add("{keyword} {weight.text} {sideways(right)}\n")
-  @add(Spot { back, right, copies: 1 }, [weight], 1)
+  @add(none, Spot { back, right, copies: 1 }, [weight], 1)
 }
 
 fn Model.write(edit self, line: Str) {
@@ -165,13 +180,13 @@ fn Model.apply(edit self, step: Step, name: Str, stock: Stock) {
   match step {
     :open(spot) => {
       @write("assembly {name} {spot.words()} \{\n")
-      @open.push(spot)
+      @open.push((name, spot))
     }
     :close => if @open.pop() is not none { @write("}\n") }
     :part(spot, guess) => {
       weight = guess.amount(60_000, "g")
       @write("part {name} {weight.text} {spot.words()}\n")
-      @add(spot, [weight], 1)
+      @add(name, spot, [weight], 1)
     }
     :sheet(spot, length, width, thickness) => {
       var sides: List<Amount> = [length.amount(20_000, "mm"), width.amount(100, "cm")]
@@ -179,12 +194,12 @@ fn Model.apply(edit self, step: Step, name: Str, stock: Stock) {
       material: Material = if thickness is none { :ply } else { :metal }
       size = sides.map(side => side.text).join(" x ")
       @write("sheet {name} {size} of \"{material.name}\" {spot.words()}\n")
-      @add(spot, sides + [stock.rate(material)], 100_000)
+      @add(name, spot, sides + [stock.rate(material)], 100_000)
     }
     :cable(spot, guess) => {
       length = guess.amount(20_000, "mm")
       @write("cable {name} {length.text} of \"wire\" {spot.words()}\n")
-      @add(spot, [length, stock.rate(:wire)], 1000)
+      @add(name, spot, [length, stock.rate(:wire)], 1000)
     }
     :tank(spot, guess, levels) => {
       level = levels[@trip_index]
@@ -193,11 +208,11 @@ fn Model.apply(edit self, step: Step, name: Str, stock: Stock) {
       if level.is_in_liters {
         liters = level.guess.amount(capacity.high / 100, "l")
         @trip.add("fill {name} {liters.text}\n")
-        @add(spot, [liters, stock.rate(:fuel)], 1)
+        @add(name, spot, [liters, stock.rate(:fuel)], 1)
       } else {
         percent = level.guess.amount(100, "%")
         @trip.add("fill {name} {percent.text}\n")
-        @add(spot, [percent, capacity, stock.rate(:fuel)], 100)
+        @add(name, spot, [percent, capacity, stock.rate(:fuel)], 100)
       }
     }
     :seat(spot, passengers) => {
@@ -205,7 +220,7 @@ fn Model.apply(edit self, step: Step, name: Str, stock: Stock) {
       guess = passengers[@trip_index] else return
       weight = guess.amount(120_000, "g")
       @trip.add("passenger {name} {weight.text} in {name}\n")
-      @add(spot, [weight], 1, is_single: true)
+      @add(name, spot, [weight], 1, is_passenger: true)
     }
   }
 }
@@ -366,6 +381,99 @@ fn loads_lines(rows: [Row], limits: Map<Setting, Int>) -> List<Text> {
   lines
 }
 
+fn find_row(rows: [Row], label: Str) -> Row {
+  rows.first_where(row => row.label == label) else panic("there's no such row")
+}
+
+fn payload_line(rows: [Row], limits: Map<Setting, Int>) -> Text {
+  if not is_safe(rows, limits) {
+    return "Remaining payload none, until this trip is within limits"
+  }
+
+  on_axles = find_row(rows, "Front axle").worst + find_row(rows, "Rear axle").worst
+  grams = min(
+    limits[:max_total] - find_row(rows, "Total").worst,
+    limits[:max_front] + limits[:max_rear] - on_axles,
+  )
+  "Remaining payload {kilograms(grams)} kg in the worst case"
+}
+
+fn balance_line(masses: [Mass]) -> Text {
+  grams = masses.sum(mass => mass.expected)
+  if grams == 0 { return "Balance point none, since nothing has any weight" }
+
+  back = nearest(masses.sum(mass => mass.expected * mass.back), grams)
+  right = nearest(masses.sum(mass => mass.expected * mass.right), grams)
+  along = if back < 0 {
+    "{(-back).with_commas()} mm ahead of"
+  } else {
+    "{back.with_commas()} mm behind"
+  }
+
+  across = match right.sign() {
+    0 => "on"
+    1 => "{right.with_commas()} mm right of"
+    else => "{(-right).with_commas()} mm left of"
+  }
+
+  "Balance point {along} the front axle, {across} the center line"
+}
+
+fn sides_line(rows: [Row]) -> Text {
+  left = kilograms(find_row(rows, "Left side, minimum").expected)
+  right = kilograms(find_row(rows, "Right side, minimum").expected)
+  apart = max(find_row(rows, "Left minus right").worst, find_row(rows, "Right minus left").worst)
+  "Side to side {left} kg left, {right} kg right, at worst {kilograms(apart)} kg apart"
+}
+
+fn heaviest_lines(masses: [Mass], top: Int, depth: Int) -> List<Text> {
+  // Among equals, the passengers come after the cargo.
+  added = masses
+    .filter(mass => not mass.path.is_empty() and mass.high > 0)
+    .sorted_by(mass => mass.path[0] == "Passengers")
+  if added.is_empty() { return ["Nothing is added to the empty van."] }
+
+  ["Heaviest (kg) Weight Front Rear Left Right"] + ranked_lines(added, 0, top, depth)
+}
+
+// Takes out the heaviest name at `level`, again and again.
+fn ranked_lines(masses: [Mass], level: Size, top: Int, depth: Int) -> List<Text> {
+  if level == depth { return [] }
+
+  var lines = List<Text>(), rest = masses.filter(mass => mass.path.size > level)
+  for _ in 0..top {
+    if rest.is_empty() { break }
+
+    var name = "", most = -1
+    for mass in rest {
+      grams =
+        rest.filter(other => other.path[level] == mass.path[level]).sum(other => other.expected)
+      if grams > most {
+        name = mass.path[level]
+        most = grams
+      }
+    }
+
+    members = rest.filter(mass => mass.path[level] == name)
+    rest.retain(mass => mass.path[level] != name)
+    lines.push(contributor_line(name, members, level))
+    lines.append(ranked_lines(members, level + 1, top, depth))
+  }
+
+  unnamed = Set.of(rest.map(mass => mass.path[level])).size
+  if unnamed > 0 {
+    lines.push(contributor_line("({unnamed} more)", rest, level))
+  }
+
+  lines
+}
+
+fn contributor_line(name: Str, masses: [Mass], level: Size) -> Text {
+  Shares { total, front, rear, left, right } = shares_of(masses)
+  cells = [total, front, rear, left, right].map(kilograms)
+  "{"  ".repeat(level)}{name} {cells.join(" ")}"
+}
+
 // Returns the lines of each paragraph. They keep their indents, but not the padding of columns.
 fn paragraphs_of(output: Str) -> List<List<Text>> {
   output.split_text("\n\n").map(paragraph => paragraph.lines().map(line => {
@@ -398,12 +506,17 @@ fn Sketch.file(self, models: [Model], limits: Map<Setting, Int>) -> Text {
   text + models[0].fittings
 }
 
-test "the report agrees with trying every end of every estimate" (sketch: Sketch, slacks: Slacks) {
+test "the report agrees with trying every end of every estimate" (
+  sketch: Sketch,
+  slacks: Slacks,
+  top: Few,
+  depth: Few,
+) {
   models = List.filled_by(sketch.trips.size, i => sketch.model(i))
   tables = models.map(model => model.rows())
   limits = slacks.limits_near(tables.flat_map(rows => rows))
   plan = reader.read(sketch.file(models, limits))
-  printed = paragraphs_of(report.render(plan, Detail { top: 2, depth: 2 }))
+  printed = paragraphs_of(report.render(plan, Detail { top, depth }))
 
   passed = tables.count(rows => is_safe(rows, limits))
   expect plan.is_within_limits() == (passed == models.size)
@@ -415,9 +528,8 @@ test "the report agrees with trying every end of every estimate" (sketch: Sketch
     verdict = if is_safe(rows, limits) { "within limits" } else { "OUTSIDE LIMITS" }
     expect section[0] == ["== Trip {i}: {verdict} =="]
     expect section[1] == loads_lines(rows, limits)
-    shares = shares_of(models[i].masses)
-    expect section[2][2].starts_with(
-      "Side to side {kilograms(shares.left)} kg left, {kilograms(shares.right)} kg right"
-    )
+    expect section[2]
+      == [payload_line(rows, limits), balance_line(models[i].masses), sides_line(rows)]
+    expect section[3] == heaviest_lines(models[i].masses, top, depth)
   }
 }

@@ -58,3 +58,8 @@ test "the expected load lies between the worst cases" (van: Chassis, loads: List
     expect van.expected(gauge, loads) <= van.worst(gauge, :highest, loads)
   }
 }
+
+test "a van and its mirror image balance equally far from the center line" {
+  side = each(-1, 1)
+  expect balance_point([exact(5, 0), exact(5, 0, 361 * side)])?.right_mm == 181 * side
+}
