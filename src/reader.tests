@@ -1,5 +1,5 @@
 import ./samples { estimated, exact, van_block }
-import ./statics { Load }
+import ./statics { Load, Weight }
 
 // The first of `lines` is line 1. The van comes after them.
 fn plan_of(lines: [Str]) -> Plan { read(lines.join("\n") + "\n" + van_block) }
@@ -113,6 +113,43 @@ test "a trip fills every copy of a tank, by percentage or by volume" {
     line: 2,
     message: "that's more than the tank holds",
   }
+}
+
+// A bladder behind the rear axle, which holds somewhere from 90 to 110 liters.
+fn bladder_plan(level: Str, cargo: Str = "") -> Plan {
+  plan_of([
+    `trip "A" {`,
+    "fill \"Bladder\" {level}",
+    cargo,
+    `}`,
+    `material "Water" 1 kg/l`,
+    `tank "Bladder" 100 l +- 10% of "Water" back 5 m`,
+  ])
+}
+
+test "a percentage of an estimated capacity is an estimate" {
+  expect bladder_plan("100%").loads() == [estimated(90_000, 110_000, 5000)]
+  expect bladder_plan("0%").loads() == [exact(0, 5000)]
+  expect bladder_plan("40% to 60%").loads()[0].weight
+    == Weight { low: 36_000, expected: 50_000, high: 66_000 }
+}
+
+test "a fill in liters counts as it's written, up to the most that the tank may hold" {
+  expect bladder_plan("60 l").loads() == [exact(60_000, 5000)]
+  expect bladder_plan("110 l").loads() == [exact(110_000, 5000)]
+  expect bladder_plan("80 l to 110 l").loads() == [estimated(80_000, 110_000, 5000)]
+  expect bladder_plan(each("110.001 l", "80 l to 111 l")) fails Mistake {
+    line: 2,
+    message: "that's more than the tank holds",
+  }
+}
+
+test "either end of an estimated capacity can overload an axle" {
+  // At 90 l it takes 22.5 kg off the front, and at 110 l it puts 137.5 kg on the rear.
+  expect bladder_plan("100%", `part "Winch" 622.5 kg back 0 m`).is_within_limits()
+  expect not bladder_plan("100%", `part "Winch" 622.501 kg back 0 m`).is_within_limits()
+  expect bladder_plan("100%", `part "Box" 1262.5 kg back 4 m`).is_within_limits()
+  expect not bladder_plan("100%", `part "Box" 1262.501 kg back 4 m`).is_within_limits()
 }
 
 test "a trip has to fill each tank exactly once" {
