@@ -33,6 +33,7 @@ test "a placement that's missing, repeated or out of range is refused" {
   expect refusal(["qty 1 qty 2"]) == "give only one `qty`"
   expect refusal([each("qty", "qty 1.5", "qty -1")]) == "`qty` needs a whole number"
   expect refusal(["back 1000 m", "back 1 mm"]) == "this is more than 1,000 m from the front axle"
+  expect refusal(["left 1000 m", "left 1 mm"]) == "this is more than 1,000 m from the front axle"
   expect refusal(["qty 9999999999", "qty 9999999999"]) == "this quantity is too large"
   expect refusal(["back 1 m qty 9999999999999"]) == "this weight is too large to work with"
 }

@@ -67,6 +67,7 @@ pub fn read(text: Str) -> Plan {
   }
 
   statements = outline.parse(text)
+  check_keywords(statements)
   van = read_only_van(statements)
   var reader = Reader { materials: materials.read(statements) }
 
@@ -96,6 +97,14 @@ pub fn read(text: Str) -> Plan {
   }
 
   Plan { van, fittings, trips }
+}
+
+// This comes first, so that a misspelled `van` or `material` isn't reported as a missing one.
+fn check_keywords(statements: [Statement]) {
+  keywords = Scope.file.keywords()
+  for statement in statements {
+    if not keywords.has(statement.keyword) { fail statement.unknown(keywords) }
+  }
 }
 
 fn read_only_van(statements: [Statement]) -> vans.Van {

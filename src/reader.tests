@@ -57,6 +57,12 @@ test "nothing that's written is ignored" {
     == "1: expected the end of the line, but found `part`"
 }
 
+test "a misspelled definition is reported on its own line, and not as a missing one" {
+  expect read(van_block.replace("van \"", "vna \"")) fails Mistake { line: 1, .. }
+  expect refusal([`cable "Feed" 1 m of "Copper" back 1 m`, `materiel "Copper" 190 g/m`])
+    .starts_with("2: `materiel` can't be used here")
+}
+
 const stock = """
   material "Ply" 8.2 kg/m2 +- 5%
   material "Aluminum" 2700 kg/m3
@@ -190,4 +196,48 @@ test "a seat is a fitting, with a position and a name of its own" {
   expect refusal([`trip "A" {`, seat, `}`]).starts_with("2: `seat` can't be used here")
   expect refusal([`trip "A" {`, `passenger "Ann" 70 kg in "Cab"`, `}`])
     == `2: there's no seat named "Cab"`
+}
+
+const example: [u8] = embed "../examples/panel-van.van"
+
+// Returns the ways to spoil a line: with a stray word anywhere, or without one of its words.
+fn typos_in(line: Str) -> List<Text> {
+  var typos: List<Text> = ["{line} oops"], start = 0, is_in_name = false
+  for end in 0..=line.size {
+    if line.get(end) == '"' { is_in_name = not is_in_name }
+    if end < line.size and (is_in_name or line[end] != ' ') { continue }
+
+    typos.push("{line[..start]}oops {line[start..]}")
+
+    // Between two spaces there's no word to leave out.
+    if start < end { typos.push("{line[..start]}{line[end..]}") }
+    start = end + 1
+  }
+
+  typos
+}
+
+test "a stray or missing word anywhere in a file is refused, with its line" {
+  set_time_limit(120s)
+  text = example.utf8_lossy()
+  lines = text.lines()
+  for index, line in lines {
+    if line.is_blank() or line.starts_with("#") or line.trim() == "}" { continue }
+
+    // The braces are left alone, since one that's missing is only noticed on another line.
+    brace = if line.ends_with("\{") { " \{" } else { "" }
+    for typo in typos_in(line.trim_suffix("\{").trim()) {
+      spoiled = "{lines[..index].join("\n")}\n{typo}{brace}\n{lines[index + 1..].join("\n")}"
+      expect read(spoiled) fails Mistake { line: index + 1, .. }
+    }
+  }
+}
+
+test "a file that has lost a brace is refused" {
+  text = example.utf8_lossy()
+  for at, byte in example {
+    if byte is '{' | '}' {
+      expect read("{text[..at]}{text[at + 1..]}") fails Mistake { .. }
+    }
+  }
 }

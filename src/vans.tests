@@ -29,6 +29,7 @@ test "a setting that's missing, misspelled, repeated or out of range is refused"
   expect changed("}", "track 1 m\n}") fails Mistake { line: 9, message: "`track` is given twice" }
   expect changed("}", "min-frnt 900 kg\n}") fails Mistake { line: 9, .. }
   expect changed("4 m", each("0 m", "4000 m", "4 m 2 cm")) fails Mistake { line: 2, .. }
+  expect changed("rear 800 kg", "rear 800 kg left 1001 m") fails Mistake { line: 5, .. }
   expect changed("3500 kg", each("0.5 g", "9999999999 kg", "3500 kg +- 5%")) fails Mistake {
     line: 8,
     ..,
