@@ -182,7 +182,6 @@ pub proof fn the_payload_fits(before: Loading, front: Load, rear: Load, after: L
   if front.is_centered(on_front, 0)
       and rear.is_centered(payload - on_front, before.chassis.wheelbase) {
     prove every limit: Limit { not after.breaks(limit, after.worst_weights(limit)) } by {
-      prove not before.may_break(limit)
       margins_can_be_used(before, limit, front, rear, after)
     }
   }
@@ -224,6 +223,6 @@ proof fn margins_can_be_used(
   )
   if before.compare(limit) is some(was) and after.compare(limit) is some(now) {
     prove was.margin >= 0
-    prove now.margin >= 0 by { cases limit }
+    prove now.margin >= 0
   }
 }

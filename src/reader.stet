@@ -147,8 +147,6 @@ fn Reader.read_assembly(edit self, statement: Statement, outer: Placement, scope
   var members = List<Item>()
   for done, member in statement.block {
     invariant load_count(members) == statement.block[..done].sum(weighed_lines)
-    invariant @tanks.keys() == (old @tanks).keys() + members.flat_map(item => item.tank_names())
-    invariant if scope is :trip | :cargo { members.flat_map(item => item.tank_names()).is_empty() }
 
     members.push(@read_item(member, placed, scope))
   }
@@ -208,7 +206,6 @@ fn Reader.read_trip(edit self, statement: Statement) -> Trip {
   for done, member in statement.block {
     invariant load_count(cargo) + load_count(passengers)
       == statement.block[..done].sum(weighed_lines)
-    invariant @tanks.keys() == (old @tanks).keys()
     invariant cargo.flat_map(item => item.tank_names()).is_empty()
     invariant passengers.flat_map(item => item.tank_names()).is_empty()
 

@@ -29,6 +29,8 @@ pub proof fn weight_on_the_axles(
   prove added
     == front.weight.high * chassis.lever(gauge, front.position)
       + rear.weight.high * chassis.lever(gauge, rear.position)
+
+  // The total and each axle gain whole grams, which rounding can't change.
   match gauge {
     :total => whole_grams_survive_rounding(
       chassis,
