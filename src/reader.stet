@@ -145,6 +145,7 @@ fn Reader.read_assembly(edit self, statement: Statement, outer: Placement, scope
   line.expect_block()
 
   var members = List<Item>()
+  members.reserve(statement.block.size)
   for done, member in statement.block {
     invariant load_count(members) == statement.block[..done].sum(weighed_lines)
 
