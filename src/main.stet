@@ -37,6 +37,7 @@ fn main() -> u8 {
   }
 
   claim if reader.read failed _ { result == 2 and io.with_stdout never called }
+  claim not (reader.read returned _) or io.with_stdout called
   claim if io.with_stdout returned _ { result <= 1 }
   claim if io.with_stdout failed _ { result == 3 }
 
