@@ -76,17 +76,33 @@ The remaining payload is the total's margin, or the two axles' margins together 
 
 ## What's proved
 
+From a file's statements to each trip's list of weights, for any file that's accepted:
+- Reading `A to B` or `A +- B` keeps both ends as they're written. Reading `A +- N%` moves them outward by less than the finest unit, such as a milligram. The expected value is the middle, to that unit.
+- A line's weight is the product of its factors and its quantity. Each end is rounded outward by less than a gram, and the expected weight to the nearest gram.
+- One step of nesting adds its offset and multiplies its quantity exactly.
+- There's at least one trip, and none is dropped. The fittings, and each trip's cargo, have as many weights as they have `part`, `sheet`, `cable`, `tank` and `passenger` lines. The empty van has one weight on each axle.
+- Every trip fills every tank, however deeply it's nested.
+- A trip's list has the empty van, the fittings, its own tank contents and its own cargo and passengers, each once, and nothing else.
+
 For any list of weights and positions:
-- The expected front and rear axle loads add up to the total in whole grams, and so do the two sides. The axle loads are right to the nearest gram, and the balance point to the nearest millimeter.
+- The expected front and rear axle loads add up to the total in whole grams, and so do the two sides. Each is right to the nearest gram, and the balance point to the nearest millimeter.
 - Adding weight behind the rear axle always lowers the front's exact expected load. In whole grams, that load never rises, and it falls whenever the effect is a gram or more.
 - A loading that's within limits meets every limit, and keeps both axles and both sides on the ground, at all weights within the estimates. If a loading is outside limits, some such weights really break one.
-- There's a remaining payload just when a loading is within limits, and it never takes the heaviest case over the total limit.
+- A margin is the most, in whole grams, that its limit could be tightened by and still be met in the worst case.
+- There's a remaining payload just when a loading is within limits. The van stays within limits with that much more on board, if it goes on the middle of the front axle up to that axle's margin, and the rest on the middle of the rear axle. Nothing that's more than a gram heavier fits, wherever it's put.
 
-On the way to that list:
-- Multiplying out a calculated weight and rounding it to grams never narrows its estimate.
-- Each level of nesting adds its offset and multiplies its quantity exactly.
-- A file is only accepted if it has a trip, and a trip only if it fills every tank that was found. Finding the tanks is only tested.
+For the exit code:
+- If the file is accepted and the report is written, it's 0 when every trip is within limits, and otherwise 1. Given a valid command line, other than `--help`, there's no other way to get 0 or 1.
+- It's 2, with no report, if a mistake is found in the file, and 3 if writing the report fails.
+
+The proofs don't rule out a crash.
 
 ## What's only tested
 
-Reading the file and its units, gathering each trip's list of weights, ranking the assemblies, printing the report and choosing the exit code. Generated files are run from their text to the printed loads and verdict, and compared with a model that tries every combination of the estimates' ends. Numbers are checked against their ranges as the file is read.
+- Splitting the text into statements, the size of each unit, and which files are accepted or refused.
+- That each number is put to the right use: the van's settings, the directions, the factors of a sheet, a cable or a tank, a passenger's seat, and handing an assembly's placement on to what's inside it.
+- Ranking the heaviest items, and the text of the report.
+
+A model checks every line of the report on generated files, by trying every combination of the estimates' ends. Its files have up to three trips, every kind of line, every form of estimate, and limits that are within two grams of a worst case. Another test adds a stray word to the example, or leaves one out, at each place in turn, and expects that line to be refused.
+
+Numbers are checked against their ranges at run time, as the file is read.
