@@ -78,7 +78,7 @@ The remaining payload is the total's margin, or the two axles' margins together 
 
 From a file's statements to each trip's list of weights, for any file that's accepted:
 - Reading `A to B` or `A +- B` keeps both ends as they're written. Reading `A +- N%` moves them outward by less than the finest unit, such as a milligram. The expected value is the middle, to that unit.
-- A line's weight is the product of its factors and its quantity. Each end is rounded outward by less than a gram, and the expected weight to the nearest gram.
+- Multiplying out a weight's factors and its quantity is exact. Each end is then rounded outward by less than a gram, and the expected weight to the nearest gram.
 - One step of nesting adds its offset and multiplies its quantity exactly.
 - There's at least one trip, and none is dropped. The fittings, and each trip's cargo, have as many weights as they have `part`, `sheet`, `cable`, `tank` and `passenger` lines. The empty van has one weight on each axle.
 - Every trip fills every tank, however deeply it's nested.
@@ -95,7 +95,7 @@ For the exit code:
 - If the file is accepted and the report is written, it's 0 when every trip is within limits, and otherwise 1. Given a valid command line, other than `--help`, there's no other way to get 0 or 1.
 - It's 2, with no report, if a mistake is found in the file, and 3 if writing the report fails.
 
-The proofs don't rule out a crash.
+The proofs don't cover a run that's cut short, by a crash or by a closed pipe, which exits with 141.
 
 ## What's only tested
 
@@ -103,6 +103,6 @@ The proofs don't rule out a crash.
 - That each number is put to the right use: the van's settings, the directions, the factors of a sheet, a cable or a tank, a passenger's seat, and handing an assembly's placement on to what's inside it.
 - Ranking the heaviest items, and the text of the report.
 
-A model checks every line of the report on generated files, by trying every combination of the estimates' ends. Its files have up to three trips, every kind of line, every form of estimate, and limits that are within two grams of a worst case. Another test adds a stray word to the example, or leaves one out, at each place in turn, and expects that line to be refused.
+A model checks every line of the report on generated files, by trying every combination of the estimates' ends. Its files have up to three trips, every kind of line, every form of estimate, and limits that are set close to a worst case. Another test adds a stray word to the example, or leaves one out, at each place in turn, and expects that line to be refused.
 
 Numbers are checked against their ranges at run time, as the file is read.
