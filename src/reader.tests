@@ -158,6 +158,12 @@ test "either end of an estimated capacity can overload an axle" {
   expect not bladder_plan("100%", `part "Box" 1262.501 kg back 4 m`).is_within_limits()
 }
 
+test "liters that may not fit in the tank can't be counted on to lighten the front" {
+  level = each("90 l", "100 l", "110 l", "95 l to 105 l")
+  expect bladder_plan(level, `part "Winch" 622.5 kg back 0 m`).is_within_limits()
+  expect not bladder_plan(level, `part "Winch" 622.501 kg back 0 m`).is_within_limits()
+}
+
 test "a trip has to fill each tank exactly once" {
   fill = `fill "Gas" 5%`
   expect refusal([`trip "A" {`, `}`, gas_locker]) == "1: this trip has no `fill` for \"Gas\""
