@@ -4,7 +4,6 @@
 - **Can "always lightens the front" hold in whole grams?** Not strictly: 1 g that's 1 mm behind the rear axle takes far less than a gram off the front. So the exact front load always falls, and limits are judged on that. The printed load never rises, and falls whenever the effect is a gram or more.
 - **Which limits count?** The spec names none. Every van has to give a maximum for the total and for each axle. A minimum for the front axle and a maximum difference between the sides are optional, and have no defaults. A loading that would lift an axle or a side off the ground is never within limits.
 - **Do estimates vary together?** They're taken to be independent, even for two sheets of one material, since that can only make the worst case worse.
-- **What if a fill in liters might not fit?** With a capacity of `90 l to 110 l`, a fill of `110 l` is accepted and counts as exactly that, since it's taken to have been measured. Only more than the high end is refused. For "full, whatever it holds", write `100%`, which also covers the light end.
 
 ## Rules that must always hold
 1. The front and rear axle loads add up to the total, in whole grams.
@@ -23,6 +22,7 @@
 - Minimums of 0 are only listed when they're broken. Sides are judged as a whole, with one track for both axles, and single wheels aren't judged.
 - Contributors are ranked by expected weight, with ties in the file's order, and fittings before cargo. A tank's contents count toward its assembly, and passengers are one entry of their own, which comes last in a tie. The empty van, and things with no weight, aren't listed.
 - Every thing needs a `back` or a `forward`, on its own line or on an assembly that it's in. With no `left` or `right`, it's on the center line.
+- A fill in liters is only refused if it's more than the capacity's high end. Its low end and its expected value are each at most the capacity's. So in a tank of `90 l to 110 l`, `95 l` counts as 90 l to 95 l, and `110 l` is the same as `100%`.
 - A tank's capacity and level are those of each copy. A seat can take any number of passengers, and each counts once, whatever the seat's quantity, even 0.
 - Tanks and seats can't be defined in a trip. The names of materials, tanks, seats and trips are unique within their kind, and have to match exactly. A name can be used above the line that defines it.
 - Only one mistake is reported, which needn't be the first in the file, and then there's no report. A number with a comma or a sign, or one that's finer than a milligram, a micrometer, a milliliter or 0.01%, is a mistake. Limits are in whole grams.

@@ -9,6 +9,14 @@ pub fn Estimate.exactly(amount: Amount) -> Estimate {
   Estimate { low: amount, expected: amount, high: amount }
 }
 
+pub fn Estimate.at_most(self, limit: Estimate) -> Estimate {
+  Estimate {
+    low: min(@low, limit.low),
+    expected: min(@expected, limit.expected),
+    high: min(@high, limit.high),
+  }
+}
+
 // Returns none if the product is too large.
 pub fn Estimate.times(self, other: Estimate) -> Estimate? {
   claim (result is none) == (@high * other.high > i128.max_value())

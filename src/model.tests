@@ -42,8 +42,15 @@ data Stock { ply: Guess, wire: Guess, metal: Guess, fuel: Guess }
 // All that's drawn for one file.
 data Sketch { front: Axle, rear: Axle, is_light: Bool, stock: Stock, fittings: Steps, trips: Trips }
 
-// A measure as it's written, and its ends in hundredths of its unit.
-data Amount { text: Text, low: Int, high: Int }
+// A measure as it's written, and its ends in hundredths of its unit. `skew` is twice as much as its
+// expected value is above its middle.
+data Amount { text: Text, low: Int, high: Int, skew: Int = 0 }
+
+fn Amount.poured_into(self, capacity: Amount) -> Amount {
+  low = min(@low, capacity.low)
+  twice_expected = min(@low + @high, capacity.low + capacity.high)
+  Amount { ..self, low, skew: twice_expected - low - @high }
+}
 
 // In grams and millimeters. `path` names the assemblies that it's in, and then the thing itself.
 // It's empty for the van's own weight.
@@ -144,7 +151,7 @@ fn Model.add(
   var low = copies, middle = copies, high = copies, divisor = i128(per_gram)
   for amount in amounts {
     low *= 2 * amount.low
-    middle *= amount.low + amount.high
+    middle *= amount.low + amount.high + amount.skew
     high *= 2 * amount.high
     divisor *= 200
   }
@@ -208,7 +215,7 @@ fn Model.apply(edit self, step: Step, name: Str, stock: Stock) {
       if level.is_in_liters {
         liters = level.guess.amount(capacity.high / 100, "l")
         @trip.add("fill {name} {liters.text}\n")
-        @add(name, spot, [liters, stock.rate(:fuel)], 1)
+        @add(name, spot, [liters.poured_into(capacity), stock.rate(:fuel)], 1)
       } else {
         percent = level.guess.amount(100, "%")
         @trip.add("fill {name} {percent.text}\n")

@@ -140,9 +140,11 @@ test "a percentage of an estimated capacity is an estimate" {
     == Weight { low: 36_000, expected: 50_000, high: 66_000 }
 }
 
-test "a fill in liters counts as it's written, up to the most that the tank may hold" {
+test "a fill in liters counts as it's written, or as much of it as turns out to fit" {
   expect bladder_plan("60 l").loads() == [exact(60_000, 5000)]
-  expect bladder_plan("110 l").loads() == [exact(110_000, 5000)]
+  expect bladder_plan("110 l").loads() == bladder_plan("100%").loads()
+  expect bladder_plan("95 l").loads()[0].weight
+    == Weight { low: 90_000, expected: 95_000, high: 95_000 }
   expect bladder_plan("80 l to 110 l").loads() == [estimated(80_000, 110_000, 5000)]
   expect bladder_plan(each("110.001 l", "80 l to 111 l")) fails Mistake {
     line: 2,

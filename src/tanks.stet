@@ -41,7 +41,8 @@ fn Tank.contents(self, dimension: Dimension, level: Estimate) -> Formula {
     return Formula { factors: [level, @capacity, @density], per_gram: per_gram * hundred_percent }
   }
 
-  Formula { factors: [level, @density], per_gram }
+  // A tank that turns out small holds less, and lighter can be worse.
+  Formula { factors: [level.at_most(@capacity), @density], per_gram }
 }
 
 // What a tank's estimates turn out to be.
