@@ -57,6 +57,11 @@ test "nothing that's written is ignored" {
     == "1: expected the end of the line, but found `part`"
 }
 
+test "a part that's after a comment and a line separator isn't lost" {
+  expect refusal(["# Heavy\u{2028}part \"Safe\" 2000 kg back 2 m", `trip "A" {`, `}`])
+    .starts_with("1: this line has a break")
+}
+
 test "a misspelled definition is reported on its own line, and not as a missing one" {
   expect read(van_block.replace("van \"", "vna \"")) fails Mistake { line: 1, .. }
   expect refusal([`cable "Feed" 1 m of "Copper" back 1 m`, `materiel "Copper" 190 g/m`])
