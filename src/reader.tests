@@ -254,3 +254,23 @@ test "a file that has lost a brace is refused" {
     }
   }
 }
+
+test "whatever ends a line, the file means the same or that line is refused" {
+  set_time_limit(120s)
+
+  // These are all of Unicode's mandatory line breaks.
+  ending = each("\n", "\r\n", "\r", "\u{b}", "\u{c}", "\u{85}", "\u{2028}", "\u{2029}")
+  comment = each("", " # Note")
+  text = example.utf8_lossy()
+  intended = read(text)
+  lines = text.lines().filter(line => not line.is_blank())
+  for number in 1..=lines.size {
+    changed = "{lines[..number].join("\n")}{comment}{ending}{lines[number..].join("\n")}"
+    plan = read(changed) catch mistake {
+      expect mistake.line == number and ending is not "\n" | "\r\n" | "\r"
+      continue
+    }
+
+    expect plan == intended
+  }
+}
