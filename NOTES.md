@@ -25,5 +25,6 @@
 - A fill in liters is only refused if it's more than the capacity's high end. Its low end and its expected value are each at most the capacity's. So in a tank of `90 l to 110 l`, `95 l` counts as 90 l to 95 l, and `110 l` is the same as `100%`.
 - A tank's capacity and level are those of each copy. A seat can take any number of passengers, and each counts once, whatever the seat's quantity, even 0.
 - Tanks and seats can't be defined in a trip. The names of materials, tanks, seats and trips are unique within their kind, and have to match exactly. A name can be used above the line that defines it.
+- A line ends at LF, CR LF or CR. Any other line break, such as U+2028 or a form feed, is a mistake if it has text on both sides, even in a comment.
 - Only one mistake is reported, which needn't be the first in the file, and then there's no report. A number with a comma or a sign, or one that's finer than a milligram, a micrometer, a milliliter or 0.01%, is a mistake. Limits are in whole grams.
 - So that the arithmetic and the stack can't overflow, a position is within 1,000 m of the front axle, a line weighs at most a million tonnes, and blocks nest at most 999 deep.

@@ -1,5 +1,6 @@
 // The syntax of a van file: a statement on each line, and blocks of statements in braces.
 import scan
+import unicode
 
 // A mistake in the file. It has no line if it's about the file as a whole.
 pub data Mistake { line: Int?, message: Text }
@@ -25,7 +26,15 @@ fn is_word_char(c: Char) -> Bool {
   not c.is_space() and c is not '"' | '#' | '{' | '}' | '+' | '±'
 }
 
+// Some editors begin a new line at these, and others don't.
+fn is_unclear_break(c: Char) -> Bool { c is '\u{b}' | '\u{c}' | '\u{85}' | '\u{2028}' | '\u{2029}' }
+
 fn tokenize(text: Str, line: Int) -> List<Token> {
+  // Either guess could be wrong: one hides a part in a comment, and the other brings one out of it.
+  if unicode.trim(text).chars.any(is_unclear_break) {
+    fail Mistake { line, message: "this line has a break that only some editors show: retype it" }
+  }
+
   var input = scan.new(text), tokens = List<Token>()
   loop {
     _ = input.eat_chars_while(c => c.is_space())

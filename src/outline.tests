@@ -6,9 +6,14 @@ test "blocks nest, and comments and blank lines are skipped" {
   expect outer.block[0].block[0].line_number == 5
 }
 
-test "a comment ends at any kind of line break" {
+test "a comment ends at any plain line break" {
   statements = parse("# Note{each("\n", "\r\n", "\r")}part")
   expect statements.map(statement => statement.line_number) == [2]
+}
+
+test "a page break that's beside a plain line break is only a space" {
+  statements = parse("\u{c}\n\u{c}a # Note\u{2029}\nb")
+  expect statements.map(statement => statement.line_number) == [2, 3]
 }
 
 test "units and tolerances need no spaces" {
