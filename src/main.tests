@@ -88,6 +88,13 @@ test "a bad file exits with 2, and prints no report" with scenarios {
   })
 }
 
+test "a ± that was saved as Latin-1 is refused with its line" with scenarios {
+  with_van([], () => {
+    write_file("van", concat([van_block, "\npart \"Sink\" 3 kg ", [0xb1], " 5% back 1 m"]))
+    expect run_command("van") == refused("van:10: this isn't UTF-8 text")
+  })
+}
+
 test "a reader that goes away ends the tool with 141" with scenarios {
   with_van([`trip "Bare" {`, `}`], () => {
     process = start_command("van")
