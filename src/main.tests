@@ -114,3 +114,24 @@ test "a damaged file is refused or reported, with no panic or hang" (position: u
     report.render(plan, Detail { top: 3, depth: 3 }).size
   })
 }
+
+test "a refusal for a stray byte always names a line" (position: u16, stray: u8) with scenarios {
+  index = Int(position) % example.size
+  line = example[..index].count(byte => byte == '\n') + 1
+  ending = each("\n", "\r\n", "\r")
+  with_van([], () => {
+    write_file("van", concat([
+      example[..index].replace("\n", ending),
+      [stray],
+      example[index..].replace("\n", ending),
+    ]))
+    ran = run_command("van")
+    if stray >= 0x80 {
+      expect ran == refused("van:{line}: this isn't UTF-8 text")
+    } else if ran.exit_code > 1 {
+      // A changed name or an extra brace may only show as a mistake on another line.
+      expect ran.exit_code == 2
+      expect ran.stderr.strip_prefix("camper-weight: van:") is some(rest) and rest[0].is_digit()
+    }
+  })
+}
