@@ -47,8 +47,7 @@ fn main() -> u8 {
     return complain(:bad_input, "{e}")
   }
 
-  text = bytes.utf8() else return complain(:bad_input, "{source}: this isn't UTF-8 text")
-  plan = reader.read(text) catch mistake {
+  plan = reader.read(bytes) catch mistake {
     place = if mistake.line is some(line) { "{source}:{line}" } else { "{source}" }
     return complain(:bad_input, "{place}: {mistake.message}")
   }

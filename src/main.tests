@@ -82,7 +82,7 @@ test "a bad file exits with 2, and prints no report" with scenarios {
     expect run_command("-", input: "") == refused("-: there's no `van`")
 
     write_file("binary", [0xff])
-    expect run_command("binary") == refused("binary: this isn't UTF-8 text")
+    expect run_command("binary") == refused("binary:1: this isn't UTF-8 text")
     expect run_command("").exit_code == 2
     expect run_command("--help").stdout.contains("usage")
   })

@@ -102,11 +102,22 @@ fn parse_block(lines: [Str], edit next: Size, opened: Int?) -> List<Statement> {
   statements
 }
 
-pub fn parse(text: Str) -> List<Statement> {
+// Returns the file's text, with an LF for each line ending.
+fn decode(file: [u8]) -> Text {
   // Editors show a lone CR as a line break, so a comment mustn't hide what comes after one.
-  normalized = text.trim_prefix("\u{feff}").replace("\r\n", "\n").replace("\r", "\n")
+  bytes = file.replace("\r\n", "\n").replace("\r", "\n")
+  if bytes.find_invalid_utf8() is some(at) {
+    line = bytes[..at].count(byte => byte == '\n') + 1
+    fail Mistake { line, message: "this isn't UTF-8 text" }
+  }
+
+  bytes.into_text() else never
+}
+
+pub fn parse(file: [u8]) -> List<Statement> {
+  text = decode(file)
   var next: Size = 0
-  parse_block(normalized.lines(), edit next, none) catch TooDeep(_) {
+  parse_block(text.trim_prefix("\u{feff}").lines(), edit next, none) catch TooDeep(_) {
     fail Mistake { line: next, message: "blocks are nested too deeply" }
   }
 }

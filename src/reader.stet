@@ -53,7 +53,7 @@ spec fn are_trips_of(trips: [Trip], statements: [Statement]) -> Bool {
     == statements.filter(each => each.keyword == "trip").map(each => each.block.sum(weighed_lines))
 }
 
-pub fn read(text: Str) -> Plan {
+pub fn read(file: [u8]) -> Plan {
   // A file with no trips mustn't pass for one whose trips are all within limits.
   claim if succeeds { not result.trips.is_empty() }
   claim if succeeds {
@@ -62,11 +62,11 @@ pub fn read(text: Str) -> Plan {
 
   // No trip is dropped, and nor is any line that has a weight.
   claim if succeeds {
-    load_count(result.fittings) == outline.parse(text).sum(weighed_lines)
-      and are_trips_of(result.trips, outline.parse(text))
+    load_count(result.fittings) == outline.parse(file).sum(weighed_lines)
+      and are_trips_of(result.trips, outline.parse(file))
   }
 
-  statements = outline.parse(text)
+  statements = outline.parse(file)
   check_keywords(statements)
   van = read_only_van(statements)
   var reader = Reader { materials: materials.read(statements) }
