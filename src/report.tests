@@ -1,5 +1,7 @@
+import tasks
 import ./limits { Ratings }
-import ./samples { chassis, estimated, exact }
+import ./reader
+import ./samples { chassis, estimated, exact, van_block }
 
 fn carrying(take loads: List<statics.Load>) -> Loading {
   Loading { chassis, ratings: Ratings { max_total: 3500, max_front: 1800, max_rear: 2200 }, loads }
@@ -21,4 +23,16 @@ test "the balance point is worded for where it is" {
   expect balance_point(carrying([exact(5, 20)]))
     == "20 mm behind the front axle, on the center line"
   expect balance_point(carrying([exact(0, 20)])) == "none, since nothing has any weight"
+}
+
+// Reports on assemblies that are each inside the one before, and have that many parts of their own.
+fn report_within(max_bytes: Int, parts: [Int], detail: Detail) -> Text {
+  levels = parts.map(count => "assembly \"Box\" \{\n" + "part \"Nut\" 1 g back 1 m\n".repeat(count))
+  plan = reader.read("{van_block}\n{levels.join("")}{"}\n".repeat(parts.size)}trip \"A\" \{\n}")
+  tasks.isolated(limits: tasks.Limits { memory: max_bytes }, () => render(plan, detail))
+}
+
+test "a part isn't held in memory once for each assembly that it's in" {
+  parts = List.filled(299, 0) + [2000]
+  expect report_within(8 << 20, parts, Detail { top: 1, depth: 301 }).contains("(1999 more)")
 }
