@@ -36,3 +36,11 @@ test "a part isn't held in memory once for each assembly that it's in" {
   parts = List.filled(299, 0) + [2000]
   expect report_within(8 << 20, parts, Detail { top: 1, depth: 301 }).contains("(1999 more)")
 }
+
+test "a report's memory is in proportion to its file and its text, whatever their shape" {
+  parts = List.filled(each(0, 10, 200), each(0, 10)) + [each(1, 2000)]
+  detail = Detail { top: each(1, 9999), depth: each(1, 20, 9999) }
+  output = report_within(1 << 28, parts, detail)
+  max_bytes = 64_000 + 400 * (parts.size + parts.sum()) + 16 * output.size
+  expect report_within(max_bytes, parts, detail) == output
+}
