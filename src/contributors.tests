@@ -4,11 +4,11 @@ fn weighing(name: Str, grams: statics.Grams) -> Item {
   Item { name, contents: :load(exact(grams, 0)) }
 }
 
-fn outline_of(ranked: [Contributor]) -> Text {
+fn outline_of(trip: Trip, ranked: [Contributor]) -> Text {
   ranked
     .map(entry => {
-      members = if entry.members.is_empty() { "" } else { " [{outline_of(entry.members)}]" }
-      "{entry.name} {entry.loads.sum(load => load.weight.expected)}{members}"
+      members = if entry.members.is_empty() { "" } else { " [{outline_of(trip, entry.members)}]" }
+      "{entry.name} {entry.loads(trip).sum(load => load.weight.expected)}{members}"
     })
     .join(", ")
 }
@@ -23,7 +23,7 @@ fn ranking(water: statics.Grams, top: Count, depth: Count) -> Text {
     weighing("Bed", 40),
     weighing("Fan", 5),
   ]
-  outline_of(rank(trip, items, Detail { top, depth }))
+  outline_of(trip, rank(trip, items, Detail { top, depth }))
 }
 
 test "the heaviest come first, and ties stay in the file's order" {

@@ -24,7 +24,7 @@ fn trip_paragraphs(plan: Plan, trip: Trip, detail: Detail) -> List<Text> {
     "== {trip.name}: {verdict} ==\n",
     margins_table(loading),
     overview(loading),
-    contributors_table(loading.chassis, ranked),
+    contributors_table(loading.chassis, trip, ranked),
   ]
 }
 
@@ -99,28 +99,30 @@ fn sides(loading: Loading) -> Text {
   "{left} kg left, {right} kg right, at worst {kilograms(difference)} kg apart"
 }
 
-fn contributors_table(chassis: Chassis, ranked: [Contributor]) -> Text {
+fn contributors_table(chassis: Chassis, trip: Trip, ranked: [Contributor]) -> Text {
   if ranked.is_empty() { return "Nothing is added to the empty van.\n" }
 
   var rows: List<List<Text>> = [["Heaviest (kg)", "Weight", "Front", "Rear", "Left", "Right"]]
-  add_contributors(chassis, ranked, "", edit rows)
+  add_contributors(chassis, trip, ranked, "", edit rows)
   unicode.format_table(rows, [:left, :right, :right, :right, :right, :right])
 }
 
 fn add_contributors(
   chassis: Chassis,
+  trip: Trip,
   ranked: [Contributor],
   indent: Str,
   edit rows: List<List<Text>>,
 ) {
   for contributor in ranked {
+    loads = contributor.loads(trip)
     var row: List<Text> = ["{indent}{contributor.name}"]
     for gauge in [Gauge.total, :front, :rear, :left, :right] {
-      row.push(kilograms(chassis.expected(gauge, contributor.loads)))
+      row.push(kilograms(chassis.expected(gauge, loads)))
     }
 
     rows.push(row)
-    add_contributors(chassis, contributor.members, "{indent}  ", edit rows)
+    add_contributors(chassis, trip, contributor.members, "{indent}  ", edit rows)
   }
 }
 
