@@ -85,15 +85,16 @@ From a file's statements to each trip's list of weights, for any file that's acc
 - The weight that's worked out from a tank's level, capacity and density covers what it really holds, wherever those fall within their estimates.
 - A trip's list has the empty van, the fittings, its own tank contents and its own cargo and passengers, each once, and nothing else.
 
-For any list of weights and positions:
+For any list of positions and of weights in whole grams, which a file's are once they've been rounded:
 - The expected front and rear axle loads add up to the total in whole grams, and so do the two sides. Each is right to the nearest gram, and the balance point to the nearest millimeter.
-- Adding weight behind the rear axle always lowers the front's exact expected load. In whole grams, that load never rises, and it falls whenever the effect is a gram or more.
+- Adding weight behind the rear axle, anywhere in the list, lowers the front's exact expected load, unless its own expected weight is 0 g. In whole grams, neither that load nor its worst cases ever rise, and all fall if even the light end of the weight takes off a gram.
 - A loading that's within limits meets every limit, and keeps both axles and both sides on the ground, at all weights within the estimates. If a loading is outside limits, some such weights really break one.
 - A margin is the most, in whole grams, that its limit could be tightened by and still be met in the worst case.
 - There's a remaining payload just when a loading is within limits. The van stays within limits with that much more on board, if it goes on the middle of the front axle up to that axle's margin, and the rest on the middle of the rear axle. Nothing that's more than a gram heavier fits, wherever it's put.
 
-For the exit code:
-- If the file is accepted and the report is written, it's 0 when every trip is within limits, and otherwise 1. Given a valid command line, other than `--help`, there's no other way to get 0 or 1.
+For the verdict and the exit code:
+- The heading that's made for a trip says "within limits" just when its loading is.
+- If the file is accepted and the report is written, the code is 0 when every trip is within limits, and otherwise 1. Given a valid command line, other than `--help`, there's no other way to get 0 or 1.
 - It's 2, with no report, if a mistake is found in the file, and 3 if writing the report fails.
 
 The proofs don't cover a run that's cut short, by a crash or by a closed pipe, which exits with 141.
@@ -102,7 +103,7 @@ The proofs don't cover a run that's cut short, by a crash or by a closed pipe, w
 
 - Splitting the text into statements, the size of each unit, and which files are accepted or refused.
 - That each number is put to the right use: the van's settings, the directions, the factors of a sheet or a cable, which level, capacity and density a tank is given, a passenger's seat, and handing an assembly's placement on to what's inside it.
-- Ranking the heaviest items, and the text of the report.
+- Ranking the heaviest items, and the rest of the report's text, including which figure goes in which cell.
 
 A model checks every line of the report on generated files, by trying every combination of the estimates' ends. Its files have up to three trips, every kind of line, every form of estimate, and limits that are set close to a worst case. Another test adds a stray word to the example, or leaves one out, at each place in turn, and expects that line to be refused.
 

@@ -58,6 +58,17 @@ pub fn Loading.compare(self, limit: Limit) -> Comparison? {
   Comparison { expected: @chassis.expected(limit.gauge, @loads), worst, bound, margin }
 }
 
+// These are the figures in the report's table of loads.
+pub proof fn the_compared_axles_add_up(loading: Loading) {
+  spec grams = loading.loads.sum(load => load.weight.expected)
+  claim loading.compare(:max_front) is some(front)
+    and loading.compare(:max_rear) is some(rear)
+    and loading.compare(:max_total) is some(total)
+    and front.expected + rear.expected == grams
+    and total.expected == grams
+    and front.expected == loading.chassis.expected(:front, loading.loads)
+}
+
 pub fn Loading.may_break(self, limit: Limit) -> Bool {
   claim result == @breaks(limit, @worst_weights(limit))
 

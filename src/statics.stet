@@ -118,18 +118,38 @@ pub proof fn sides_obey_the_lever_rule(chassis: Chassis, loads: [Load]) {
 pub proof fn overhang_lightens_the_front(
   chassis: Chassis,
   before: [Load],
+  at: Size,
   extra: Load,
   after: [Load],
 ) {
   spec overhang = extra.position.back - chassis.wheelbase
 
-  require after == before + [extra], overhang > 0, extra.weight.expected > 0
+  require at <= before.size, after == before[..at] + [extra] + before[at..], overhang > 0
 
   // The exact load always falls. In whole grams it never rises, and shows any fall of a gram.
-  claim chassis.expected_moment(:front, after) < chassis.expected_moment(:front, before)
+  claim if extra.weight.expected > 0 {
+    chassis.expected_moment(:front, after) < chassis.expected_moment(:front, before)
+  }
+
   claim chassis.expected(:front, after) <= chassis.expected(:front, before)
   claim if extra.weight.expected * overhang >= chassis.wheelbase {
     chassis.expected(:front, after) < chassis.expected(:front, before)
+  }
+
+  // The same goes for both worst cases, which the limits are judged on.
+  claim every extreme: Extreme {
+    chassis.worst(:front, extreme, after) <= chassis.worst(:front, extreme, before)
+  }
+
+  claim if extra.weight.low * overhang >= chassis.wheelbase {
+    every extreme: Extreme {
+      chassis.worst(:front, extreme, after) < chassis.worst(:front, extreme, before)
+    }
+  }
+
+  if extra.weight.low * overhang >= chassis.wheelbase {
+    a_gram_off_the_front_shows(chassis, :lowest, before, at, extra, after)
+    a_gram_off_the_front_shows(chassis, :highest, before, at, extra, after)
   }
 }
 

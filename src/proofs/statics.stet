@@ -1,4 +1,5 @@
-// How the worst readings change as weight is added. The payload's proofs rest on these.
+// How the worst readings change as weight is added. The proofs about payload and overhang use
+// these.
 part of statics
 
 // Weight on the middle of an axle bears on that axle alone, and on both sides equally.
@@ -70,6 +71,26 @@ pub proof fn weight_anywhere(chassis: Chassis, before: [Load], extra: [Load], af
   rounds_up_by_less_than_a_gram(chassis, :front, after)
   rounds_up_by_less_than_a_gram(chassis, :rear, after)
   prove on_axles_after * chassis.wheelbase > (on_axles_before + grams - 2) * chassis.wheelbase
+}
+
+proof fn a_gram_off_the_front_shows(
+  chassis: Chassis,
+  extreme: Extreme,
+  before: [Load],
+  at: Size,
+  extra: Load,
+  after: [Load],
+) {
+  require at <= before.size, after == before[..at] + [extra] + before[at..]
+  require extra.weight.low * (extra.position.back - chassis.wheelbase) >= chassis.wheelbase
+
+  claim chassis.worst(:front, extreme, after) < chassis.worst(:front, extreme, before)
+
+  spec added = chassis.worst_end(:front, extreme, extra) * chassis.lever(:front, extra.position)
+  prove added <= -chassis.wheelbase
+  prove chassis.extreme_moment(:front, extreme, after)
+    == chassis.extreme_moment(:front, extreme, before) + added
+  whole_grams_survive_rounding(chassis, :front, extreme, before, after, -1)
 }
 
 proof fn rounds_up_by_less_than_a_gram(chassis: Chassis, gauge: Gauge, loads: [Load]) {
