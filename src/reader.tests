@@ -31,6 +31,17 @@ test "an assembly moves and multiplies what's in it, and nothing after it" {
     == [estimated(2880, 3120, 2100, -350), exact(6000, 2000, -400), exact(30_000, -700)]
 }
 
+test "each line is rounded by itself, so fractions of a gram only add up within one" {
+  trip = "trip \"Bare\" \{\n}"
+  expect plan_of([`part "Screw" 0.4 g back 5 m qty 10`, trip]).loads() == [exact(4, 5000)]
+  expect plan_of(["part \"Screw\" 0.4 g back 5 m\n".repeat(10), trip]).loads()
+    == List.filled(10, estimated(0, 1, 5000))
+
+  // These reach the front axle's limit exactly.
+  expect not plan_of([`part "A" 599999.5 g back 0 m`, `part "B" 0.5 g back 0 m`, trip])
+    .is_within_limits()
+}
+
 test "cargo is only on board for its own trip" {
   plan =
     plan_of([`trip "Cycling" {`, `part "Bike" 15 kg qty 2 back 5 m`, `}`, `trip "Bare" {`, `}`])

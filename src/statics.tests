@@ -59,6 +59,17 @@ test "the expected load lies between the worst cases" (van: Chassis, loads: List
   }
 }
 
+test "the rounded sides can differ by a gram more than their worst case, but no more" (
+  van: Chassis,
+  loads: List<Load>,
+) {
+  expect chassis.expected(:left_minus_right, [exact(1, 0)]) == 1
+  expect range(:left_minus_right, [exact(1, 0)]) == (0, 0)
+  for gauge in [Gauge.left_minus_right, :right_minus_left] {
+    expect van.expected(gauge, loads) <= van.worst(gauge, :highest, loads) + 1
+  }
+}
+
 test "a van and its mirror image balance equally far from the center line" {
   side = each(-1, 1)
   expect balance_point([exact(5, 0), exact(5, 0, 361 * side)])?.right_mm == 181 * side
