@@ -6,7 +6,7 @@ Adds up a camper conversion's parts, tanks and passengers. For each trip, it rep
     tmp/camper-weight examples/panel-van.van
     tmp/camper-weight examples/panel-van.van --top 3 --depth 2
 
-`--top` sets how many of the heaviest items are named at each level (5), and `--depth` how many levels are listed (1). The file `-` is standard input. The exit code is 0 if every trip is within limits, 1 if any isn't (as in that example), 2 for a mistake in the file or the command line, and 3 if the report couldn't be written.
+`--top` sets how many of the heaviest items are named at each level (5), and `--depth` how many levels are listed (1). The file `-` is standard input. The exit code is 0 if every trip is within limits, 1 if any isn't (as in that example), 2 if the file can't be read or it or the command line has a mistake, and 3 if the report couldn't be written. A closed pipe gives 141.
 
 ## The file
 
@@ -97,7 +97,7 @@ For the verdict and the exit code:
 - If the file is accepted and the report is written, the code is 0 when every trip is within limits, and otherwise 1. Given a valid command line, other than `--help`, there's no other way to get 0 or 1.
 - It's 2, with no report, if a mistake is found in the file, and 3 if writing the report fails.
 
-The proofs don't cover a run that's cut short, by a crash or by a closed pipe, which exits with 141.
+The proofs don't cover a run that's cut short, by a crash or by a closed pipe.
 
 ## What's only tested
 

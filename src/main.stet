@@ -7,7 +7,8 @@ import ./reader
 import ./report
 
 // Reports a camper conversion's axle loads and remaining payload for each trip.
-// Exits with 0 if every trip is within limits, 1 if any isn't, or 2 if the file is refused.
+// Exits with 0 if every trip is within limits, 1 if any isn't,
+// 2 if the input is refused, or 3 if the report can't be written.
 data Options {
   file: cli.FileOrDash,  // the van file, or - for standard input
   top: Count = 5,        // name the N heaviest items at each level
