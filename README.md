@@ -93,7 +93,7 @@ For any list of positions and of weights in whole grams, which a file's are once
 - There's a remaining payload just when a loading is within limits. The van stays within limits with that much more on board, if it goes on the middle of the front axle up to that axle's margin, and the rest on the middle of the rear axle. Nothing that's more than a gram heavier fits, wherever it's put.
 
 For the verdict and the exit code:
-- The heading that's made for a trip says "within limits" just when its loading is.
+- The heading that's made from a loading says "within limits" just when it is.
 - If the file is accepted and the report is written, the code is 0 when every trip is within limits, and otherwise 1. Given a valid command line, other than `--help`, there's no other way to get 0 or 1.
 - It's 2, with no report, if a mistake is found in the file, and 3 if writing the report fails.
 

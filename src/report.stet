@@ -17,24 +17,26 @@ fn summary(plan: Plan) -> Text {
 }
 
 fn trip_paragraphs(plan: Plan, trip: Trip, detail: Detail) -> List<Text> {
-  // This heading is where a loading is called within limits.
-  claim result.first() is some(heading)
-    and heading
-      == if plan.loading(trip).is_within_limits() {
-        "== {trip.name}: within limits ==\n"
-      } else {
-        "== {trip.name}: OUTSIDE LIMITS ==\n"
-      }
-
   loading = plan.loading(trip)
-  verdict = if loading.is_within_limits() { "within limits" } else { "OUTSIDE LIMITS" }
   ranked = contributors.rank(trip, plan.on_board(trip), detail)
   [
-    "== {trip.name}: {verdict} ==\n",
+    heading(trip.name, loading),
     margins_table(loading),
     overview(loading),
     contributors_table(loading.chassis, trip, ranked),
   ]
+}
+
+// This is where a loading is called within limits.
+fn heading(name: Str, loading: Loading) -> Text {
+  claim if loading.is_within_limits() {
+    result == "== {name}: within limits ==\n"
+  } else {
+    result == "== {name}: OUTSIDE LIMITS ==\n"
+  }
+
+  verdict = if loading.is_within_limits() { "within limits" } else { "OUTSIDE LIMITS" }
+  "== {name}: {verdict} ==\n"
 }
 
 table label(limit: Limit) -> Str {
