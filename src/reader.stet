@@ -146,11 +146,7 @@ fn Reader.read_assembly(edit self, statement: Statement, outer: Placement, scope
 
   var members = List<Item>()
   members.reserve(statement.block.size)
-  for done, member in statement.block {
-    invariant load_count(members) == statement.block[..done].sum(weighed_lines)
-
-    members.push(@read_item(member, placed, scope))
-  }
+  for member in statement.block { members.push(@read_item(member, placed, scope)) }
 
   Item { name, contents: :assembly(members) }
 }

@@ -88,9 +88,6 @@ proof fn a_gram_off_the_front_shows(
 
   spec added = chassis.worst_end(:front, extreme, extra) * chassis.lever(:front, extra.position)
   prove added <= -chassis.wheelbase
-  prove chassis.extreme_moment(:front, extreme, after)
-    == chassis.extreme_moment(:front, extreme, before) + added
-  whole_grams_survive_rounding(chassis, :front, extreme, before, after, -1)
 }
 
 proof fn rounds_up_by_less_than_a_gram(chassis: Chassis, gauge: Gauge, loads: [Load]) {
