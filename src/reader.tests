@@ -222,6 +222,13 @@ test "a seat is a fitting, with a position and a name of its own" {
     == `2: there's no seat named "Cab"`
 }
 
+test "a left-out seat keeps its name, and a left-out tank still needs a fill" {
+  expect refusal([`seat "Cab" back 1 m qty 0`, `seat "Cab" back 1 m`])
+    == `2: there's already a seat named "Cab"`
+  expect refusal([`trip "A" {`, `}`, gas_locker.replace("qty 2", "qty 0")])
+    == "1: this trip has no `fill` for \"Gas\""
+}
+
 const example: [u8] = embed "../examples/panel-van.van"
 
 // Returns the ways to spoil a line: with a stray word anywhere, or without one of its words.
