@@ -1,6 +1,7 @@
 // Checks the whole path from a file's text to the printed report against a slow model. The model
 // tries every combination of the estimates' ends, and calls none of the program's code.
 import ./contributors { Detail }
+import ./outline { Mistake }
 import ./reader
 import ./report
 
@@ -59,6 +60,9 @@ data Mass { path: List<Text>, low: Int, expected: Int, high: Int, back: Int, rig
 const wheelbase = 3665
 const track = 1730
 
+// A `passenger` line whose seat is left out.
+data Stranded { line: Text, seat: Text }
+
 // One trip's view of the file. Its axles and fittings are written the same for every trip.
 type Model {
   trip_index: Size,
@@ -68,6 +72,7 @@ type Model {
   trip: Text = "",
   open: List<(Text, Spot)> = [],
   masses: List<Mass> = [],
+  stranded: List<Stranded> = [],  // These are kept out of `trip`, so that there's still a report.
 }
 
 // Drawn numbers lean toward 0, and a product of those would seldom weigh a gram.
@@ -226,8 +231,13 @@ fn Model.apply(edit self, step: Step, name: Str, stock: Stock) {
       @write("seat {name} {spot.words()}\n")
       guess = passengers[@trip_index] else return
       weight = guess.amount(120_000, "g")
-      @trip.add("passenger {name} {weight.text} in {name}\n")
-      @add(name, spot, [weight], 1, is_passenger: true)
+      line = "passenger {name} {weight.text} in {name}\n"
+      if spot.copies == 0 or @open.any(level => level.1.copies == 0) {
+        @stranded.push(Stranded { line, seat: name })
+      } else {
+        @trip.add(line)
+        @add(name, spot, [weight], 1, is_passenger: true)
+      }
     }
   }
 }
@@ -538,5 +548,23 @@ test "the report agrees with trying every end of every estimate" (
     expect section[2]
       == [payload_line(rows, limits), balance_line(models[i].masses), sides_line(rows)]
     expect section[3] == heaviest_lines(models[i].masses, top, depth)
+  }
+}
+
+test "a passenger is refused just when a `qty 0` leaves their seat out" (sketch: Sketch) {
+  models = List.filled_by(sketch.trips.size, i => sketch.model(i))
+  file = sketch.file(models, Map.of(Setting.all, setting => (setting, 1)))
+  expect reader.read(file) succeeds
+
+  for i, model in models {
+    heading = "trip \"Trip {i}\" \{\n"
+    line = file.cut_text(heading).0.count("\n") + 2
+    for passenger in model.stranded {
+      message = "the seat {passenger.seat} is left out by `qty 0`"
+      expect reader.read(file.replace(heading, heading + passenger.line)) fails Mistake {
+        line: line,
+        message: message,
+      }
+    }
   }
 }

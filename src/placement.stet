@@ -1,7 +1,7 @@
 // Where a thing is and how many there are, given the assemblies that it's in.
 import ./estimates { Formula }
 import ./measures
-import ./outline { Line }
+import ./outline { Line, Token }
 import ./statics { Load, Offset, Position, max_micrometers }
 
 pub type Quantity = Int where it >= 0
@@ -47,6 +47,14 @@ fn Placement.nest(self, inner: Relative) -> Placement {
 }
 
 fn moved(offset: Offset, distance: Int) -> Offset? { Offset.of(try offset.checked_add(distance)) }
+
+pub spec fn has_qty_0(tokens: [Token]) -> Bool {
+  match tokens {
+    [] => false
+    [:word("qty"), :number(digits), ..] if digits.parse_digits(10) == 0 => true
+    else => has_qty_0(tokens[1..])
+  }
+}
 
 // Reads `qty`, `back` or `forward`, and `left` or `right`, which are optional and in any order.
 pub fn read(edit line: Line, outer: Placement) -> Placement {

@@ -3,7 +3,7 @@ import ./estimates { Formula }
 import ./materials { Materials }
 import ./measures
 import ./outline { Line, Mistake, Statement }
-import ./placement { Placement }
+import ./placement { Placement, has_qty_0 }
 import ./plans { Item, Plan, Trip }
 import ./statics { Load, Position }
 import ./tanks { Tank }
@@ -53,6 +53,25 @@ spec fn are_trips_of(trips: [Trip], statements: [Statement]) -> Bool {
     == statements.filter(each => each.keyword == "trip").map(each => each.block.sum(weighed_lines))
 }
 
+// Says whether `statement` is the seat `name` or has it inside, with no `qty 0` on the way there.
+spec fn brings_seat(statement: Statement, name: Str) -> Bool {
+  words = statement.line().rest
+  not has_qty_0(words) and match statement.keyword {
+    "seat" => words.first() is some(:name(own)) and own == name
+    "assembly" => statement.block.any(member => brings_seat(member, name))
+    else => false
+  }
+}
+
+// Says whether each of a trip's `passenger` lines ends in the name of a seat that `has_seat` knows.
+spec fn is_everyone_seated(trip: Statement, has_seat: fn(Str) -> Bool) -> Bool {
+  every member in trip.block {
+    if member.keyword == "passenger" {
+      member.line().rest.last() is some(:name(seat)) and has_seat(seat)
+    }
+  }
+}
+
 pub fn read(file: [u8]) -> Plan {
   // A file with no trips mustn't pass for one whose trips are all within limits.
   claim if succeeds { not result.trips.is_empty() }
@@ -64,6 +83,15 @@ pub fn read(file: [u8]) -> Plan {
   claim if succeeds {
     load_count(result.fittings) == outline.parse(file).sum(weighed_lines)
       and are_trips_of(result.trips, outline.parse(file))
+  }
+
+  // No passenger is counted whose seat isn't on board.
+  claim if succeeds {
+    every trip in outline.parse(file) {
+      if trip.keyword == "trip" {
+        is_everyone_seated(trip, seat => outline.parse(file).any(each => brings_seat(each, seat)))
+      }
+    }
   }
 
   statements = outline.parse(file)
