@@ -4,7 +4,6 @@
 - **Can "always lightens the front" hold in whole grams?** Not strictly: 1 g that's 1 mm behind the rear axle takes far less than a gram off the front. So the exact front load always falls, and limits are judged on that. The printed load never rises, and falls whenever a line's rounded weight takes off a gram or more.
 - **Is it fine to round each line to whole grams?** That's what's built. 1,000 separate lines of 0.4 g are expected to weigh nothing, so they don't move the expected front load, and count as 1 kg at worst. One line with `qty 1000` is exact. This never passes an overloaded van, but can fail one that's within about a gram per line of a limit. The alternative is to add up milligrams, and round only the totals.
 - **Which side gets an odd gram?** The left, so that the sides add up. A centered van can then read `1,000.001 kg left, 1,000.000 kg right, at worst 0.000 kg apart`, and the expected "Left minus right" can be a gram above its worst case. No verdict uses that figure. The alternative is to round the difference by itself, and then it needn't match the two sides.
-- **May someone sit in a seat with `qty 0`?** Yes, and they count in full, since the trip names them. The alternative is to refuse the file, which would catch a passenger who's left in a bench that was taken out.
 - **Which limits count?** The spec names none. Every van has to give a maximum for the total and for each axle. A minimum for the front axle and a maximum difference between the sides are optional, and have no defaults. A loading that would lift an axle or a side off the ground is never within limits.
 - **Do estimates vary together?** They're taken to be independent, even for two sheets of one material, since that can only make the worst case worse.
 
@@ -16,6 +15,7 @@
 5. Everything on board is counted as many times as its quantities say, at the place where it sits.
 6. Rounding a calculated weight never narrows its estimate.
 7. A mistake in the file is refused, with its line. It never becomes a lighter van.
+8. No report counts a passenger whose seat isn't on board.
 
 ## Other rules that a user would notice
 - Each line is rounded to whole grams once, after its quantities: the low end down, the high end up, and the expected weight to the nearest. So a calculated weight can be a gram wide with no tolerance, and rule 4 is about these rounded estimates.
@@ -26,7 +26,8 @@
 - Contributors are ranked by expected weight, with ties in the file's order, and fittings before cargo. A tank's contents count toward its assembly, and passengers are one entry of their own, which comes last in a tie. The empty van, and things with no weight, aren't listed.
 - Every thing needs a `back` or a `forward`, on its own line or on an assembly that it's in. With no `left` or `right`, it's on the center line.
 - A fill in liters is only refused if it's more than the capacity's high end. Its low end and its expected value are each at most the capacity's. So in a tank of `90 l to 110 l`, `95 l` counts as 90 l to 95 l, and `110 l` is the same as `100%`.
-- A tank's capacity and level are those of each copy. A seat can take any number of passengers, and each counts once, whatever the seat's quantity.
+- A tank's capacity and level are those of each copy. A tank that's left out still needs a `fill` on every trip, and holds nothing.
+- A seat with a quantity of 1 or more can take any number of passengers, and each counts once. A seat that's left out is fine if no passenger names it, and its name is still taken.
 - Tanks and seats can't be defined in a trip. The names of materials, tanks, seats and trips are unique within their kind, and have to match exactly. A name can be used above the line that defines it.
 - A line ends at LF, CR LF or CR. Any other line break, such as U+2028 or a form feed, is a mistake if it has text on both sides, even in a comment.
 - Only one mistake is reported, which needn't be the first in the file, and then there's no report. A number with a comma or a sign, or one that's finer than a milligram, a micrometer, a milliliter or 0.01%, is a mistake. Limits are in whole grams.

@@ -70,6 +70,7 @@ Each statement has its own line, and so does each `}`. Every measure has its own
 - **Estimates** are written `30 kg to 40 kg`, `35 kg +- 5 kg` or `35 kg +- 10%`. Weights, sizes, materials and tank levels can be estimates, but positions and limits can't.
 - **A sheet** can have a thickness, as in `2 m x 1 m x 1.5 mm`, if its material is in `kg/m3` or `kg/l`.
 - **A tank or a seat** weighs nothing itself, so add a `part` for that. Every trip has to `fill` every tank, in `%` or `l`. `0% to 100%` covers any level. If the capacity is an estimate, the worst case allows for liters that don't fit.
+- **A passenger** needs a seat that's on board. If the seat has `qty 0`, or any assembly that it's in has, the `passenger` line is refused.
 - **Optional limits** in the `van` block are `min-front`, for steering and traction, and `max-side-difference`. Both are weights.
 
 The remaining payload is the total's margin, or the two axles' margins together if that's less. It assumes that the extra weight is placed so that each axle stays within its own margin.
@@ -82,6 +83,7 @@ From a file's statements to each trip's list of weights, for any file that's acc
 - One step of nesting adds its offset and multiplies its quantity exactly.
 - There's at least one trip, and none is dropped. The fittings, and each trip's cargo, have as many weights as they have `part`, `sheet`, `cable`, `tank` and `passenger` lines. The empty van has one weight on each axle.
 - Every trip fills every tank, however deeply it's nested.
+- Every passenger, on every trip, names a seat that has no `qty 0` on its own line or on any assembly that it's in.
 - The weight that's worked out from a tank's level, capacity and density covers what it really holds, wherever those fall within their estimates.
 - A trip's list has the empty van, the fittings, its own tank contents and its own cargo and passengers, each once, and nothing else.
 
@@ -102,9 +104,9 @@ The proofs don't cover a run that's cut short, by a crash or by a closed pipe.
 ## What's only tested
 
 - Splitting the text into statements, the size of each unit, and which files are accepted or refused.
-- That each number is put to the right use: the van's settings, the directions, the factors of a sheet or a cable, which level, capacity and density a tank is given, a passenger's seat, and handing an assembly's placement on to what's inside it.
+- That each number is put to the right use: the van's settings, the directions, the factors of a sheet or a cable, which level, capacity and density a tank is given, a passenger's position, and handing an assembly's placement on to what's inside it.
 - Ranking the heaviest items, and the rest of the report's text, including which figure goes in which cell.
 
-A model checks every line of the report on generated files, by trying every combination of the estimates' ends. Its files have up to three trips, every kind of line, every form of estimate, and limits that are set close to a worst case. Another test adds a stray word to the example, or leaves one out, at each place in turn, and expects that line to be refused.
+A model checks every line of the report on generated files, by trying every combination of the estimates' ends. Its files have up to three trips, every kind of line, every form of estimate, and limits that are set close to a worst case. It also checks that a passenger is refused just when their seat is left out, and with which line and message. Another test adds a stray word to the example, or leaves one out, at each place in turn, and expects that line to be refused.
 
 Numbers are checked against their ranges at run time, as the file is read.

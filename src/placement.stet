@@ -58,8 +58,14 @@ pub spec fn has_qty_0(tokens: [Token]) -> Bool {
 
 // Reads `qty`, `back` or `forward`, and `left` or `right`, which are optional and in any order.
 pub fn read(edit line: Line, outer: Placement) -> Placement {
+  claim if succeeds and result.quantity > 0 {
+    outer.quantity > 0 and has_qty_0((old line).rest) == has_qty_0(line.rest)
+  }
+
   var inner = Relative {}
   loop {
+    invariant has_qty_0((old line).rest) == (inner.quantity == 0 or has_qty_0(line.rest))
+
     if read_distance(edit line, "back", "forward") is some(back) {
       if inner.back is not none { fail line.mistake("give only one `back` or `forward`") }
       inner.back = back
@@ -82,6 +88,10 @@ pub fn read_along_axle(edit line: Line, back: Offset) -> Placement {
 }
 
 fn read_distance(edit line: Line, positive: Str, negative: Str) -> Int? {
+  claim if succeeds and positive != "qty" and negative != "qty" {
+    has_qty_0(line.rest) == has_qty_0((old line).rest)
+  }
+
   if line.eat(positive) { return measures.read_exact(edit line, :length) }
   if line.eat(negative) { return -measures.read_exact(edit line, :length) }
   none

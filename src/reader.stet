@@ -5,7 +5,7 @@ import ./measures
 import ./outline { Line, Mistake, Statement }
 import ./placement { Placement, has_qty_0 }
 import ./plans { Item, Plan, Trip }
-import ./statics { Load, Position }
+import ./statics { Load }
 import ./tanks { Tank }
 import ./vans
 
@@ -33,7 +33,7 @@ table members_scope(assembly: Scope) -> Scope {
 type Reader {
   materials: Materials,
   tanks: Map<Text, Tank> = Map(),
-  seats: Map<Text, Position> = Map(),
+  seats: Map<Text, Placement> = Map(),
 }
 
 // How many lines of `statement` put a weight on board. A trip's own lines are counted separately.
@@ -72,6 +72,10 @@ spec fn is_everyone_seated(trip: Statement, has_seat: fn(Str) -> Bool) -> Bool {
   }
 }
 
+spec fn Reader.has_seat(self, name: Str) -> Bool {
+  @seats.get(name) is some(seat) and seat.quantity > 0
+}
+
 pub fn read(file: [u8]) -> Plan {
   // A file with no trips mustn't pass for one whose trips are all within limits.
   claim if succeeds { not result.trips.is_empty() }
@@ -103,6 +107,9 @@ pub fn read(file: [u8]) -> Plan {
   for done, statement in statements {
     invariant load_count(fittings) == statements[..done].sum(weighed_lines)
     invariant reader.tanks.keys() == fittings.flat_map(item => item.tank_names())
+    invariant every seat: Text {
+      if reader.has_seat(seat) { statements.any(each => brings_seat(each, seat)) }
+    }
 
     if statement.keyword is "van" | "material" | "trip" { continue }
     fittings.push(reader.read_item(statement, Placement {}, :file))
@@ -113,6 +120,15 @@ pub fn read(file: [u8]) -> Plan {
     invariant are_trips_of(trips, statements[..done])
     invariant reader.tanks.keys() == fittings.flat_map(item => item.tank_names())
     invariant every each in trips { each.fills_every_tank(fittings) }
+    invariant every seat: Text {
+      if reader.has_seat(seat) { statements.any(each => brings_seat(each, seat)) }
+    }
+
+    invariant every each in statements[..done] {
+      if each.keyword == "trip" {
+        is_everyone_seated(each, seat => statements.any(other => brings_seat(other, seat)))
+      }
+    }
 
     if statement.keyword != "trip" { continue }
     trip = reader.read_trip(statement)
@@ -150,6 +166,12 @@ fn Reader.read_item(edit self, statement: Statement, outer: Placement, scope: Sc
   claim if succeeds { result.load_count() == weighed_lines(statement) }
   claim if succeeds { @tanks.keys() == (old @tanks).keys() + result.tank_names() }
   claim if succeeds and scope is :trip | :cargo { result.tank_names().is_empty() }
+  claim if succeeds and scope is :trip | :cargo { identical(@seats, old @seats) }
+  claim every seat: Text {
+    if succeeds and @has_seat(seat) and not (old self).has_seat(seat) {
+      outer.quantity > 0 and brings_seat(statement, seat)
+    }
+  }
 
   match statement.keyword {
     "assembly" => @read_assembly(statement, outer, members_scope(scope))
@@ -166,6 +188,14 @@ fn Reader.read_assembly(edit self, statement: Statement, outer: Placement, scope
   claim if succeeds { result.load_count() == statement.block.sum(weighed_lines) }
   claim if succeeds { @tanks.keys() == (old @tanks).keys() + result.tank_names() }
   claim if succeeds and scope is :trip | :cargo { result.tank_names().is_empty() }
+  claim if succeeds and scope is :trip | :cargo { identical(@seats, old @seats) }
+  claim every seat: Text {
+    if succeeds and @has_seat(seat) and not (old self).has_seat(seat) {
+      outer.quantity > 0
+        and not has_qty_0(statement.line().rest)
+        and statement.block.any(member => brings_seat(member, seat))
+    }
+  }
 
   var line = statement.line()
   name = line.expect_name()
@@ -206,7 +236,10 @@ fn Reader.read_seat(edit self, statement: Statement, outer: Placement) -> Item {
   if @seats.has(name) { fail statement.defined_twice(name) }
   placed = placement.read(edit line, outer)
   line.expect_end()
-  @seats[name] = placed.located(line)
+
+  // Report a missing position here, and not on a passenger's line.
+  _ = placed.located(line)
+  @seats[name] = placed
   Item { name, contents: :seat }
 }
 
@@ -222,6 +255,9 @@ fn Reader.read_trip(edit self, statement: Statement) -> Trip {
 
   claim if succeeds { @tanks.keys() == (old @tanks).keys() }
   claim if succeeds { result.cargo.flat_map(item => item.tank_names()).is_empty() }
+  claim if succeeds {
+    identical(@seats, old @seats) and is_everyone_seated(statement, seat => @has_seat(seat))
+  }
 
   var line = statement.line()
   name = line.expect_name()
@@ -259,12 +295,20 @@ fn Reader.read_fill(self, statement: Statement, edit tank_loads: Map<Text, Load>
 
 // A passenger takes the seat's position, but not its quantity.
 fn Reader.read_passenger(self, statement: Statement) -> Item {
+  claim if succeeds {
+    statement.line().rest.last() is some(:name(named)) and @has_seat(named)
+  }
+
   var line = statement.line()
   name = line.expect_name()
   weight = measures.read_weight(edit line)
   line.expect_word("in")
   seat = line.expect_name()
   line.expect_end()
-  position = @seats.get(seat) else fail line.mistake("there's no seat named \"{seat}\"")
-  Item { name, contents: :load(Placement { position, is_located: true }.load(weight, line)) }
+  placed = @seats.get(seat) else fail line.mistake("there's no seat named \"{seat}\"")
+  if placed.quantity == 0 {
+    fail line.mistake("the seat \"{seat}\" is left out by `qty 0`")
+  }
+
+  Item { name, contents: :load(Placement { ..placed, quantity: 1 }.load(weight, line)) }
 }
