@@ -270,3 +270,13 @@ test "a left-out seat that nobody is in is fine, and a left-out tank is empty" w
     }
   })
 }
+
+test "a huge quantity is refused as too large, unless it's a fraction" with scenarios {
+  screws = `part "Screw" 1 g back 1 m qty 99999999999999999999`
+  with_van([], () => {
+    expect run_small_van([screws, `trip "Empty" {`, `}`])
+      == refused("plan.van:11: this quantity is too large")
+    expect run_small_van(["{screws}.5", `trip "Empty" {`, `}`])
+      == refused("plan.van:11: `qty` needs a whole number")
+  })
+}
