@@ -37,3 +37,44 @@ test "a placement that's missing, repeated or out of range is refused" {
   expect refusal(["qty 9999999999", "qty 9999999999"]) == "this quantity is too large"
   expect refusal(["back 1 m qty 9999999999999"]) == "this weight is too large to work with"
 }
+
+// Returns the quantity that's read, or else the message.
+fn read_as_quantity(written: Str) -> Text {
+  statements = outline.parse("level qty {written}")
+  var line = statements[0].line()
+  placement = read(edit line, Placement {}) catch mistake { return mistake.message }
+  line.expect_end()
+  "{placement.quantity}"
+}
+
+type Zeros = Int where 0 <= it <= 50
+
+test "a quantity of any size is read, or refused for what's really wrong with it" (
+  drawn: u64,
+  leading: Zeros,
+  trailing: Zeros,
+) {
+  largest = "9223372036854775807"
+  for number in [
+    "{drawn}",
+    "{i128(drawn) + 1}{"0".repeat(trailing)}",
+    largest,
+    "9223372036854775808",
+  ] {
+    digits = "0".repeat(leading) + number
+    fits = (number.size, number[..]) <= (largest.size, largest[..])
+    expect read_as_quantity(digits) == if fits { number } else { "this quantity is too large" }
+
+    for other in [
+      "-{digits}",
+      "+{digits}",
+      "{digits}.",
+      "{digits}.0",
+      ".{digits}",
+      "{digits},000",
+      "{digits}-1",
+    ] {
+      expect read_as_quantity(other) == "`qty` needs a whole number"
+    }
+  }
+}
