@@ -32,3 +32,4 @@
 - A line ends at LF, CR LF or CR. Any other line break, such as U+2028 or a form feed, is a mistake if it has text on both sides, even in a comment.
 - Only one mistake is reported, which needn't be the first in the file, and then there's no report. A number with a comma or a sign, or one that's finer than a milligram, a micrometer, a milliliter or 0.01%, is a mistake. Limits are in whole grams.
 - So that the arithmetic and the stack can't overflow, a position is within 1,000 m of the front axle, a line weighs at most a million tonnes, and blocks nest at most 999 deep.
+- A quantity is at most 2^63 - 1, as it's written and when it's multiplied by those of its assemblies. A larger one gets "this quantity is too large". A missing, signed or fractional one gets "`qty` needs a whole number".

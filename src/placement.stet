@@ -74,7 +74,7 @@ pub fn read(edit line: Line, outer: Placement) -> Placement {
       inner.right = right
     } else if line.eat("qty") {
       if inner.quantity is not none { fail line.mistake("give only one `qty`") }
-      inner.quantity = read_quantity(edit line) else fail line.mistake("`qty` needs a whole number")
+      inner.quantity = read_quantity(edit line)
     } else {
       return outer.nest(inner) catch e { fail line.mistake(e.message) }
     }
@@ -97,9 +97,12 @@ fn read_distance(edit line: Line, positive: Str, negative: Str) -> Int? {
   none
 }
 
-fn read_quantity(edit line: Line) -> Quantity? {
-  digits = try line.eat_number()
-  Quantity.of(try digits.parse_digits(10))
+fn read_quantity(edit line: Line) -> Quantity {
+  if line.eat_number() is some(digits) and digits.bytes.all(byte => byte.is_digit()) {
+    return digits.parse_digits(10) else fail line.mistake(OutOfRange.too_many.message)
+  }
+
+  fail line.mistake("`qty` needs a whole number")
 }
 
 // A forgotten position mustn't put a thing on the front axle.
