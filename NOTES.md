@@ -1,15 +1,11 @@
 # Notes
 
 ## Open questions about the spec
-- **Can "always lightens the front" hold in whole grams?** Not strictly: 1 g that's 1 mm behind the rear axle takes far less than a gram off the front. So the exact front load always falls, and limits are judged on that. The printed load never rises, and falls whenever a line's rounded weight takes off a gram or more.
-- **Is it fine to round each line to whole grams?** That's what's built. 1,000 separate lines of 0.4 g are expected to weigh nothing, so they don't move the expected front load, and count as 1 kg at worst. One line with `qty 1000` is exact. This never passes an overloaded van, but can fail one that's within about a gram per line of a limit. The alternative is to add up milligrams, and round only the totals.
-- **Which side gets an odd gram?** The left, so that the sides add up. A centered van can then read `1,000.001 kg left, 1,000.000 kg right, at worst 0.000 kg apart`, and the expected "Left minus right" can be a gram above its worst case. No verdict uses that figure. The alternative is to round the difference by itself, and then it needn't match the two sides.
-- **Which limits count?** The spec names none. Every van has to give a maximum for the total and for each axle. A minimum for the front axle and a maximum difference between the sides are optional, and have no defaults. A loading that would lift an axle or a side off the ground is never within limits.
-- **Do estimates vary together?** They're taken to be independent, even for two sheets of one material, since that can only make the worst case worse.
+None.
 
 ## Rules that must always hold
 1. The front and rear axle loads add up to the total, in whole grams.
-2. Weight behind the rear axle always lightens the front.
+2. Weight behind the rear axle always lowers the front's exact load, and the printed load never rises.
 3. A loading is called within limits only if it stays so at the worst end of every estimated weight.
 4. A loading is only called outside limits if some weights within the estimates would break a limit.
 5. Everything on board is counted as many times as its quantities say, at the place where it sits.
@@ -18,10 +14,14 @@
 8. No report counts a passenger whose seat isn't on board.
 
 ## Other rules that a user would notice
-- Each line is rounded to whole grams once, after its quantities: the low end down, the high end up, and the expected weight to the nearest. So a calculated weight can be a gram wide with no tolerance, and rule 4 is about these rounded estimates.
+- Each line is rounded to whole grams once, after its quantities: the low end down, the high end up, and the expected weight to the nearest. So a calculated weight can be a gram wide with no tolerance, and rule 4 is about these rounded estimates. 1,000 separate lines of 0.4 g are expected to weigh nothing, and count as 1 kg at worst, while one line with `qty 1000` is exact. This never passes an overloaded van, but can fail one that's within about a gram per line of a limit.
+- Limits are judged on the exact loads of those rounded weights. The printed front load falls whenever a line behind the rear axle takes a gram or more off it.
+- Estimates vary independently of each other, even for two sheets of one material.
+- Every van has to give a maximum for the total and for each axle. A minimum for the front axle and a maximum difference between the sides are optional, and have no defaults. A loading that would lift an axle or a side off the ground is never within limits.
 - The expected value of `A to B` is its middle. Before any multiplying, that's rounded down, and the tolerance of `A +- N%` up, to a milligram, a micrometer or the like. A tolerance on a percentage is in points, so `50% +- 10%` is 40% to 60%. `±` can stand for `+-`.
 - A load that's exactly at its limit is within it. Worst cases are rounded toward the limit, and each limit has its own, so they needn't add up.
 - The front and the left are rounded to the nearest gram, and the rear and the right take the rest. Here and in the balance point, a half is rounded away from zero. Each contributor's row is rounded by itself, so only the Weight column is sure to add up downward.
+- The left side gets an odd gram. A centered van can then read `1,000.001 kg left, 1,000.000 kg right, at worst 0.000 kg apart`, and the expected "Left minus right" can be a gram above its worst case. No verdict uses that figure.
 - Minimums of 0 are only listed when they're broken. Sides are judged as a whole, with one track for both axles, and single wheels aren't judged.
 - Contributors are ranked by expected weight, with ties in the file's order, and fittings before cargo. A tank's contents count toward its assembly, and passengers are one entry of their own, which comes last in a tie. The empty van, and things with no weight, aren't listed.
 - Every thing needs a `back` or a `forward`, on its own line or on an assembly that it's in. With no `left` or `right`, it's on the center line.
