@@ -83,7 +83,7 @@ From a file's statements to each trip's list of weights, for any file that's acc
 - One step of nesting adds its offset and multiplies its quantity exactly.
 - There's at least one trip, and none is dropped. The fittings, and each trip's cargo, have as many weights as they have `part`, `sheet`, `cable`, `tank` and `passenger` lines. The empty van has one weight on each axle.
 - Every trip fills every tank, however deeply it's nested.
-- Every passenger, on every trip, names a seat that has no `qty 0` on its own line or on any assembly that it's in.
+- Every passenger that a trip lists names a seat that has no `qty 0` on its own line or on any assembly that it's in. That a `passenger` line is refused anywhere else, such as in an assembly, is only tested.
 - The weight that's worked out from a tank's level, capacity and density covers what it really holds, wherever those fall within their estimates.
 - A trip's list has the empty van, the fittings, its own tank contents and its own cargo and passengers, each once, and nothing else.
 

@@ -222,6 +222,16 @@ test "a seat is a fitting, with a position and a name of its own" {
     == `2: there's no seat named "Cab"`
 }
 
+test "a passenger can only be listed directly in a trip" {
+  seat = `seat "Cab" back 1 m`
+  passenger = `passenger "Ann" 70 kg in "Cab"`
+  refused = "`passenger` can't be used here"
+  expect refusal([seat, passenger]).starts_with("2: {refused}")
+  expect refusal([seat, `assembly "B" {`, passenger, `}`]).starts_with("3: {refused}")
+  expect refusal([seat, `trip "A" {`, `assembly "B" {`, passenger, `}`, `}`])
+    .starts_with("4: {refused}")
+}
+
 test "a left-out seat keeps its name, and a left-out tank still needs a fill" {
   expect refusal([`seat "Cab" back 1 m qty 0`, `seat "Cab" back 1 m`])
     == `2: there's already a seat named "Cab"`
