@@ -12,6 +12,9 @@ None.
 6. Rounding a calculated weight never narrows its estimate.
 7. A mistake in the file is refused, with its line. It never becomes a lighter van.
 8. No report counts a passenger whose seat isn't on board.
+9. Adding a place's Room left there keeps the trip within limits, and one gram more doesn't.
+10. Removing a place's Take off there brings the trip within limits, and nothing less does.
+11. A file with no `place` gets the report and the exit code that it got before there were places.
 
 ## Other rules that a user would notice
 - Each line is rounded to whole grams once, after its quantities: the low end down, the high end up, and the expected weight to the nearest. So a calculated weight can be a gram wide with no tolerance, and rule 4 is about these rounded estimates. 1,000 separate lines of 0.4 g are expected to weigh nothing, and count as 1 kg at worst, while one line with `qty 1000` is exact. This never passes an overloaded van, but can fail one that's within about a gram per line of a limit.
@@ -24,12 +27,16 @@ None.
 - The left side gets an odd gram. A centered van can then read `1,000.001 kg left, 1,000.000 kg right, at worst 0.000 kg apart`, and the expected "Left minus right" can be a gram above its worst case. No verdict uses that figure.
 - Minimums of 0 are only listed when they're broken. Sides are judged as a whole, with one track for both axles, and single wheels aren't judged.
 - Contributors are ranked by expected weight, with ties in the file's order, and fittings before cargo. A tank's contents count toward its assembly, and passengers are one entry of their own, which comes last in a tie. The empty van, and things with no weight, aren't listed.
-- Every thing needs a `back` or a `forward`, on its own line or on an assembly that it's in. With no `left` or `right`, it's on the center line.
+- Every thing needs a `back` or a `forward`, on its own line or on an assembly that it's in, unless it's in a place. With no `left` or `right`, it's on the center line.
 - A fill in liters is only refused if it's more than the capacity's high end. Its low end and its expected value are each at most the capacity's. So in a tank of `90 l to 110 l`, `95 l` counts as 90 l to 95 l, and `110 l` is the same as `100%`.
 - A tank's capacity and level are those of each copy. A tank that's left out still needs a `fill` on every trip, and holds nothing.
 - A seat with a quantity of 1 or more can take any number of passengers, and each counts once. A seat that's left out is fine if no passenger names it, and its name is still taken.
-- Tanks and seats can't be defined in a trip. The names of materials, tanks, seats and trips are unique within their kind, and have to match exactly. A name can be used above the line that defines it.
+- A place that's left out still needs a position and a valid `max`, and its name is still taken. A line with `qty 0` still has to name a place that exists, and an assembly with `qty 0` and `in` still can't have a seat or a place inside.
+- Only `in` puts a thing in a place. One that merely has the same position, or is in the same assembly as the `place` line, doesn't count toward its rating or its Removable. A passenger's `in` always names a seat.
+- Removable goes by where a line ends up, so offsets that cancel out leave it at the place's position. It adds up the lines' rounded light ends.
+- While one place is over its rating, every other place's Take off is `won't do`.
+- Tanks, seats and places can't be defined in a trip. The names of materials, tanks, seats, places and trips are unique within their kind, and have to match exactly. A name can be used above the line that defines it.
 - A line ends at LF, CR LF or CR. Any other line break, such as U+2028 or a form feed, is a mistake if it has text on both sides, even in a comment.
 - Only one mistake is reported, which needn't be the first in the file, and then there's no report. A number with a comma or a sign, or one that's finer than a milligram, a micrometer, a milliliter or 0.01%, is a mistake. Limits are in whole grams.
-- So that the arithmetic and the stack can't overflow, a position is within 1,000 m of the front axle, a line weighs at most a million tonnes, and blocks nest at most 999 deep.
+- So that the arithmetic and the stack can't overflow, a position is within 1,000 m of the front axle, a line's weight and a limit are each at most a million tonnes, and blocks nest at most 999 deep.
 - A quantity is at most 2^63 - 1, as it's written and when it's multiplied by those of its assemblies. A larger one gets "this quantity is too large". A missing, signed or fractional one gets "`qty` needs a whole number".
