@@ -1,5 +1,5 @@
 // Decides whether a loading is within a van's limits.
-import ./statics { Chassis, Extreme, Gauge, Grams, Load, is_possible }
+import ./statics { Chassis, Extreme, Gauge, Grams, Load, Position, is_possible }
 
 pub data Ratings {
   max_total: Grams,
@@ -32,6 +32,9 @@ fn Ratings.bound(self, limit: Limit) -> Grams? {
     :max_left_excess | :max_right_excess => @max_side_difference
   }
 }
+
+// Somewhere to store things. Its rating is for all its copies together.
+pub data Place { name: Text, position: Position, rating: Grams? = none, is_on_board: Bool = true }
 
 // The van and everything on board, for one trip.
 pub data Loading { chassis: Chassis, ratings: Ratings, loads: List<Load> }

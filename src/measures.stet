@@ -2,6 +2,7 @@
 import decimal
 import ./estimates { Estimate, Formula }
 import ./outline { Line, Token }
+import ./statics { Grams }
 
 // Each is read as a whole number of the base unit that's beside it.
 pub type Dimension =
@@ -137,4 +138,14 @@ fn read_tolerance(edit line: Line, dimension: Dimension, value: BaseUnits) -> i1
 // Reads a weight that's given directly, and may be an estimate.
 pub fn read_weight(edit line: Line) -> Formula {
   Formula { factors: [read_estimate(edit line, [:mass]).1], per_gram: milligrams_per_gram }
+}
+
+// Returns the limit of all the copies together, given that of each.
+pub fn to_limit(milligrams: Int, line: Line, copies: Int = 1) -> Grams {
+  claim if succeeds { result * 1000 == milligrams * copies }
+
+  if milligrams % milligrams_per_gram != 0 { fail line.mistake("a limit has to be in whole grams") }
+  too_large = "this limit is too large"
+  one_copy = Grams.of(milligrams / milligrams_per_gram) else fail line.mistake(too_large)
+  Grams.of(i128(one_copy) * copies) else fail line.mistake(too_large)
 }

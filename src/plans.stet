@@ -1,17 +1,17 @@
 // A conversion, and the trips that it has to be fit for.
-import ./limits { Loading }
+import ./limits { Loading, Place }
 import ./statics { Load, is_possible }
 import ./vans { Van }
 
 pub data Item { name: Text, contents: Contents }
 
 // A load already has its final position, and the weight of all its copies. What a tank holds
-// depends on the trip, and a seat is only a place for passengers.
-pub type Contents = load(Load) | tank | seat | assembly(List<Item>)
+// depends on the trip, and seats and places weigh nothing.
+pub type Contents = load(Load) | tank | seat | place | assembly(List<Item>)
 
 pub spec fn Item.tank_names(self) -> [Text] {
   match @contents {
-    :load(_) | :seat => []
+    :load(_) | :seat | :place => []
     :tank => [@name]
     :assembly(members) => members.flat_map(member => member.tank_names())
   }
@@ -20,7 +20,7 @@ pub spec fn Item.tank_names(self) -> [Text] {
 pub spec fn Item.load_count(self) -> Int {
   match @contents {
     :load(_) | :tank => 1
-    :seat => 0
+    :seat | :place => 0
     :assembly(members) => members.sum(member => member.load_count())
   }
 }
@@ -35,14 +35,14 @@ pub spec fn Trip.fills_every_tank(self, fittings: [Item]) -> Bool {
 }
 
 // The fittings are on board for every trip.
-pub data Plan { van: Van, fittings: List<Item>, trips: List<Trip> }
+pub data Plan { van: Van, places: List<Place>, fittings: List<Item>, trips: List<Trip> }
 
 // One load for each part, passenger and filled tank in `item`, however deeply it's nested.
 pub spec fn Trip.loads_within(self, item: Item) -> [Load] {
   match item.contents {
     :load(load) => [load]
     :tank => if @tank_loads.get(item.name) is some(load) { [load] } else { [] }
-    :seat => []
+    :seat | :place => []
     :assembly(members) => members.flat_map(member => @loads_within(member))
   }
 }
@@ -85,7 +85,7 @@ fn Trip.add_loads(self, item: Item, edit loads: List<Load>) {
   match item.contents {
     :load(load) => loads.push(load)
     :tank => loads.push(@tank_loads.get(item.name) else panic("a trip fills every tank"))
-    :seat => {}
+    :seat | :place => {}
     :assembly(members) => for member in members { @add_loads(member, edit loads) }
   }
 }

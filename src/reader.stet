@@ -4,6 +4,7 @@ import ./materials { Materials }
 import ./measures
 import ./outline { Line, Mistake, Statement }
 import ./placement { Placement, has_qty_0 }
+import ./places { Places }
 import ./plans { Item, Plan, Trip }
 import ./statics { Load }
 import ./tanks { Tank }
@@ -17,8 +18,8 @@ const item_keywords: List<Str> = ["assembly", "part", "sheet", "cable"]
 
 fn Scope.keywords(self) -> List<Str> {
   match self {
-    :file => item_keywords + ["tank", "seat", "van", "material", "trip"]
-    :fitting => item_keywords + ["tank", "seat"]
+    :file => item_keywords + ["tank", "seat", "place", "van", "material", "trip"]
+    :fitting => item_keywords + ["tank", "seat", "place"]
     :trip => item_keywords + ["fill", "passenger"]
     :cargo => item_keywords
   }
@@ -32,6 +33,7 @@ table members_scope(assembly: Scope) -> Scope {
 // The things that one line defines and others name.
 type Reader {
   materials: Materials,
+  places: Places,
   tanks: Map<Text, Tank> = Map(),
   seats: Map<Text, Placement> = Map(),
 }
@@ -101,7 +103,7 @@ pub fn read(file: [u8]) -> Plan {
   statements = outline.parse(file)
   check_keywords(statements)
   van = read_only_van(statements)
-  var reader = Reader { materials: materials.read(statements) }
+  var reader = Reader { materials: materials.read(statements), places: places.read(statements) }
 
   var fittings = List<Item>()
   for done, statement in statements {
@@ -140,7 +142,7 @@ pub fn read(file: [u8]) -> Plan {
     fail Mistake { line: none, message: "there's no `trip` to report on" }
   }
 
-  Plan { van, fittings, trips }
+  Plan { van, places: reader.places.list(), fittings, trips }
 }
 
 // This comes first, so that a misspelled `van` or `material` isn't reported as a missing one.
@@ -180,6 +182,7 @@ fn Reader.read_item(edit self, statement: Statement, outer: Placement, scope: Sc
     "cable" => read_part(statement, outer, line => @materials.read_cable(edit line))
     "tank" if scope is :file | :fitting => @read_tank(statement, outer)
     "seat" if scope is :file | :fitting => @read_seat(statement, outer)
+    "place" if scope is :file | :fitting => place_item(statement)
     else => fail statement.unknown(scope.keywords())
   }
 }
@@ -241,6 +244,12 @@ fn Reader.read_seat(edit self, statement: Statement, outer: Placement) -> Item {
   _ = placed.located(line)
   @seats[name] = placed
   Item { name, contents: :seat }
+}
+
+// `places.read` has already read the rest of the line.
+fn place_item(statement: Statement) -> Item {
+  var line = statement.line()
+  Item { name: line.expect_name(), contents: :place }
 }
 
 fn Reader.read_trip(edit self, statement: Statement) -> Trip {

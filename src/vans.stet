@@ -1,6 +1,6 @@
 // The van before its conversion, and the `van` block that describes it.
 import ./limits { Ratings }
-import ./measures { milligrams_per_gram }
+import ./measures
 import ./outline { Line, Statement }
 import ./placement
 import ./statics { Chassis, Grams, Load, Offset, Span }
@@ -81,8 +81,7 @@ fn read_span(take line: Line) -> Span {
 fn read_rating(take line: Line) -> Grams {
   milligrams = measures.read_exact(edit line, :mass)
   line.expect_end()
-  if milligrams % milligrams_per_gram != 0 { fail line.mistake("a limit has to be in whole grams") }
-  Grams.of(milligrams / milligrams_per_gram) else fail line.mistake("this limit is too large")
+  measures.to_limit(milligrams, line)
 }
 
 fn read_axle_load(take line: Line, back: Offset) -> Load {

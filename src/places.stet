@@ -1,0 +1,59 @@
+// Reads the places where things can be stored.
+import ./limits { Place }
+import ./measures
+import ./outline { Statement }
+import ./placement { Placement }
+
+// These are in the file's order, and include those that are left out.
+pub type Places { by_name: Map<Text, Place> = Map() }
+
+// Reads the places among the fittings. This is a pass of its own, since a fitting can name a place
+// that's defined below it.
+pub fn read(statements: [Statement]) -> Places {
+  var places = Places {}
+  for statement in statements {
+    if first_place(statement) is not none { places.read_within(statement, Placement {}) }
+  }
+
+  places
+}
+
+pub fn Places.list(self) -> List<Place> { @by_name.values() }
+
+fn first_place(statement: Statement) -> read Statement? {
+  if statement.keyword == "place" { return statement }
+  if statement.keyword != "assembly" { return none }
+
+  for member in statement.block {
+    if first_place(member) is some(found) { return found }
+  }
+
+  none
+}
+
+fn Places.read_within(edit self, statement: Statement, outer: Placement) {
+  if statement.keyword == "place" { @read_place(statement, outer) }
+  if statement.keyword != "assembly" { return }
+
+  var line = statement.line()
+  _ = line.expect_name()
+  placed = placement.read(edit line, outer)
+  line.expect_block()
+  for member in statement.block { @read_within(member, placed) }
+}
+
+fn Places.read_place(edit self, statement: Statement, outer: Placement) {
+  var line = statement.line()
+  name = line.expect_name()
+  if @by_name.has(name) { fail statement.defined_twice(name) }
+  max_each: Int? = if line.eat("max") { measures.read_exact(edit line, :mass) } else { none }
+  placed = placement.read(edit line, outer)
+  line.expect_end()
+
+  @by_name[name] = Place {
+    name,
+    position: placed.located(line),
+    rating: max_each.map(milligrams => measures.to_limit(milligrams, line, placed.quantity)),
+    is_on_board: placed.quantity > 0,
+  }
+}
