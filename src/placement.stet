@@ -7,15 +7,17 @@ import ./statics { Load, Offset, Position, max_micrometers }
 pub type Quantity = Int where it >= 0
 
 // The defaults are those of a thing that's in no assembly. `is_located` says that some line has
-// given a distance along the van.
+// given a distance along the van, and `place` is the index of the place that some line has named.
 pub data Placement {
   position: Position = Position {},
   is_located: Bool = false,
   quantity: Quantity = 1,
+  place: Size? = none,
+  is_outermost: Bool = true,
 }
 
 // What one line says about its own placement.
-data Relative { back: Int? = none, right: Int? = none, quantity: Quantity? = none }
+pub data Relative { back: Int? = none, right: Int? = none, quantity: Quantity? = none }
 
 table OutOfRange | message: Str {
   too_far        | "this is more than 1,000 m from the front axle"
@@ -35,6 +37,7 @@ fn Placement.nest(self, inner: Relative) -> Placement {
       and result.position.right == exact_right
       and result.quantity == copies
       and result.is_located == (@is_located or inner.back is not none)
+      and result.place == @place
   }
 
   back = moved(@position.back, inner.back else 0) else fail OutOfRange.too_far
@@ -43,7 +46,13 @@ fn Placement.nest(self, inner: Relative) -> Placement {
     position: Position { back, right },
     is_located: @is_located or inner.back is not none,
     quantity: @quantity.checked_mul(inner.quantity else 1) else fail OutOfRange.too_many,
+    place: @place,
+    is_outermost: false,
   }
+}
+
+pub fn Relative.inside(self, outer: Placement, line: Line) -> Placement {
+  outer.nest(self) catch e { fail line.mistake(e.message) }
 }
 
 fn moved(offset: Offset, distance: Int) -> Offset? { Offset.of(try offset.checked_add(distance)) }
@@ -56,10 +65,19 @@ pub spec fn has_qty_0(tokens: [Token]) -> Bool {
   }
 }
 
-// Reads `qty`, `back` or `forward`, and `left` or `right`, which are optional and in any order.
 pub fn read(edit line: Line, outer: Placement) -> Placement {
   claim if succeeds and result.quantity > 0 {
     outer.quantity > 0 and has_qty_0((old line).rest) == has_qty_0(line.rest)
+  }
+
+  inner = read_relative(edit line)
+  inner.inside(outer, line)
+}
+
+// Reads `qty`, `back` or `forward`, and `left` or `right`, which are optional and in any order.
+pub fn read_relative(edit line: Line) -> Relative {
+  claim if succeeds {
+    has_qty_0((old line).rest) == (result.quantity == 0 or has_qty_0(line.rest))
   }
 
   var inner = Relative {}
@@ -76,7 +94,7 @@ pub fn read(edit line: Line, outer: Placement) -> Placement {
       if inner.quantity is not none { fail line.mistake("give only one `qty`") }
       inner.quantity = read_quantity(edit line)
     } else {
-      return outer.nest(inner) catch e { fail line.mistake(e.message) }
+      return inner
     }
   }
 }
@@ -84,7 +102,7 @@ pub fn read(edit line: Line, outer: Placement) -> Placement {
 // Reads an optional `left` or `right`, for a load that's on the axle at `back`.
 pub fn read_along_axle(edit line: Line, back: Offset) -> Placement {
   right = read_distance(edit line, "right", "left")
-  Placement {}.nest(Relative { back, right }) catch e { fail line.mistake(e.message) }
+  Relative { back, right }.inside(Placement {}, line)
 }
 
 fn read_distance(edit line: Line, positive: Str, negative: Str) -> Int? {
@@ -122,7 +140,9 @@ pub fn Placement.load(self, one_copy: Formula, line: Line) -> Load {
     @is_located and result.position == @position and one_copy.rounds_to(result.weight, @quantity)
   }
 
+  claim if succeeds { result.place == @place }
+
   weight =
     one_copy.weight(@quantity) else fail line.mistake("this weight is too large to work with")
-  Load { weight, position: @located(line) }
+  Load { weight, position: @located(line), place: @place }
 }

@@ -1,7 +1,7 @@
-// Reads the places where things can be stored.
+// Reads the places where things can be stored, and the `in` that puts a thing in one.
 import ./limits { Place }
 import ./measures
-import ./outline { Statement }
+import ./outline { Line, Mistake, Statement }
 import ./placement { Placement }
 
 // These are in the file's order, and include those that are left out.
@@ -38,6 +38,11 @@ fn Places.read_within(edit self, statement: Statement, outer: Placement) {
   var line = statement.line()
   _ = line.expect_name()
   placed = placement.read(edit line, outer)
+  if line.eat("in") {
+    if first_place(statement) is some(inner) { fail cannot_be_stored(inner) }
+    return
+  }
+
   line.expect_block()
   for member in statement.block { @read_within(member, placed) }
 }
@@ -56,4 +61,26 @@ fn Places.read_place(edit self, statement: Statement, outer: Placement) {
     rating: max_each.map(milligrams => measures.to_limit(milligrams, line, placed.quantity)),
     is_on_board: placed.quantity > 0,
   }
+}
+
+// The mistake of a seat or a place that's itself in a place.
+pub fn cannot_be_stored(statement: Statement) -> Mistake {
+  statement.mistake("a {statement.keyword} can't be inside an assembly that has `in`")
+}
+
+// Reads a placement that may end with `in "NAME"`. The thing then takes that place's position, but
+// not its quantity.
+pub fn Places.read_placement(self, edit line: Line, outer: Placement) -> Placement {
+  inner = placement.read_relative(edit line)
+  if not line.eat("in") { return inner.inside(outer, line) }
+  if not outer.is_outermost { fail line.mistake("`in` can't be used inside an assembly") }
+
+  name = line.expect_name()
+  index = @by_name.position(name) else fail line.mistake("there's no place named \"{name}\"")
+  place = @by_name.value_at(index)
+  if not place.is_on_board and inner.quantity != 0 {
+    fail line.mistake("the place \"{name}\" is left out by `qty 0`")
+  }
+
+  inner.inside(Placement { position: place.position, is_located: true, place: index }, line)
 }

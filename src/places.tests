@@ -1,11 +1,11 @@
 import ./plans { Plan }
 import ./reader
-import ./samples { van_block }
+import ./samples { exact, in_place, van_block }
 import ./statics { Position }
 
 // The first of `lines` is line 1. The van and a trip with no cargo come after them.
-fn plan_of(lines: [Str]) -> Plan {
-  reader.read("{lines.join("\n")}\n{van_block}\ntrip \"Bare\" \{\n}")
+fn plan_of(lines: [Str], fills: Str = "") -> Plan {
+  reader.read("{lines.join("\n")}\n{van_block}\ntrip \"Bare\" \{\n{fills}\n}")
 }
 
 fn refusal(lines: [Str]) -> Text {
@@ -72,4 +72,80 @@ test "a rating can't be too large, as it's written or once it's multiplied" {
 
   words = each("1000000000.001 kg qty 0", "500000000.001 kg qty 2", "2 g qty 9223372036854775807")
   expect refusal([rated(words)]) == "1: this limit is too large"
+}
+
+test "any fitting or cargo is positioned from its place, and doesn't take its quantity" {
+  plan = plan_of(
+    [
+      `part "Panel" 12 kg qty 2 forward 600 mm in "Roof"`,
+      `sheet "Deck" 1 m x 1 m of "Ply" in "Roof"`,
+      `cable "Feed" 2 m of "Copper" right 300 mm in "Roof"`,
+      `tank "Shower" 10 l of "Water" in "Roof"`,
+      `trip "A" {`,
+      `  fill "Shower" 50%`,
+      `  assembly "Box" back 100 mm qty 2 in "Roof" {`,
+      `    part "Ski" 2 kg back 50 mm`,
+      `  }`,
+      `  part "Loose" 1 kg back 2 m left 100 mm`,
+      `}`,
+      `place "Roof" back 2 m left 100 mm qty 3`,
+      `material "Ply" 8 kg/m2`,
+      `material "Copper" 100 g/m`,
+      `material "Water" 1 kg/l`,
+    ],
+    fills: `fill "Shower" 0%`,
+  )
+  expect plan.loading(plan.trips[0]).loads[2..] == [
+    in_place(0, exact(24_000, 1400, -100)),
+    in_place(0, exact(8000, 2000, -100)),
+    in_place(0, exact(200, 2000, 200)),
+    in_place(0, exact(5000, 2000, -100)),
+    in_place(0, exact(4000, 2150, -100)),
+    exact(1000, 2000, -100),
+  ]
+}
+
+test "only where a stored thing ends up has to be within 1,000 m" {
+  expect plan_of([roof, `part "Kite" 1 g forward 1001 m in "Roof"`]) succeeds
+  expect refusal([roof, `part "Kite" 1 g back 1000 m in "Roof"`])
+    == "2: this is more than 1,000 m from the front axle"
+}
+
+test "`in` ends its line, and names a place that exists" {
+  expect refusal([roof, "part \"Ski\" 2 kg {each("", "qty 0")} in \"roof\""])
+    == `2: there's no place named "roof"`
+  expect refusal([roof, `part "Ski" 2 kg in "Roof" qty 2`])
+    == "2: expected the end of the line, but found `qty`"
+  expect refusal([roof, "{each("seat", "place")} \"Deck\" back 1 m in \"Roof\""])
+    == "2: expected the end of the line, but found `in`"
+}
+
+test "`in` is refused inside any assembly" {
+  box = each(`assembly "Box" {`, `assembly "Box" in "Roof" {`, `assembly "Box" qty 0 {`)
+  inner = each(`part "Ski" 2 kg in "Roof"`, "assembly \"Bag\" in \"Roof\" \{\n}")
+  refused = "`in` can't be used inside an assembly"
+  expect refusal([roof, box, inner, `}`]) == "3: {refused}"
+  expect refusal([roof, `trip "A" {`, box, inner, `}`, `}`]) == "4: {refused}"
+}
+
+test "a seat or a place can't be at any depth inside an assembly that has `in`" {
+  keyword = each("seat", "place")
+  box = "assembly \"Box\" {each("", "qty 0")} in \"Roof\" \{"
+  expect refusal([roof, box, `assembly "Shell" {`, "{keyword} \"Inner\"", `}`, `}`])
+    == "4: a {keyword} can't be inside an assembly that has `in`"
+  expect refusal([box, roof, `}`]) == "2: a place can't be inside an assembly that has `in`"
+}
+
+test "only a line that has `qty 0` itself can name a place that's left out" {
+  gone = "{roof} qty 0"
+  refused = "2: the place \"Roof\" is left out by `qty 0`"
+  expect plan_of([gone, `part "Ski" 2 kg qty 0 in "Roof"`]) succeeds
+  expect plan_of([gone, `assembly "Box" qty 0 in "Roof" {`, `part "Ski" 2 kg`, `}`]) succeeds
+  expect refusal([gone, `part "Ski" 0 kg in "Roof"`]) == refused
+  expect refusal([gone, `assembly "Box" in "Roof" {`, `part "Ski" 2 kg qty 0`, `}`]) == refused
+}
+
+test "a misspelled place is reported on its own line, and not as a missing one" {
+  expect refusal([`part "Ski" 2 kg in "Roof"`, `assembly "Bars" {`, `plaec "Roof" back 1 m`, `}`])
+    .starts_with("3: `plaec` can't be used here")
 }

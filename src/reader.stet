@@ -101,7 +101,8 @@ pub fn read(file: [u8]) -> Plan {
   }
 
   statements = outline.parse(file)
-  check_keywords(statements)
+  check_keywords(statements, :file)
+  if statements.any(each => each.line().rest.has(:word("in"))) { check_nested_keywords(statements) }
   van = read_only_van(statements)
   var reader = Reader { materials: materials.read(statements), places: places.read(statements) }
 
@@ -146,10 +147,19 @@ pub fn read(file: [u8]) -> Plan {
 }
 
 // This comes first, so that a misspelled `van` or `material` isn't reported as a missing one.
-fn check_keywords(statements: [Statement]) {
-  keywords = Scope.file.keywords()
+fn check_keywords(statements: [Statement], scope: Scope) {
+  keywords = scope.keywords()
   for statement in statements {
     if not keywords.has(statement.keyword) { fail statement.unknown(keywords) }
+  }
+}
+
+// The same goes for a `place` in an assembly, which a fitting above it may name.
+fn check_nested_keywords(statements: [Statement]) {
+  for statement in statements {
+    if statement.keyword != "assembly" { continue }
+    check_keywords(statement.block, :fitting)
+    check_nested_keywords(statement.block)
   }
 }
 
@@ -177,9 +187,9 @@ fn Reader.read_item(edit self, statement: Statement, outer: Placement, scope: Sc
 
   match statement.keyword {
     "assembly" => @read_assembly(statement, outer, members_scope(scope))
-    "part" => read_part(statement, outer, line => measures.read_weight(edit line))
-    "sheet" => read_part(statement, outer, line => @materials.read_sheet(edit line))
-    "cable" => read_part(statement, outer, line => @materials.read_cable(edit line))
+    "part" => @read_part(statement, outer, line => measures.read_weight(edit line))
+    "sheet" => @read_part(statement, outer, line => @materials.read_sheet(edit line))
+    "cable" => @read_part(statement, outer, line => @materials.read_cable(edit line))
     "tank" if scope is :file | :fitting => @read_tank(statement, outer)
     "seat" if scope is :file | :fitting => @read_seat(statement, outer)
     "place" if scope is :file | :fitting => place_item(statement)
@@ -202,7 +212,7 @@ fn Reader.read_assembly(edit self, statement: Statement, outer: Placement, scope
 
   var line = statement.line()
   name = line.expect_name()
-  placed = placement.read(edit line, outer)
+  placed = @places.read_placement(edit line, outer)
   line.expect_block()
 
   var members = List<Item>()
@@ -212,7 +222,8 @@ fn Reader.read_assembly(edit self, statement: Statement, outer: Placement, scope
   Item { name, contents: :assembly(members) }
 }
 
-fn read_part(
+fn Reader.read_part(
+  self,
   statement: Statement,
   outer: Placement,
   read_weight: fn(edit Line) -> Formula fails Mistake,
@@ -220,7 +231,7 @@ fn read_part(
   var line = statement.line()
   name = line.expect_name()
   weight = read_weight(edit line)
-  placed = placement.read(edit line, outer)
+  placed = @places.read_placement(edit line, outer)
   line.expect_end()
   Item { name, contents: :load(placed.load(weight, line)) }
 }
@@ -229,11 +240,13 @@ fn Reader.read_tank(edit self, statement: Statement, outer: Placement) -> Item {
   var line = statement.line()
   name = line.expect_name()
   if @tanks.has(name) { fail statement.defined_twice(name) }
-  @tanks[name] = tanks.read(edit line, @materials, outer)
+  @tanks[name] = tanks.read(edit line, @materials, @places, outer)
   Item { name, contents: :tank }
 }
 
 fn Reader.read_seat(edit self, statement: Statement, outer: Placement) -> Item {
+  if outer.place is not none { fail places.cannot_be_stored(statement) }
+
   var line = statement.line()
   name = line.expect_name()
   if @seats.has(name) { fail statement.defined_twice(name) }

@@ -15,6 +15,8 @@ pub fn exact(grams: Grams, back_mm: Int, right_mm: Int = 0) -> Load {
   estimated(grams, grams, back_mm, right_mm)
 }
 
+pub fn in_place(place: Size, load: Load) -> Load { Load { ..load, place } }
+
 // This takes lines 1 to 9 of a file.
 pub const van_block = """
   van "Test van" \{

@@ -20,7 +20,9 @@ pub data Position { back: Offset = 0, right: Offset = 0 }
 // A weight that's known exactly has the same value in all three fields.
 pub data Weight { low: Grams, expected: Grams, high: Grams } where low <= expected <= high
 
-pub data Load { weight: Weight, position: Position }
+// `place` is the index of the storage place that it's in.
+pub data Load { weight: Weight, position: Position, place: Size? = none }
+
 pub data Chassis { wheelbase: Span, track: Span }
 
 // Something that scales under the wheels could measure.

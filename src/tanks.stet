@@ -4,6 +4,7 @@ import ./materials { Materials }
 import ./measures { Dimension, hundred_percent, milligrams_per_gram }
 import ./outline { Line }
 import ./placement { Placement }
+import ./places { Places }
 import ./statics { Load, Weight }
 
 const milliliters_per_liter = 1000
@@ -12,10 +13,10 @@ const milliliters_per_liter = 1000
 pub type Tank { capacity: Estimate, density: Estimate, placed: Placement }
 
 // Reads `CAPACITY of MATERIAL`, and a placement.
-pub fn read(edit line: Line, materials: Materials, outer: Placement) -> Tank {
+pub fn read(edit line: Line, materials: Materials, places: Places, outer: Placement) -> Tank {
   (_, capacity) = measures.read_estimate(edit line, [:volume])
   density = materials.read_rate(edit line, :density, "a tank")
-  placed = placement.read(edit line, outer)
+  placed = places.read_placement(edit line, outer)
   line.expect_end()
 
   // Report a missing position here, and not on the line that fills the tank.
