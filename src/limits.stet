@@ -37,7 +37,7 @@ fn Ratings.bound(self, limit: Limit) -> Grams? {
 pub data Place { name: Text, position: Position, rating: Grams? = none, is_on_board: Bool = true }
 
 // The van and everything on board, for one trip.
-pub data Loading { chassis: Chassis, ratings: Ratings, loads: List<Load> }
+pub data Loading { chassis: Chassis, ratings: Ratings, loads: List<Load>, places: List<Place> = [] }
 
 // How a loading compares with one limit, in grams. The margin is what's left in the worst case,
 // and is negative if the limit is broken.
@@ -59,6 +59,39 @@ pub fn Loading.compare(self, limit: Limit) -> Comparison? {
   worst = @chassis.worst(limit.gauge, limit.extreme, @loads)
   margin = if limit.extreme is :highest { bound - worst } else { worst - bound }
   Comparison { expected: @chassis.expected(limit.gauge, @loads), worst, bound, margin }
+}
+
+// The most that the things in a place can weigh.
+pub spec fn Loading.heaviest_in(self, place: Int) -> Int {
+  @loads.sum(load => if load.place == place { load.weight.high } else { 0 })
+}
+
+pub spec fn Loading.overloads(self, place: Int) -> Bool {
+  @places.get(place)?.rating is some(rating) and @heaviest_in(place) > rating
+}
+
+// Compares each place with its rating, if it has one.
+pub fn Loading.compare_places(self) -> List<Comparison?> {
+  claim result.size == @places.size
+  claim every place in 0..@places.size {
+    match result[place] {
+      none => @places[place].rating is none
+      some(comparison) => @places[place].rating == comparison.bound
+        and comparison.worst == @heaviest_in(place)
+        and comparison.margin == comparison.bound - comparison.worst
+    }
+  }
+
+  if @places.is_empty() { return [] }
+
+  expected = statics.sum_by_place(@places.size, @loads, load => load.weight.expected)
+  worst = statics.sum_by_place(@places.size, @loads, load => load.weight.high)
+  List.filled_by(@places.size, place => @places[place].rating.map(bound => Comparison {
+    expected: expected[place],
+    worst: worst[place],
+    bound,
+    margin: bound - worst[place],
+  }))
 }
 
 // These are the figures in the report's table of loads.
@@ -115,12 +148,20 @@ pub spec fn Loading.is_safe(self, actual: [Int]) -> Bool {
     and @ratings.min_front * @chassis.wheelbase <= front <= @ratings.max_front * @chassis.wheelbase
     and 0 <= rear <= @ratings.max_rear * @chassis.wheelbase
     and -max_difference <= difference <= max_difference
+    and every place in 0..@places.size {
+      if @places[place].rating is some(rating) {
+        indexes.sum(i => if @loads[i].place == place { actual[i] } else { 0 }) <= rating
+      }
+    }
 }
 
 pub fn Loading.is_within_limits(self) -> Bool {
-  claim result == every limit: Limit { not @breaks(limit, @worst_weights(limit)) }
+  claim result
+    == ((every limit: Limit { not @breaks(limit, @worst_weights(limit)) })
+      and every place in 0..@places.size { not @overloads(place) })
 
   not Limit.all.any(limit => @may_break(limit))
+    and not @compare_places().any(rated => rated is some(comparison) and comparison.margin < 0)
 }
 
 // Returns how many more grams the van can take in the worst case, if they're well placed. That's
@@ -178,7 +219,10 @@ proof fn safe_means_no_limit_is_broken(loading: Loading, actual: [Int]) {
 
 // Says whether this is `before` with `extra` on board as well.
 spec fn Loading.adds(self, extra: [Load], before: Loading) -> Bool {
-  @chassis == before.chassis and @ratings == before.ratings and @loads == before.loads + extra
+  @chassis == before.chassis
+    and @ratings == before.ratings
+    and @places == before.places
+    and @loads == before.loads + extra
 }
 
 // The whole payload can be put on board, by filling the front axle's margin and then the rear's.

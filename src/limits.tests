@@ -1,4 +1,4 @@
-import ./samples { chassis, estimated, exact }
+import ./samples { chassis, estimated, exact, in_place }
 
 const ratings = Ratings { max_total: 3500, max_front: 1800, max_rear: 2200 }
 
@@ -65,4 +65,30 @@ test "rounding both axles' margins down can leave room for one more gram" {
   cargo: List<Load> = [exact(599, 0), exact(1399, 4000), exact(1, 2000)]
   expect loaded(cargo, roomy).remaining_payload() == 0
   expect loaded(cargo + [exact(1, 2000)], roomy).is_within_limits()
+}
+
+fn with_roof(cargo: [Load]) -> Loading {
+  places: List<Place> = [
+    Place { name: "Aisle", position: Position {} },
+    Place { name: "Roof", position: Position { back: 2_000_000 }, rating: 100 },
+  ]
+  Loading { ..loaded(cargo), places }
+}
+
+test "a rating counts the heavy end of all that's in its place, and nothing else" {
+  cargo: List<Load> = [
+    in_place(1, estimated(40, 60, 2000)),
+    in_place(1, exact(40, 1000)),
+    in_place(0, exact(200, 2000)),
+    exact(200, 2000),
+  ]
+  expect with_roof(cargo).compare_places()
+    == [none, Comparison { expected: 90, worst: 100, bound: 100, margin: 0 }]
+  expect with_roof(cargo).is_within_limits()
+  expect not with_roof(cargo + [in_place(1, estimated(0, 1, 2000))]).is_within_limits()
+}
+
+test "a rating doesn't reduce the remaining payload, but a broken one leaves none" {
+  expect with_roof([in_place(1, exact(100, 2000))]).remaining_payload() == 1400
+  expect with_roof([in_place(1, exact(101, 2000))]).remaining_payload() is none
 }

@@ -95,6 +95,7 @@ pub fn Plan.on_board(self, trip: Trip) -> List<Item> { @fittings + trip.cargo }
 
 pub fn Plan.loading(self, trip: Trip) -> Loading {
   claim result.chassis == @van.chassis and result.ratings == @van.ratings
+  claim result.places == @places
 
   // The empty van, the fittings and this trip's cargo each count once, and nothing else does.
   claim result.loads
@@ -103,7 +104,7 @@ pub fn Plan.loading(self, trip: Trip) -> Loading {
       + trip.cargo.flat_map(item => trip.loads_within(item))
 
   loads = @van.empty + @on_board(trip).flat_map(item => trip.loads_of(item))
-  Loading { chassis: @van.chassis, ratings: @van.ratings, loads }
+  Loading { chassis: @van.chassis, ratings: @van.ratings, loads, places: @places }
 }
 
 pub fn Plan.is_within_limits(self) -> Bool {

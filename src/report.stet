@@ -2,9 +2,9 @@
 import decimal
 import unicode
 import ./contributors { Contributor, Detail }
-import ./limits { Limit, Loading }
+import ./limits { Comparison, Limit, Loading, Place }
 import ./plans { Plan, Trip }
-import ./statics { Chassis, Gauge }
+import ./statics { Chassis, Extreme, Gauge }
 
 pub fn render(plan: Plan, detail: Detail) -> Text {
   paragraphs = [summary(plan)] + plan.trips.flat_map(trip => trip_paragraphs(plan, trip, detail))
@@ -51,6 +51,8 @@ table label(limit: Limit) -> Str {
   :max_right_excess => "Right minus left"
 }
 
+fn rating_label(place: Place) -> Text { "In {place.name}" }
+
 fn margins_table(loading: Loading) -> Text {
   var rows: List<List<Text>> = [["Loads (kg)", "Expected", "Worst case", "Limit", "Margin"]]
   for limit in Limit.all {
@@ -60,21 +62,32 @@ fn margins_table(loading: Loading) -> Text {
     // It goes without saying that the wheels are on the ground.
     if limit.extreme is :lowest and comparison.bound == 0 and not is_broken { continue }
 
-    var row: List<Text> = [
-      label(limit),
-      kilograms(comparison.expected),
-      kilograms(comparison.worst),
-      kilograms(comparison.bound),
-      kilograms(comparison.margin),
-    ]
-    if is_broken {
-      row.push(if limit.extreme is :highest { "OVER" } else { "UNDER" })
-    }
+    rows.push(margin_row(label(limit), limit.extreme, comparison))
+  }
 
-    rows.push(row)
+  for index, rated in loading.compare_places() {
+    place = loading.places[index]
+    if place.is_on_board and rated is some(comparison) {
+      rows.push(margin_row(rating_label(place), :highest, comparison))
+    }
   }
 
   unicode.format_table(rows, [:left, :right, :right, :right, :right])
+}
+
+fn margin_row(title: Str, extreme: Extreme, comparison: Comparison) -> List<Text> {
+  var row: List<Text> = [
+    title,
+    kilograms(comparison.expected),
+    kilograms(comparison.worst),
+    kilograms(comparison.bound),
+    kilograms(comparison.margin),
+  ]
+  if comparison.margin < 0 {
+    row.push(if extreme is :highest { "OVER" } else { "UNDER" })
+  }
+
+  row
 }
 
 fn overview(loading: Loading) -> Text {

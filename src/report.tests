@@ -1,7 +1,7 @@
 import tasks
 import ./limits { Ratings }
 import ./reader
-import ./samples { chassis, estimated, exact, van_block }
+import ./samples { chassis, estimated, exact, in_place, van_block }
 
 fn carrying(take loads: List<statics.Load>) -> Loading {
   Loading { chassis, ratings: Ratings { max_total: 3500, max_front: 1800, max_rear: 2200 }, loads }
@@ -23,6 +23,25 @@ test "the balance point is worded for where it is" {
   expect balance_point(carrying([exact(5, 20)]))
     == "20 mm behind the front axle, on the center line"
   expect balance_point(carrying([exact(0, 20)])) == "none, since nothing has any weight"
+}
+
+test "each rated place that's on board has a row at the end of the loads" {
+  position = statics.Position {}
+  places: List<Place> = [
+    Place { name: "Old rack", position, rating: 0, is_on_board: false },
+    Place { name: "Roof", position, rating: 100 },
+    Place { name: "Aisle", position },
+    Place { name: "Hook", position, rating: 0 },
+  ]
+  expect margins_table(Loading { ..carrying([in_place(1, estimated(90, 110, 0))]), places }) == """
+    Loads (kg)  Expected  Worst case  Limit  Margin
+    Front axle     0.100       0.110  1.800   1.690
+    Rear axle      0.000       0.000  2.200   2.200
+    Total          0.100       0.110  3.500   3.390
+    In Roof        0.100       0.110  0.100  -0.010  OVER
+    In Hook        0.000       0.000  0.000   0.000
+
+    """
 }
 
 // Reports on assemblies that are each inside the one before, and have that many parts of their own.

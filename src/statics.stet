@@ -155,6 +155,22 @@ pub proof fn overhang_lightens_the_front(
   }
 }
 
+// Adds up `grams` for the loads in each of `count` places. It takes one pass, however many there
+// are.
+pub fn sum_by_place(count: Size, loads: [Load], grams: fn(Load) -> Grams) -> List<i128> {
+  claim result.size == count
+  claim every place in 0..count {
+    result[place] == loads.sum(load => if load.place == place { grams(load) } else { 0 })
+  }
+
+  var sums = List.filled(count, i128(0))
+  for load in loads {
+    if load.place is some(place) { sums[place] += grams(load) }
+  }
+
+  sums
+}
+
 pub data BalancePoint { back_mm: i128, right_mm: i128 }
 
 // Returns the center of the expected weights, or none if they add up to nothing.
@@ -263,7 +279,11 @@ pub proof fn nothing_is_worse(chassis: Chassis, gauge: Gauge, actual: [Int], loa
     <= chassis.actual_moment(gauge, chassis.worst_weights(gauge, :highest, loads), loads)
 }
 
-// Says whether this weighs exactly `grams`, and is on the center line at `back`.
+// Says whether this weighs exactly `grams`, and is on the center line at `back`, in no place.
 pub spec fn Load.is_centered(self, grams: Int, back: Int) -> Bool {
-  @weight.low == grams and @weight.high == grams and @position.back == back and @position.right == 0
+  @weight.low == grams
+    and @weight.high == grams
+    and @position.back == back
+    and @position.right == 0
+    and @place is none
 }
