@@ -61,6 +61,11 @@ pub fn Loading.compare(self, limit: Limit) -> Comparison? {
   Comparison { expected: @chassis.expected(limit.gauge, @loads), worst, bound, margin }
 }
 
+// This is a limit's margin before it's rounded, in the units of `Chassis.slack`.
+pub fn Loading.slack(self, limit: Limit) -> i128? {
+  @chassis.slack(limit.gauge, limit.extreme, try @ratings.bound(limit), @loads)
+}
+
 // The most that the things in a place can weigh.
 pub spec fn Loading.heaviest_in(self, place: Int) -> Int {
   @loads.sum(load => if load.place == place { load.weight.high } else { 0 })

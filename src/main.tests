@@ -280,3 +280,154 @@ test "a huge quantity is refused as too large, unless it's a fraction" with scen
       == refused("plan.van:11: `qty` needs a whole number")
   })
 }
+
+fn expect_run(file: Str, expected: CommandResult) {
+  with_van([], () => {
+    write_file("plan.van", file)
+    expect run_command("plan.van") == expected
+  })
+}
+
+test "each place has its room left, and the limit that sets it" with scenarios {
+  file = """
+    van "Small van" \{
+      wheelbase 3000 mm
+      track 1600 mm
+      empty-front 1200 kg
+      empty-rear 800 kg
+      max-front 1500 kg
+      max-rear 1400 kg
+      max-total 2800 kg
+      max-side-difference 200 kg
+    }
+    part "Solar panel" 12 kg qty 2 forward 600 mm in "Roof"
+    place "Roof" max 100 kg back 1800 mm
+    place "Rack" back 4200 mm
+    assembly "Kitchen" back 1500 mm left 400 mm \{
+      place "Cupboard" left 200 mm
+      assembly "Drawer" qty 3 \{
+        place "Drawers" max 10 kg
+      }
+    }
+    place "Aisle" back 2250 mm
+    seat "Driver" back 900 mm left 400 mm
+    trip "Cycling" \{
+      passenger "Ann" 70 kg in "Driver"
+      part "Bike" 30 kg to 40 kg in "Rack"
+      part "Pan" 2 kg qty 2 in "Drawers"
+    }
+    """
+  stdout = """
+    Small van: 1 of 1 trip within limits
+
+    == Cycling: within limits ==
+
+    Loads (kg)         Expected  Worst case      Limit   Margin
+    Front axle        1,251.400   1,253.400  1,500.000  246.600
+    Rear axle           881.600     888.600  1,400.000  511.400
+    Total             2,133.000   2,138.000  2,800.000  662.000
+    Left minus right     37.000      37.000    200.000  163.000
+    Right minus left    -37.000     -37.000    200.000  237.000
+    In Roof              24.000      24.000    100.000   76.000
+    In Drawers            4.000       4.000     30.000   26.000
+
+    Remaining payload  662.000 kg in the worst case
+    Balance point      1,240 mm behind the front axle, 14 mm left of the center line
+    Side to side       1,085.000 kg left, 1,048.000 kg right, at worst 37.000 kg apart
+
+    Any one place (kg)  Room left  Limited by
+    Roof                   76.000  In Roof
+    Rack                  365.285  Rear axle
+    Cupboard              217.333  Left minus right
+    Drawers                26.000  In Drawers
+    Aisle                 662.000  Total
+
+    Heaviest (kg)  Weight    Front    Rear    Left   Right
+    Passengers     70.000   49.000  21.000  52.500  17.500
+    Bike           35.000  -14.000  49.000  17.500  17.500
+    Solar panel    24.000   14.400   9.600  12.000  12.000
+    Pan             4.000    2.000   2.000   3.000   1.000
+
+    """
+  expect_run(file, CommandResult { exit_code: 0, stdout })
+}
+
+test "a tie names the first limit, and a place that's left out isn't listed" with scenarios {
+  file = """
+    van "Small van" \{
+      wheelbase 3000 mm
+      track 1600 mm
+      empty-front 1200 kg
+      empty-rear 800 kg
+      max-front 1500 kg
+      max-rear 1400 kg
+      max-total 2600 kg
+      min-front 1100 kg
+    }
+    place "Over the axle" max 600 kg back 3000 mm
+    place "Rack" back 4500 mm
+    place "Cab" back 300 mm
+    place "Hook" max 0 kg back 1000 mm
+    assembly "Roof bars" qty 0 back 1500 mm \{
+      place "Roof" max 100 kg
+    }
+    part "Solar panel" 12 kg qty 0 in "Roof"
+    trip "Empty" \{
+    }
+    trip "Rear nearly full" \{
+      part "Stone" 599.999 kg back 3000 mm
+      part "Washer" 1 g back 1500 mm
+    }
+    """
+  stdout = """
+    Small van: 2 of 2 trips within limits
+
+    == Empty: within limits ==
+
+    Loads (kg)            Expected  Worst case      Limit   Margin
+    Front axle           1,200.000   1,200.000  1,500.000  300.000
+    Rear axle              800.000     800.000  1,400.000  600.000
+    Total                2,000.000   2,000.000  2,600.000  600.000
+    Front axle, minimum  1,200.000   1,200.000  1,100.000  100.000
+    In Over the axle         0.000       0.000    600.000  600.000
+    In Hook                  0.000       0.000      0.000    0.000
+
+    Remaining payload  600.000 kg in the worst case
+    Balance point      1,200 mm behind the front axle, on the center line
+    Side to side       1,000.000 kg left, 1,000.000 kg right, at worst 0.000 kg apart
+
+    Any one place (kg)  Room left  Limited by
+    Over the axle         600.000  Rear axle
+    Rack                  200.000  Front axle, minimum
+    Cab                   333.333  Front axle
+    Hook                    0.000  In Hook
+
+    Nothing is added to the empty van.
+
+    == Rear nearly full: within limits ==
+
+    Loads (kg)            Expected  Worst case      Limit   Margin
+    Front axle           1,200.001   1,200.001  1,500.000  299.999
+    Rear axle            1,399.999   1,400.000  1,400.000    0.000
+    Total                2,600.000   2,600.000  2,600.000    0.000
+    Front axle, minimum  1,200.001   1,200.000  1,100.000  100.000
+    In Over the axle         0.000       0.000    600.000  600.000
+    In Hook                  0.000       0.000      0.000    0.000
+
+    Remaining payload  0.000 kg in the worst case
+    Balance point      1,615 mm behind the front axle, on the center line
+    Side to side       1,300.000 kg left, 1,300.000 kg right, at worst 0.000 kg apart
+
+    Any one place (kg)  Room left  Limited by
+    Over the axle           0.000  Rear axle
+    Rack                    0.000  Rear axle
+    Cab                     0.000  Total
+    Hook                    0.000  Total
+
+    Heaviest (kg)   Weight  Front     Rear     Left    Right
+    Stone          599.999  0.000  599.999  300.000  299.999
+    Washer           0.001  0.001    0.000    0.001    0.000
+
+    """
+  expect_run(file, CommandResult { exit_code: 0, stdout })
+}

@@ -4,6 +4,7 @@ import unicode
 import ./contributors { Contributor, Detail }
 import ./limits { Comparison, Limit, Loading, Place }
 import ./plans { Plan, Trip }
+import ./room
 import ./statics { Chassis, Extreme, Gauge }
 
 pub fn render(plan: Plan, detail: Detail) -> Text {
@@ -19,12 +20,17 @@ fn summary(plan: Plan) -> Text {
 fn trip_paragraphs(plan: Plan, trip: Trip, detail: Detail) -> List<Text> {
   loading = plan.loading(trip)
   ranked = contributors.rank(trip, plan.on_board(trip), detail)
-  [
+  var paragraphs: List<Text> = [
     heading(trip.name, loading),
     margins_table(loading),
     overview(loading),
-    contributors_table(loading.chassis, trip, ranked),
   ]
+  if loading.places.any(place => place.is_on_board) and loading.is_within_limits() {
+    paragraphs.push(room_table(loading))
+  }
+
+  paragraphs.push(contributors_table(loading.chassis, trip, ranked))
+  paragraphs
 }
 
 // This is where a loading is called within limits.
@@ -121,6 +127,23 @@ fn sides(loading: Loading) -> Text {
     chassis.worst(:right_minus_left, :highest, loads),
   )
   "{left} kg left, {right} kg right, at worst {kilograms(difference)} kg apart"
+}
+
+fn room_table(loading: Loading) -> Text {
+  var rows: List<List<Text>> = [["Any one place (kg)", "Room left", "Limited by"]]
+  for index, left in room.room_left(loading) {
+    place = loading.places[index]
+    if not place.is_on_board { continue }
+
+    limited_by: Text = match left.limited_by {
+      :van(limit) => label(limit)
+      :rating => rating_label(place)
+    }
+
+    rows.push([place.name, kilograms(left.grams), limited_by])
+  }
+
+  unicode.format_table(rows, [:left, :right, :left])
 }
 
 fn contributors_table(chassis: Chassis, trip: Trip, ranked: [Contributor]) -> Text {

@@ -270,6 +270,17 @@ pub fn Chassis.worst(self, gauge: Gauge, extreme: Extreme, loads: [Load]) -> i12
   @extreme_moment(gauge, extreme, loads).div_round(@divisor(gauge), rounding) else never
 }
 
+// Returns how far a gauge's exact worst reading is from going beyond `grams`, times its divisor.
+pub fn Chassis.slack(self, gauge: Gauge, extreme: Extreme, grams: Grams, loads: [Load]) -> i128 {
+  to_bound = i128(grams) * @divisor(gauge) - @extreme_moment(gauge, extreme, loads)
+  if extreme is :highest { to_bound } else { -to_bound }
+}
+
+// Returns how much of that slack a gram at `position` uses up.
+pub fn Chassis.slack_per_gram(self, gauge: Gauge, extreme: Extreme, position: Position) -> Int {
+  if extreme is :highest { @lever(gauge, position) } else { -@lever(gauge, position) }
+}
+
 // No weights within the estimates take a gauge further than the worst weights do.
 pub proof fn nothing_is_worse(chassis: Chassis, gauge: Gauge, actual: [Int], loads: [Load]) {
   require is_possible(actual, loads)

@@ -1,0 +1,44 @@
+import ./limits { Place, Ratings }
+import ./samples { chassis, estimated, exact, in_place }
+import ./statics { Grams, Load }
+
+const ratings = Ratings { max_total: 3500, max_front: 1800, max_rear: 2200 }
+const strong = Ratings { max_total: 9000, max_front: 9000, max_rear: 9000 }
+
+fn place_at(back_mm: Int, right_mm: Int = 0, rating: Grams? = none) -> Place {
+  Place { name: "Place", position: exact(0, back_mm, right_mm).position, rating }
+}
+
+// The empty van has 1,200 g on the front axle and 800 g on the rear.
+fn loaded(take places: List<Place>, cargo: [Load], rated: Ratings = ratings) -> Loading {
+  Loading { chassis, ratings: rated, loads: [exact(1200, 0), exact(800, 4000)] + cargo, places }
+}
+
+test "room comes from the exact loads, and not from the rounded margins" {
+  // The rear axle has three quarters of a gram left, which is shown as none.
+  expect room_left(loaded([place_at(1000)], [exact(1399, 4000), exact(1, 1000)]))
+    == [Room { grams: 3, limited_by: :van(:max_rear) }]
+}
+
+test "room allows for the worst end of an estimate" {
+  expect room_left(loaded([place_at(2000, rating: 100)], [in_place(0, estimated(10, 30, 0))]))
+    == [Room { grams: 70, limited_by: :rating }]
+  expect room_left(loaded([place_at(0)], [estimated(400, 800, 5000)]))
+    == [Room { grams: 700, limited_by: :van(:max_front) }]
+}
+
+test "room ends where wheels would leave the ground" {
+  places: List<Place> = [place_at(8000), place_at(-4000), place_at(0, 3000), place_at(0, -3000)]
+  expect room_left(loaded(places, [], strong)) == [
+    Room { grams: 1200, limited_by: :van(:min_front) },
+    Room { grams: 800, limited_by: :van(:min_rear) },
+    Room { grams: 1000, limited_by: :van(:min_left) },
+    Room { grams: 1000, limited_by: :van(:min_right) },
+  ]
+}
+
+test "of the limits that the same gram breaks, the first is named, even if it's broken by less" {
+  // The rear axle has room for 933.3 g, and the rating for exactly 933 g.
+  expect room_left(loaded([place_at(6000, rating: 933)], []))
+    == [Room { grams: 933, limited_by: :van(:max_rear) }]
+}
