@@ -107,6 +107,15 @@ pub fn Plan.loading(self, trip: Trip) -> Loading {
   Loading { chassis: @van.chassis, ratings: @van.ratings, loads, places: @places }
 }
 
+// For each place, adds up the light ends of the trip's cargo that's in it, at its very position.
+pub fn Plan.removable(self, trip: Trip) -> List<i128> {
+  cargo = trip.cargo.flat_map(item => trip.loads_of(item))
+  statics.sum_by_place(@places.size, cargo, load => {
+    is_at_its_place = load.place is some(place) and load.position == @places[place].position
+    if is_at_its_place { load.weight.low } else { 0 }
+  })
+}
+
 pub fn Plan.is_within_limits(self) -> Bool {
   claim result == every trip in @trips { @loading(trip).is_within_limits() }
 

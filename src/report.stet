@@ -25,8 +25,14 @@ fn trip_paragraphs(plan: Plan, trip: Trip, detail: Detail) -> List<Text> {
     margins_table(loading),
     overview(loading),
   ]
-  if loading.places.any(place => place.is_on_board) and loading.is_within_limits() {
-    paragraphs.push(room_table(loading))
+  if loading.places.any(place => place.is_on_board) {
+    paragraphs.push(
+      if loading.is_within_limits() {
+        room_table(loading)
+      } else {
+        take_off_table(loading, plan.removable(trip))
+      }
+    )
   }
 
   paragraphs.push(contributors_table(loading.chassis, trip, ranked))
@@ -144,6 +150,17 @@ fn room_table(loading: Loading) -> Text {
   }
 
   unicode.format_table(rows, [:left, :right, :left])
+}
+
+fn take_off_table(loading: Loading, removable: [i128]) -> Text {
+  var rows: List<List<Text>> = [["Any one place (kg)", "Removable", "Take off"]]
+  for index, grams in room.take_off(loading, removable) {
+    place = loading.places[index]
+    if not place.is_on_board { continue }
+    rows.push([place.name, kilograms(removable[index]), grams.map(kilograms) else "won't do"])
+  }
+
+  unicode.format_table(rows, [:left, :right, :right])
 }
 
 fn contributors_table(chassis: Chassis, trip: Trip, ranked: [Contributor]) -> Text {

@@ -58,3 +58,30 @@ pub fn room_left(loading: Loading) -> List<Room> {
   slacks = Slacks(loading)
   List.filled_by(loading.places.size, place => tightest(slacks.allowances(loading, place)))
 }
+
+// Returns the least that can come off, up to `most`, to meet all the allowances.
+fn least_to_remove(allowances: [Allowance], most: i128) -> i128? {
+  grams = max(-tightest(allowances).grams, 0)
+  if grams > most { return none }
+
+  // If this is too much for some allowance, then so is any more.
+  if allowances.any(allowance => allowance.slack + grams * allowance.per_gram < 0) { return none }
+  grams
+}
+
+// For each place, returns the least whose removal there brings the loading within limits. That's
+// none if no amount up to the place's `removable` does.
+pub fn take_off(loading: Loading, removable: [i128]) -> List<i128?> {
+  require removable.size == loading.places.size
+
+  slacks = Slacks(loading)
+  first_over = slacks.of_places.find_where(is_over)
+  last_over = slacks.of_places.find_last_where(is_over)
+  List.filled_by(loading.places.size, place => {
+    is_another_over = first_over is not none and (first_over != place or last_over != place)
+    if is_another_over { return none }
+    least_to_remove(slacks.allowances(loading, place), removable[place])
+  })
+}
+
+fn is_over(rated: Comparison?) -> Bool { rated is some(comparison) and comparison.margin < 0 }

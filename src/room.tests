@@ -42,3 +42,35 @@ test "of the limits that the same gram breaks, the first is named, even if it's 
   expect room_left(loaded([place_at(6000, rating: 933)], []))
     == [Room { grams: 933, limited_by: :van(:max_rear) }]
 }
+
+test "no more comes off than is removable" {
+  loading = loaded([place_at(6000)], [in_place(0, estimated(67, 1000, 6000))])
+  expect take_off(loading, [67]) == [67]
+  expect take_off(loading, [66]) == [none]
+}
+
+test "enough off a rear rack for the rear axle can be too much for the front" {
+  // The rear needs 66.7 g off the rack, and 67 g puts 33.5 g on the front.
+  roomy = Ratings { ..ratings, max_total: 9000 }
+  rack = in_place(0, exact(1000, 6000))
+  expect take_off(loaded([place_at(6000)], [rack, exact(1066, 0)], roomy), [1000]) == [67]
+  expect take_off(loaded([place_at(6000)], [rack, exact(1067, 0)], roomy), [1000]) == [none]
+}
+
+test "taking weight off can meet a minimum" {
+  expect take_off(loaded([place_at(8000)], [in_place(0, exact(1300, 8000))], strong), [1300])
+    == [100]
+}
+
+test "a place on one axle can't help the other" {
+  loading = loaded([place_at(4000)], [in_place(0, exact(500, 4000)), exact(601, 0)])
+  expect take_off(loading, [500]) == [none]
+}
+
+test "a broken rating can only be mended in its own place" {
+  places = List.filled(3, place_at(2000, rating: 100))
+  cargo: List<Load> = [in_place(0, exact(100, 2000)), in_place(1, exact(105, 2000))]
+  expect take_off(loaded(places, cargo), [100, 105, 0]) == [none, 5, none]
+  expect take_off(loaded(places, cargo + [in_place(2, exact(101, 2000))]), [100, 105, 101])
+    == [none, none, none]
+}
