@@ -13,7 +13,20 @@ type Small = Int where 0 <= it <= 20_000
 // How much room a limit leaves at its worst case, so that every verdict is a close one.
 type Slack = Int where -1 <= it <= 2
 
-data Spot { back: Distance, right: Distance, copies: Copies }
+// `place` picks the place that the line names, if it may name one. In a place, a line that
+// `stays_put` gives no offsets.
+data Spot {
+  back: Distance,
+  right: Distance,
+  copies: Copies,
+  place: Few = 1,
+  stays_put: Bool = false,
+}
+
+// A place, and the assembly that it may be in. It's rated if it has a slack.
+data Nook { spot: Spot, assembly: Spot?, slack: Slack? }
+
+type Nooks = List<Nook> where it.size <= 3
 
 const max_trips = 3
 
@@ -41,7 +54,15 @@ data Axle { weight: Guess, right: Distance }
 data Stock { ply: Guess, wire: Guess, metal: Guess, fuel: Guess }
 
 // All that's drawn for one file.
-data Sketch { front: Axle, rear: Axle, is_light: Bool, stock: Stock, fittings: Steps, trips: Trips }
+data Sketch {
+  front: Axle,
+  rear: Axle,
+  is_light: Bool,
+  stock: Stock,
+  fittings: Steps,
+  trips: Trips,
+  places: Nooks,
+}
 
 // A measure as it's written, and its ends in hundredths of its unit. `skew` is twice as much as its
 // expected value is above its middle.
@@ -55,7 +76,15 @@ fn Amount.poured_into(self, capacity: Amount) -> Amount {
 
 // In grams and millimeters. `path` names the assemblies that it's in, and then the thing itself.
 // It's empty for the van's own weight.
-data Mass { path: List<Text>, low: Int, expected: Int, high: Int, back: Int, right: Int }
+data Mass {
+  path: List<Text>,
+  low: Int,
+  expected: Int,
+  high: Int,
+  back: Int,
+  right: Int,
+  place: Size?,
+}
 
 const wheelbase = 3665
 const track = 1730
@@ -66,6 +95,8 @@ data Stranded { line: Text, seat: Text }
 // One trip's view of the file. Its axles and fittings are written the same for every trip.
 type Model {
   trip_index: Size,
+  places: List<Nook>,
+  place: Size? = none,  // This is the one that the latest outermost line named.
   is_in_trip: Bool = false,
   axles: Text = "",
   fittings: Text = "",
@@ -129,6 +160,26 @@ fn Spot.words(self) -> Text {
   "{along} {@back.abs()} mm {sideways(@right)} qty {@copies}"
 }
 
+fn Nook.spots(self) -> List<Spot> {
+  if @assembly is some(outer) { [outer, @spot] } else { [@spot] }
+}
+
+fn Nook.copies(self) -> Int { @spot.copies * (@assembly?.copies else 1) }
+
+// Returns an exact weight at this place's position. A negative one comes off both ends alike.
+fn Nook.holding(self, place: Size, grams: Int) -> Mass {
+  back = @spots().sum(spot => spot.back)
+  right = @spots().sum(spot => spot.right)
+  Mass { path: [], low: grams, expected: grams, high: grams, back, right, place }
+}
+
+fn Nook.lines(self, place: Size, rating: Int?) -> Text {
+  max_each = rating.map(grams => "max {grams / max(@copies(), 1)} g") else ""
+  line = "place \"Place {place}\" {max_each} {@spot.words()}\n"
+  outer = @assembly else return line
+  "assembly \"Unit\" {outer.words()} \{\n{line}}\n"
+}
+
 // A half is rounded away from zero.
 fn nearest(numerator: i128, denominator: i128) -> Int {
   size = Int((2 * numerator.abs() + denominator) / (2 * denominator))
@@ -161,13 +212,15 @@ fn Model.add(
     divisor *= 200
   }
 
+  offsets = if @place is some(place) { @places[place].spots() + spots } else { spots }
   @masses.push(Mass {
     path: path.map(quoted => quoted.replace("\"", "")),
     low: Int(low / divisor),
     expected: nearest(middle, divisor),
     high: Int((high + divisor - 1) / divisor),
-    back: spots.sum(level => level.back),
-    right: spots.sum(level => level.right),
+    back: offsets.sum(level => level.back),
+    right: offsets.sum(level => level.right),
+    place: @place,
   })
 }
 
@@ -188,35 +241,54 @@ fn Model.apply_all(edit self, steps: [Step], prefix: Str, stock: Stock) {
   while not @open.is_empty() { @apply(:close, "", stock) }
 }
 
+// Returns the spot that a line ends up with, and the words for it.
+fn Model.settle(edit self, drawn: Spot) -> (Spot, Text) {
+  var ending = ""
+  if @open.is_empty() {
+    pick = (drawn.place - 1) % (@places.size + 1)
+    may_name = @places.get(pick) is some(nook) and (nook.copies() > 0 or drawn.copies == 0)
+    @place = if may_name { pick } else { none }
+    if may_name { ending = " in \"Place {pick}\"" }
+  }
+
+  if @place is none or not drawn.stays_put { return (drawn, drawn.words() + ending) }
+  (Spot { ..drawn, back: 0, right: 0 }, "qty {drawn.copies}{ending}")
+}
+
 fn Model.apply(edit self, step: Step, name: Str, stock: Stock) {
   match step {
-    :open(spot) => {
-      @write("assembly {name} {spot.words()} \{\n")
+    :open(drawn) => {
+      (spot, words) = @settle(drawn)
+      @write("assembly {name} {words} \{\n")
       @open.push((name, spot))
     }
     :close => if @open.pop() is not none { @write("}\n") }
-    :part(spot, guess) => {
+    :part(drawn, guess) => {
+      (spot, words) = @settle(drawn)
       weight = guess.amount(60_000, "g")
-      @write("part {name} {weight.text} {spot.words()}\n")
+      @write("part {name} {weight.text} {words}\n")
       @add(name, spot, [weight], 1)
     }
-    :sheet(spot, length, width, thickness) => {
+    :sheet(drawn, length, width, thickness) => {
+      (spot, words) = @settle(drawn)
       var sides: List<Amount> = [length.amount(20_000, "mm"), width.amount(100, "cm")]
       if thickness is some(guess) { sides.push(guess.amount(30, "mm")) }
       material: Material = if thickness is none { :ply } else { :metal }
       size = sides.map(side => side.text).join(" x ")
-      @write("sheet {name} {size} of \"{material.name}\" {spot.words()}\n")
+      @write("sheet {name} {size} of \"{material.name}\" {words}\n")
       @add(name, spot, sides + [stock.rate(material)], 100_000)
     }
-    :cable(spot, guess) => {
+    :cable(drawn, guess) => {
+      (spot, words) = @settle(drawn)
       length = guess.amount(20_000, "mm")
-      @write("cable {name} {length.text} of \"wire\" {spot.words()}\n")
+      @write("cable {name} {length.text} of \"wire\" {words}\n")
       @add(name, spot, [length, stock.rate(:wire)], 1000)
     }
-    :tank(spot, guess, levels) => {
+    :tank(drawn, guess, levels) => {
+      (spot, words) = @settle(drawn)
       level = levels[@trip_index]
       capacity = guess.amount(200, "l")
-      @write("tank {name} {capacity.text} of \"fuel\" {spot.words()}\n")
+      @write("tank {name} {capacity.text} of \"fuel\" {words}\n")
       if level.is_in_liters {
         liters = level.guess.amount(capacity.high / 100, "l")
         @trip.add("fill {name} {liters.text}\n")
@@ -228,6 +300,9 @@ fn Model.apply(edit self, step: Step, name: Str, stock: Stock) {
       }
     }
     :seat(spot, passengers) => {
+      if @open.is_empty() { @place = none }
+      if @place is not none { return }  // A seat can't be in a place.
+
       @write("seat {name} {spot.words()}\n")
       guess = passengers[@trip_index] else return
       weight = guess.amount(120_000, "g")
@@ -280,13 +355,24 @@ fn shares_of(masses: [Mass]) -> Shares {
 // A row of the table of loads, before it's compared with a limit.
 data Row { label: Text, expected: Int, worst: Int, setting: Setting?, is_minimum: Bool }
 
-table Setting         | keyword: Str {
-  max_front           | "max-front"
-  max_rear            | "max-rear"
-  max_total           | "max-total"
-  min_front           | "min-front"
-  max_side_difference | "max-side-difference"
+type Setting = max_front | max_rear | max_total | min_front | max_side_difference | rating(Size)
+
+table keyword(setting: Setting) -> Str? {
+  :max_front           => "max-front"
+  :max_rear            => "max-rear"
+  :max_total           => "max-total"
+  :min_front           => "min-front"
+  :max_side_difference => "max-side-difference"
+  :rating(_)           => none
 }
+
+const van_settings: List<Setting> = [
+  :max_front,
+  :max_rear,
+  :max_total,
+  :min_front,
+  :max_side_difference,
+]
 
 // Returns the highest `moment` of any case, in grams and rounded up.
 fn highest(cases: [Case], divisor: Int, moment: fn(Case) -> Int) -> Int {
@@ -302,6 +388,19 @@ fn Row.new(label: Str, setting: Setting?, expected: Int, worst: Int) -> Row {
 }
 
 fn Model.rows(self) -> List<Row> {
+  var rows = @van_rows()
+  for place, nook in @places {
+    if nook.copies() == 0 { continue }
+
+    stored = @masses.filter(mass => mass.place == place)
+    expected = stored.sum(mass => mass.expected)
+    rows.push(Row("In Place {place}", :rating(place), expected, stored.sum(mass => mass.high)))
+  }
+
+  rows
+}
+
+fn Model.van_rows(self) -> List<Row> {
   cases = @cases()
   Shares { total, front, rear, left, right } = shares_of(@masses)
   [
@@ -345,21 +444,28 @@ fn Model.rows(self) -> List<Row> {
 // An optional limit that has no slack is left out of the file.
 data Slacks { front: Slack, rear: Slack, total: Slack, min_front: Slack?, sides: Slack? }
 
-fn Slacks.limits_near(self, rows: [Row]) -> Map<Setting, Int> {
+// Each slack is in steps of `step` grams.
+fn Slacks.limits_near(self, rows: [Row], places: [Nook], step: Int) -> Map<Setting, Int> {
   var limits = Map<Setting, Int>()
-  for setting in Setting.all {
+  for setting in Set.of(rows.filter_map(row => row.setting)) {
     slack: Slack? = match setting {
       :max_front => @front
       :max_rear => @rear
       :max_total => @total
       :min_front => @min_front
       :max_side_difference => @sides
+      :rating(place) => places[place].slack
     }
 
-    spare = slack else continue
+    spare = step * (slack else continue)
     worst = rows.filter(row => row.setting == setting).map(row => row.worst).sorted()
     limits[setting] =
       max(0, if setting is :min_front { worst[0] - spare } else { worst[worst.size - 1] + spare })
+
+    // Each copy's rating is in whole grams.
+    if setting is :rating(place) {
+      limits[setting] = limits[setting].round_up(places[place].copies())
+    }
   }
 
   limits
@@ -374,8 +480,14 @@ fn Row.margin(self, limit: Int) -> Int {
   if @is_minimum { @worst - limit } else { limit - @worst }
 }
 
+fn broken_labels(rows: [Row], limits: Map<Setting, Int>) -> List<Text> {
+  rows
+    .filter(row => row.limit(limits) is some(limit) and row.margin(limit) < 0)
+    .map(row => row.label)
+}
+
 fn is_safe(rows: [Row], limits: Map<Setting, Int>) -> Bool {
-  not rows.any(row => row.limit(limits) is some(limit) and row.margin(limit) < 0)
+  broken_labels(rows, limits).is_empty()
 }
 
 fn kilograms(grams: Int) -> Text {
@@ -443,6 +555,62 @@ fn sides_line(rows: [Row]) -> Text {
   "Side to side {left} kg left, {right} kg right, at worst {kilograms(apart)} kg apart"
 }
 
+fn Model.broken_with(self, place: Size, grams: Int, limits: Map<Setting, Int>) -> List<Text> {
+  changed = Model { ..self, masses: @masses + [@places[place].holding(place, grams)] }
+  broken_labels(changed.rows(), limits)
+}
+
+// Searches for the least amount that's enough, given that 0 isn't and that more always is.
+fn least_grams(is_enough: fn(Int) -> Bool) -> Int {
+  var too_few = 0, enough = 1
+  while not is_enough(enough) {
+    too_few = enough
+    enough *= 16
+  }
+
+  while enough - too_few > 1 {
+    middle = (too_few + enough) / 2
+    if is_enough(middle) { enough = middle } else { too_few = middle }
+  }
+
+  enough
+}
+
+fn Model.room_cells(self, place: Size, limits: Map<Setting, Int>) -> Text {
+  too_much = least_grams(grams => not @broken_with(place, grams, limits).is_empty())
+  "{kilograms(too_much - 1)} {@broken_with(place, too_much, limits)[0]}"
+}
+
+fn Model.take_off_cells(self, place: Size, limits: Map<Setting, Int>) -> Text {
+  there = @places[place].holding(place, 0)
+  removable = @masses
+    .filter(mass => mass.place == place and mass.path[0].starts_with("Cargo"))
+    .filter(mass => mass.back == there.back and mass.right == there.right)
+    .sum(mass => mass.low)
+
+  broken = broken_labels(@rows(), limits)
+  needed = least_grams(grams => {
+    grams > removable or not @broken_with(place, -grams, limits).any(label => broken.has(label))
+  })
+
+  will_do = needed <= removable and @broken_with(place, -needed, limits).is_empty()
+  "{kilograms(removable)} {if will_do { kilograms(needed) } else { "won't do" }}"
+}
+
+fn Model.places_lines(self, limits: Map<Setting, Int>) -> List<Text> {
+  is_within = is_safe(@rows(), limits)
+  columns = if is_within { "Room left Limited by" } else { "Removable Take off" }
+  var lines: List<Text> = ["Any one place (kg) {columns}"]
+  for place, nook in @places {
+    if nook.copies() == 0 { continue }
+
+    cells = if is_within { @room_cells(place, limits) } else { @take_off_cells(place, limits) }
+    lines.push("Place {place} {cells}")
+  }
+
+  lines
+}
+
 fn heaviest_lines(masses: [Mass], top: Int, depth: Int) -> List<Text> {
   // Among equals, the passengers come after the cargo.
   added = masses
@@ -499,7 +667,7 @@ fn paragraphs_of(output: Str) -> List<List<Text>> {
 }
 
 fn Sketch.model(self, trip_index: Size) -> Model {
-  var model = Model { trip_index }
+  var model = Model { trip_index, places: @places }
   model.add_axle("empty-front", @front, 0, @is_light)
   model.add_axle("empty-rear", @rear, wheelbase, @is_light)
   model.apply_all(@fittings, "Fitting", @stock)
@@ -513,14 +681,19 @@ fn Sketch.model(self, trip_index: Size) -> Model {
 
 fn Sketch.file(self, models: [Model], limits: Map<Setting, Int>) -> Text {
   var text = "van \"Model\" \{\nwheelbase {wheelbase} mm\ntrack {track} mm\n{models[0].axles}"
-  for setting, grams in limits { text.add("{setting.keyword} {grams} g\n") }
+  for setting, grams in limits {
+    if keyword(setting) is some(word) { text.add("{word} {grams} g\n") }
+  }
+
   text.add("}\n")
   for material in Material.all {
     text.add("material \"{material.name}\" {@stock.rate(material).text}\n")
   }
 
   for i, model in models { text.add("trip \"Trip {i}\" \{\n{model.trip}}\n") }
-  text + models[0].fittings
+  text.add(models[0].fittings)
+  for place, nook in @places { text.add(nook.lines(place, limits.get(:rating(place)))) }
+  text
 }
 
 test "the report agrees with trying every end of every estimate" (
@@ -531,29 +704,33 @@ test "the report agrees with trying every end of every estimate" (
 ) {
   models = List.filled_by(sketch.trips.size, i => sketch.model(i))
   tables = models.map(model => model.rows())
-  limits = slacks.limits_near(tables.flat_map(rows => rows))
+  limits = slacks.limits_near(tables.flat_map(rows => rows), sketch.places, each(1, 997))
   plan = reader.read(sketch.file(models, limits))
   printed = paragraphs_of(report.render(plan, Detail { top, depth }))
 
   passed = tables.count(rows => is_safe(rows, limits))
   expect plan.is_within_limits() == (passed == models.size)
   expect printed[0] == ["Model: {passed} of {models.size.with_noun("trip")} within limits"]
-  expect printed.size == 1 + 4 * models.size
+
+  has_places = sketch.places.any(nook => nook.copies() > 0)
+  per_trip = if has_places { 5 } else { 4 }
+  expect printed.size == 1 + per_trip * models.size
 
   for i, rows in tables {
-    section = printed[1 + 4 * i..]
+    section = printed[1 + per_trip * i..]
     verdict = if is_safe(rows, limits) { "within limits" } else { "OUTSIDE LIMITS" }
     expect section[0] == ["== Trip {i}: {verdict} =="]
     expect section[1] == loads_lines(rows, limits)
     expect section[2]
       == [payload_line(rows, limits), balance_line(models[i].masses), sides_line(rows)]
-    expect section[3] == heaviest_lines(models[i].masses, top, depth)
+    if has_places { expect section[3] == models[i].places_lines(limits) }
+    expect section[per_trip - 1] == heaviest_lines(models[i].masses, top, depth)
   }
 }
 
 test "a passenger is refused just when a `qty 0` leaves their seat out" (sketch: Sketch) {
   models = List.filled_by(sketch.trips.size, i => sketch.model(i))
-  file = sketch.file(models, Map.of(Setting.all, setting => (setting, 1)))
+  file = sketch.file(models, Map.of(van_settings, setting => (setting, 1)))
   expect reader.read(file) succeeds
 
   for i, model in models {
