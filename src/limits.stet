@@ -113,7 +113,7 @@ pub proof fn the_compared_axles_add_up(loading: Loading) {
 pub fn Loading.may_break(self, limit: Limit) -> Bool {
   claim result == @breaks(limit, @worst_weights(limit))
 
-  @compare(limit) is some(comparison) and comparison.margin < 0
+  @slack(limit) is some(slack) and slack < 0
 }
 
 pub spec fn Loading.breaks(self, limit: Limit, actual: [Int]) -> Bool {

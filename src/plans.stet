@@ -103,7 +103,9 @@ pub fn Plan.loading(self, trip: Trip) -> Loading {
       + @fittings.flat_map(item => trip.loads_within(item))
       + trip.cargo.flat_map(item => trip.loads_within(item))
 
-  loads = @van.empty + @on_board(trip).flat_map(item => trip.loads_of(item))
+  var loads = @van.empty
+  for item in @fittings { trip.add_loads(item, edit loads) }
+  for item in trip.cargo { trip.add_loads(item, edit loads) }
   Loading { chassis: @van.chassis, ratings: @van.ratings, loads, places: @places }
 }
 

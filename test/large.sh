@@ -1,5 +1,5 @@
 #!/bin/sh
-# Runs the built program, $PROGRAM, on a very long file and on the deepest one that it allows.
+# Runs the built program, $PROGRAM, on very long files and on the deepest one that it allows.
 set -eu
 
 van() {
@@ -32,9 +32,27 @@ grep -Eq '^Front axle +1,500.000 +1,650.000 +1,800.000 +150.000$' out
   awk 'BEGIN {
     for (i = 0; i < 999; i++) print "assembly \"Box\" back 1 mm {"
     print "part \"Core\" 4 kg back 1 mm"
+    print "place \"Nook\" max 5 kg"
     for (i = 0; i < 999; i++) print "}"
     print "trip \"Trip\" {\n}"
   }'
 } > deep.van
 "$PROGRAM" deep.van --depth 1000 > out
 grep -Eq '^ +Core +4.000 +3.000 +1.000 ' out
+grep -Eq '^Nook +5.000 +In Nook$' out
+
+# If each place had its own pass over the loads, this would take many minutes.
+{
+  van
+  awk 'BEGIN {
+    for (i = 0; i < 200000; i++) printf "part \"Screw\" 2 g +- 1 g in \"Bin %d\"\n", i / 2
+    for (i = 0; i < 100000; i++) printf "place \"Bin %d\" max 10 g back 1 m\n", i
+    print "trip \"Bare\" {\n}"
+    print "trip \"Over\" {\npart \"Bolt\" 7 g in \"Bin 99999\"\n}"
+  }'
+} > places.van
+code=0
+"$PROGRAM" places.van > out || code=$?
+[ "$code" = 1 ]
+grep -Eq '^Bin 99999 +0.004 +In Bin 99999$' out
+grep -Eq '^Bin 99999 +0.007 +0.003$' out
