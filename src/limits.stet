@@ -38,6 +38,9 @@ pub data Place { name: Text, position: Position, rating: Grams? = none, is_on_bo
 
 // The van and everything on board, for one trip.
 pub data Loading { chassis: Chassis, ratings: Ratings, loads: List<Load>, places: List<Place> = [] }
+  where every load in loads {
+    if load.place is some(place) { place < places.size }
+  }
 
 // How a loading compares with one limit, in grams. The margin is what's left in the worst case,
 // and is negative if the limit is broken.
@@ -77,6 +80,7 @@ pub spec fn Loading.overloads(self, place: Int) -> Bool {
 
 // Compares each place with its rating, if it has one.
 pub fn Loading.compare_places(self) -> List<Comparison?> {
+  claim never panics
   claim result.size == @places.size
   claim every place in 0..@places.size {
     match result[place] {
@@ -161,6 +165,7 @@ pub spec fn Loading.is_safe(self, actual: [Int]) -> Bool {
 }
 
 pub fn Loading.is_within_limits(self) -> Bool {
+  claim never panics
   claim result
     == ((every limit: Limit { not @breaks(limit, @worst_weights(limit)) })
       and every place in 0..@places.size { not @overloads(place) })
@@ -201,6 +206,12 @@ pub proof fn within_limits_is_safe_at_any_weights(loading: Loading, actual: [Int
   } by {
     statics.nothing_is_worse(loading.chassis, limit.gauge, actual, loading.loads)
   }
+
+  prove every place in 0..loading.places.size {
+    loading.weight_in(place, actual) <= loading.heaviest_in(place)
+  } by {
+    a_place_is_heaviest_when_the_van_is(loading, place, actual)
+  }
 }
 
 pub proof fn outside_limits_is_unsafe_at_some_weights(loading: Loading) {
@@ -216,10 +227,39 @@ pub proof fn outside_limits_is_unsafe_at_some_weights(loading: Loading) {
   } by {
     safe_means_no_limit_is_broken(loading, loading.worst_weights(limit))
   }
+
+  spec heaviest = loading.worst_weights(:max_total)
+  safe_means_no_limit_is_broken(loading, heaviest)
+  prove every place in 0..loading.places.size {
+    loading.weight_in(place, heaviest) == loading.heaviest_in(place)
+  } by {
+    a_place_is_heaviest_when_the_van_is(loading, place, heaviest)
+  }
 }
 
 proof fn safe_means_no_limit_is_broken(loading: Loading, actual: [Int]) {
-  claim loading.is_safe(actual) == every limit: Limit { not loading.breaks(limit, actual) }
+  claim loading.is_safe(actual)
+    == ((every limit: Limit { not loading.breaks(limit, actual) })
+      and loading.meets_ratings(actual))
+}
+
+// What the things in a place weigh, if the loads really weigh `actual`.
+spec fn Loading.weight_in(self, place: Int, actual: [Int]) -> Int {
+  range_list(0, min(actual.size, @loads.size))
+    .sum(i => if @loads[i].place == place { actual[i] } else { 0 })
+}
+
+spec fn Loading.meets_ratings(self, actual: [Int]) -> Bool {
+  every place in 0..@places.size {
+    if @places[place].rating is some(rating) { @weight_in(place, actual) <= rating }
+  }
+}
+
+proof fn a_place_is_heaviest_when_the_van_is(loading: Loading, place: Int, actual: [Int]) {
+  require is_possible(actual, loading.loads)
+
+  claim loading.weight_in(place, actual) <= loading.heaviest_in(place)
+  claim loading.weight_in(place, loading.worst_weights(:max_total)) == loading.heaviest_in(place)
 }
 
 // Says whether this is `before` with `extra` on board as well.

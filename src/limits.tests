@@ -3,8 +3,8 @@ import ./samples { chassis, estimated, exact, in_place }
 const ratings = Ratings { max_total: 3500, max_front: 1800, max_rear: 2200 }
 
 // The empty van has 1,200 g on the front axle and 800 g on the rear.
-fn loaded(cargo: [Load], rated: Ratings = ratings) -> Loading {
-  Loading { chassis, ratings: rated, loads: [exact(1200, 0), exact(800, 4000)] + cargo }
+fn loaded(cargo: [Load], rated: Ratings = ratings, take places: List<Place> = []) -> Loading {
+  Loading { chassis, ratings: rated, loads: [exact(1200, 0), exact(800, 4000)] + cargo, places }
 }
 
 fn Loading.broken(self) -> List<Limit> { Limit.all.filter(limit => @may_break(limit)) }
@@ -72,7 +72,7 @@ fn with_roof(cargo: [Load]) -> Loading {
     Place { name: "Aisle", position: Position {} },
     Place { name: "Roof", position: Position { back: 2_000_000 }, rating: 100 },
   ]
-  Loading { ..loaded(cargo), places }
+  loaded(cargo, ratings, places)
 }
 
 test "a rating counts the heavy end of all that's in its place, and nothing else" {

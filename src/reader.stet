@@ -181,7 +181,7 @@ fn Reader.read_item(edit self, statement: Statement, outer: Placement, scope: Sc
   claim if succeeds and scope is :trip | :cargo { identical(@seats, old @seats) }
   claim every seat: Text {
     if succeeds and @has_seat(seat) and not (old self).has_seat(seat) {
-      outer.quantity > 0 and brings_seat(statement, seat)
+      outer.quantity > 0 and outer.place is none and brings_seat(statement, seat)
     }
   }
 
@@ -205,6 +205,7 @@ fn Reader.read_assembly(edit self, statement: Statement, outer: Placement, scope
   claim every seat: Text {
     if succeeds and @has_seat(seat) and not (old self).has_seat(seat) {
       outer.quantity > 0
+        and outer.place is none
         and not has_qty_0(statement.line().rest)
         and statement.block.any(member => brings_seat(member, seat))
     }

@@ -3,8 +3,9 @@ import ./limits { Ratings }
 import ./reader
 import ./samples { chassis, estimated, exact, in_place, van_block }
 
-fn carrying(take loads: List<statics.Load>) -> Loading {
-  Loading { chassis, ratings: Ratings { max_total: 3500, max_front: 1800, max_rear: 2200 }, loads }
+fn carrying(take loads: List<statics.Load>, take places: List<Place> = []) -> Loading {
+  ratings = Ratings { max_total: 3500, max_front: 1800, max_rear: 2200 }
+  Loading { chassis, ratings, loads, places }
 }
 
 test "the overview gives the payload and the balance" {
@@ -33,7 +34,7 @@ test "each rated place that's on board has a row at the end of the loads" {
     Place { name: "Aisle", position },
     Place { name: "Hook", position, rating: 0 },
   ]
-  expect margins_table(Loading { ..carrying([in_place(1, estimated(90, 110, 0))]), places }) == """
+  expect margins_table(carrying([in_place(1, estimated(90, 110, 0))], places)) == """
     Loads (kg)  Expected  Worst case  Limit  Margin
     Front axle     0.100       0.110  1.800   1.690
     Rear axle      0.000       0.000  2.200   2.200

@@ -158,13 +158,20 @@ pub proof fn overhang_lightens_the_front(
 // Adds up `grams` for the loads in each of `count` places. It takes one pass, however many there
 // are.
 pub fn sum_by_place(count: Size, loads: [Load], grams: fn(Load) -> Grams) -> List<i128> {
+  require every load in loads {
+    if load.place is some(place) { place < count }
+  }
+
   claim result.size == count
   claim every place in 0..count {
     result[place] == loads.sum(load => if load.place == place { grams(load) } else { 0 })
   }
 
   var sums = List.filled(count, i128(0))
-  for load in loads {
+  for done, load in loads {
+    invariant sums.size == count
+    invariant every each in 0..count { 0 <= sums[each] <= done * max_grams }
+
     if load.place is some(place) { sums[place] += grams(load) }
   }
 
