@@ -66,6 +66,8 @@ pub fn Loading.compare(self, limit: Limit) -> Comparison? {
 
 // This is a limit's margin before it's rounded, in the units of `Chassis.slack`.
 pub fn Loading.slack(self, limit: Limit) -> i128? {
+  claim never panics
+
   @chassis.slack(limit.gauge, limit.extreme, try @ratings.bound(limit), @loads)
 }
 
@@ -262,12 +264,13 @@ proof fn a_place_is_heaviest_when_the_van_is(loading: Loading, place: Int, actua
   claim loading.weight_in(place, loading.worst_weights(:max_total)) == loading.heaviest_in(place)
 }
 
+pub spec fn Loading.has_same_van(self, other: Loading) -> Bool {
+  @chassis == other.chassis and @ratings == other.ratings and @places == other.places
+}
+
 // Says whether this is `before` with `extra` on board as well.
-spec fn Loading.adds(self, extra: [Load], before: Loading) -> Bool {
-  @chassis == before.chassis
-    and @ratings == before.ratings
-    and @places == before.places
-    and @loads == before.loads + extra
+pub spec fn Loading.adds(self, extra: [Load], before: Loading) -> Bool {
+  @has_same_van(before) and @loads == before.loads + extra
 }
 
 // The whole payload can be put on board, by filling the front axle's margin and then the rear's.

@@ -1,5 +1,8 @@
 // How much can be added in each storage place, or has to come off there.
+part proofs/room
+
 import ./limits { Comparison, Limit, Loading }
+import ./statics { Load }
 
 // What limits the weight in a place: one of the van's limits, or that place's own rating.
 pub type Constraint = van(Limit) | rating
@@ -10,10 +13,60 @@ pub data Room { grams: i128, limited_by: Constraint }
 // Either can be negative. One that the file doesn't set has 0 for both, and so allows anything.
 data Allowance { constraint: Constraint, slack: i128 = 0, per_gram: Int = 0 }
 
+// Its position in the report's table of loads, if that listed every one.
+spec fn Constraint.rank(self) -> Int {
+  if self is :van(limit) { Int(limit) } else { Limit.all.size }
+}
+
+spec fn slack_of(loading: Loading, place: Int, constraint: Constraint) -> Int {
+  if constraint is :van(limit) { return loading.slack(limit) else 0 }
+  rating = loading.places.get(place)?.rating else return 0
+  rating - loading.heaviest_in(place)
+}
+
+spec fn use_of(loading: Loading, place: Int, constraint: Constraint) -> Int {
+  there = loading.places.get(place) else return 0
+  :van(limit) = constraint else return if there.rating is none { 0 } else { 1 }
+  if loading.slack(limit) is none { return 0 }
+  loading.chassis.slack_per_gram(limit.gauge, limit.extreme, there.position)
+}
+
+// Says whether a constraint has the slack for `grams` more in a place. That can be negative.
+spec fn allows(loading: Loading, place: Int, constraint: Constraint, grams: Int) -> Bool {
+  grams * use_of(loading, place, constraint) <= slack_of(loading, place, constraint)
+}
+
+spec fn fits(loading: Loading, place: Int, grams: Int) -> Bool {
+  every constraint: Constraint { allows(loading, place, constraint, grams) }
+}
+
+spec fn is_another_overloaded(loading: Loading, place: Int) -> Bool {
+  any other in 0..loading.places.size { other != place and loading.overloads(other) }
+}
+
+spec fn Room.is_left_in(self, loading: Loading, place: Int) -> Bool {
+  use_of(loading, place, @limited_by) > 0
+    and not allows(loading, place, @limited_by, @grams + 1)
+    and every other: Constraint {
+      if use_of(loading, place, other) > 0 {
+        allows(loading, place, other, @grams)
+          and (other.rank() >= @limited_by.rank() or allows(loading, place, other, @grams + 1))
+      }
+    }
+}
+
 // These are worked out once for a trip, so that no place needs its own pass over the loads.
 data Slacks { of_van: List<i128?>, of_places: List<Comparison?> }
 
+spec fn Slacks.are_of(self, loading: Loading) -> Bool {
+  @of_van.size == Limit.all.size
+    and (every limit: Limit { @of_van[Int(limit)] == loading.slack(limit) })
+    and @of_places == loading.compare_places()
+}
+
 fn Slacks.new(loading: Loading) -> Slacks {
+  claim result.are_of(loading)
+
   Slacks {
     of_van: Limit.all.map(limit => loading.slack(limit)),
     of_places: loading.compare_places(),
@@ -22,6 +75,16 @@ fn Slacks.new(loading: Loading) -> Slacks {
 
 // These are in the order of the report's table of loads.
 fn Slacks.allowances(self, loading: Loading, place: Size) -> List<Allowance> {
+  proved require @are_of(loading), place < loading.places.size
+
+  claim result.size == Limit.all.size + 1
+  claim every constraint: Constraint { result[constraint.rank()].constraint == constraint }
+  claim every at, allowance in result {
+    allowance.constraint.rank() == at
+      and allowance.slack == slack_of(loading, place, allowance.constraint)
+      and allowance.per_gram == use_of(loading, place, allowance.constraint)
+  }
+
   var allowances = Limit.all.map(limit => @van_allowance(loading, place, limit))
   allowances.push(@rating_allowance(place))
   allowances
@@ -39,10 +102,32 @@ fn Slacks.rating_allowance(self, place: Size) -> Allowance {
   Allowance { constraint: :rating, slack: comparison.margin, per_gram: 1 }
 }
 
+spec fn Room.is_tightest(self, allowances: [Allowance], at: Int) -> Bool {
+  named = allowances.get(at) else return false
+  named.constraint == @limited_by
+    and named.per_gram > 0
+    and (@grams + 1) * named.per_gram > named.slack
+    and every i, other in allowances {
+      if other.per_gram > 0 {
+        @grams * other.per_gram <= other.slack
+          and (i >= at or (@grams + 1) * other.per_gram <= other.slack)
+      }
+    }
+}
+
 // Of the allowances that added weight uses up, finds the first that runs out soonest.
 fn tightest(allowances: [Allowance]) -> Room {
+  proved require every at, allowance in allowances { allowance.constraint.rank() == at }
+
+  claim result.is_tightest(allowances, result.limited_by.rank())
+
   var room: Room? = none
-  for allowance in allowances {
+  for done, allowance in allowances {
+    invariant match room {
+      none => every each in allowances[..done] { each.per_gram <= 0 }
+      some(least) => least.is_tightest(allowances[..done], least.limited_by.rank())
+    }
+
     if allowance.per_gram <= 0 { continue }
 
     grams = allowance.slack.div_round(allowance.per_gram, :floor) else never
@@ -55,12 +140,17 @@ fn tightest(allowances: [Allowance]) -> Room {
 
 // Returns the room that's left in each place, for a loading that's within limits.
 pub fn room_left(loading: Loading) -> List<Room> {
+  claim result.size == loading.places.size
+  claim every place, room in result { room.is_left_in(loading, place) }
+
   slacks = Slacks(loading)
   List.filled_by(loading.places.size, place => tightest(slacks.allowances(loading, place)))
 }
 
 // Returns the least that can come off, up to `most`, to meet all the allowances.
 fn least_to_remove(allowances: [Allowance], most: i128) -> i128? {
+  proved require every at, allowance in allowances { allowance.constraint.rank() == at }
+
   grams = max(-tightest(allowances).grams, 0)
   if grams > most { return none }
 

@@ -305,3 +305,7 @@ pub spec fn Load.is_centered(self, grams: Int, back: Int) -> Bool {
     and @position.right == 0
     and @place is none
 }
+
+pub spec fn Load.is_at(self, place: Int, position: Position) -> Bool {
+  @place == place and @position == position
+}

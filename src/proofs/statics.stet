@@ -73,6 +73,25 @@ pub proof fn weight_anywhere(chassis: Chassis, before: [Load], extra: [Load], af
   prove on_axles_after * chassis.wheelbase > (on_axles_before + grams - 2) * chassis.wheelbase
 }
 
+pub proof fn adding_uses_slack(
+  chassis: Chassis,
+  gauge: Gauge,
+  extreme: Extreme,
+  before: [Load],
+  extra: Load,
+  after: [Load],
+) {
+  require after == before + [extra], extra.weight.low == extra.weight.high
+
+  spec used = extra.weight.high * chassis.slack_per_gram(gauge, extreme, extra.position)
+  claim every bound: Grams {
+    chassis.slack(gauge, extreme, bound, after)
+      == chassis.slack(gauge, extreme, bound, before) - used
+  }
+
+  extreme_moments_add_up(chassis, gauge, extreme, before, [extra], after)
+}
+
 proof fn a_gram_off_the_front_shows(
   chassis: Chassis,
   extreme: Extreme,
