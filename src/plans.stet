@@ -111,6 +111,14 @@ pub fn Plan.loading(self, trip: Trip) -> Loading {
 
 // For each place, adds up the light ends of the trip's cargo that's in it, at its very position.
 pub fn Plan.removable(self, trip: Trip) -> List<i128> {
+  claim result.size == @places.size
+  claim every index, place in @places {
+    result[index]
+      == trip.cargo
+        .flat_map(item => trip.loads_within(item))
+        .sum(load => if load.is_at(index, place.position) { load.weight.low } else { 0 })
+  }
+
   cargo = trip.cargo.flat_map(item => trip.loads_of(item))
   statics.sum_by_place(@places.size, cargo, load => {
     is_at_its_place = load.place is some(place) and load.position == @places[place].position

@@ -2,7 +2,7 @@
 part proofs/room
 
 import ./limits { Comparison, Limit, Loading }
-import ./statics { Load }
+import ./statics { Load, Position }
 
 // What limits the weight in a place: one of the van's limits, or that place's own rating.
 pub type Constraint = van(Limit) | rating
@@ -151,6 +151,16 @@ pub fn room_left(loading: Loading) -> List<Room> {
 fn least_to_remove(allowances: [Allowance], most: i128) -> i128? {
   proved require every at, allowance in allowances { allowance.constraint.rank() == at }
 
+  claim if result is some(least) {
+    0 <= least <= most and every each in allowances { -least * each.per_gram <= each.slack }
+  }
+
+  claim every less: i128 {
+    if 0 <= less < (result else most + 1) {
+      any each in allowances { -less * each.per_gram > each.slack }
+    }
+  }
+
   grams = max(-tightest(allowances).grams, 0)
   if grams > most { return none }
 
@@ -159,10 +169,24 @@ fn least_to_remove(allowances: [Allowance], most: i128) -> i128? {
   grams
 }
 
+spec fn will_do(loading: Loading, place: Int, removed: Int) -> Bool {
+  fits(loading, place, -removed) and not is_another_overloaded(loading, place)
+}
+
+spec fn is_take_off(amount: i128?, loading: Loading, place: Int, most: Int) -> Bool {
+  (if amount is some(least) { 0 <= least <= most and will_do(loading, place, least) })
+    and every less: i128 {
+      if 0 <= less < (amount else most + 1) { not will_do(loading, place, less) }
+    }
+}
+
 // For each place, returns the least whose removal there brings the loading within limits. That's
 // none if no amount up to the place's `removable` does.
 pub fn take_off(loading: Loading, removable: [i128]) -> List<i128?> {
   require removable.size == loading.places.size
+
+  claim result.size == loading.places.size
+  claim every place, amount in result { is_take_off(amount, loading, place, removable[place]) }
 
   slacks = Slacks(loading)
   first_over = slacks.of_places.find_where(is_over)

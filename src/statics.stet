@@ -309,3 +309,22 @@ pub spec fn Load.is_centered(self, grams: Int, back: Int) -> Bool {
 pub spec fn Load.is_at(self, place: Int, position: Position) -> Bool {
   @place == place and @position == position
 }
+
+// Says whether this is `before`, or else `before` with the same amount off both ends of its
+// estimate. Only a load that's in `place` and at `position` may lose any.
+pub spec fn Load.is_lightened(self, before: Load, place: Int, position: Position) -> Bool {
+  cut = before.weight.low - @weight.low
+  @place == before.place
+    and @position == before.position
+    and @weight.high == before.weight.high - cut
+    and (cut == 0 or (cut > 0 and @is_at(place, position)))
+}
+
+pub spec fn are_lightened(after: [Load], before: [Load], place: Int, position: Position) -> Bool {
+  after.size == before.size
+    and every i in 0..after.size { after[i].is_lightened(before[i], place, position) }
+}
+
+pub spec fn grams_removed(before: [Load], after: [Load]) -> Int {
+  before.sum(load => load.weight.low) - after.sum(load => load.weight.low)
+}

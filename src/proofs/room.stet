@@ -1,4 +1,4 @@
-// What the room that's left means for a loading that really has that weight added.
+// What a place's two amounts mean for a loading that really has that weight added or removed.
 part of room
 
 // Says whether `after` has what `before` would with `grams` more in a place, at its position.
@@ -59,6 +59,78 @@ pub proof fn the_room_left_is_just_what_fits(
     if grams <= room.grams { allows(before, place, constraint, grams) }
   } by {
     prove allows(before, place, constraint, 0)
+  }
+}
+
+// However it's shared among the loads at a place's position, removing the amount to take off brings
+// a loading within limits, and no less does. If there's no such amount, nothing removable does.
+pub proof fn the_take_off_is_the_least_that_will_do(
+  before: Loading,
+  removable: [i128],
+  place: Size,
+  after: Loading,
+) {
+  require place < before.places.size, removable.size == before.places.size
+  require after.has_same_van(before)
+  require statics.are_lightened(after.loads, before.loads, place, before.places[place].position)
+
+  spec grams = statics.grams_removed(before.loads, after.loads)
+  claim if take_off(before, removable) returns amounts {
+    match amounts[place] {
+      some(least) => 0 <= least <= removable[place]
+        and if grams <= least { after.is_within_limits() == (grams == least) }
+      none => if grams <= removable[place] { not after.is_within_limits() }
+    }
+  }
+
+  removing_shifts(before, place, after)
+  allowances_predict_the_verdict(before, place, -grams, after)
+  prove after.is_within_limits() == will_do(before, place, grams)
+}
+
+proof fn removing_shifts(before: Loading, place: Size, after: Loading) {
+  require place < before.places.size, after.has_same_van(before)
+  require statics.are_lightened(after.loads, before.loads, place, before.places[place].position)
+
+  spec grams = statics.grams_removed(before.loads, after.loads)
+  claim grams >= 0 and is_shifted(before, place, -grams, after)
+
+  spec position = before.places[place].position
+  prove every limit: Limit {
+    slack_of(after, place, :van(limit))
+      == slack_of(before, place, :van(limit)) + grams * use_of(before, place, :van(limit))
+  } by {
+    statics.removing_frees_slack(
+      before.chassis, limit.gauge, limit.extreme, before.loads, place, position, after.loads,
+    )
+  }
+
+  only_that_place_is_lighter(before.loads, place, position, after.loads, place)
+  prove every other in 0..before.places.size {
+    after.heaviest_in(other) == before.heaviest_in(other) - if other == place { grams } else { 0 }
+  } by {
+    only_that_place_is_lighter(before.loads, place, position, after.loads, other)
+  }
+}
+
+proof fn only_that_place_is_lighter(
+  before: [Load],
+  place: Int,
+  position: Position,
+  after: [Load],
+  other: Int,
+) {
+  require statics.are_lightened(after, before, place, position)
+
+  spec grams = statics.grams_removed(before, after)
+  claim grams >= 0
+  claim after.sum(load => if load.place == other { load.weight.high } else { 0 })
+    == before.sum(load => if load.place == other { load.weight.high } else { 0 })
+      - if other == place { grams } else { 0 }
+
+  if not before.is_empty() {
+    spec last = before.size - 1
+    only_that_place_is_lighter(before[..last], place, position, after[..last], other)
   }
 }
 

@@ -1,5 +1,5 @@
-// How the worst readings change as weight is added. The proofs about payload and overhang use
-// these.
+// How the worst readings change as weight is added or removed. The proofs about payload, overhang
+// and storage places use these.
 part of statics
 
 // Weight on the middle of an axle bears on that axle alone, and on both sides equally.
@@ -90,6 +90,35 @@ pub proof fn adding_uses_slack(
   }
 
   extreme_moments_add_up(chassis, gauge, extreme, before, [extra], after)
+}
+
+pub proof fn removing_frees_slack(
+  chassis: Chassis,
+  gauge: Gauge,
+  extreme: Extreme,
+  before: [Load],
+  place: Int,
+  position: Position,
+  after: [Load],
+) {
+  require are_lightened(after, before, place, position)
+
+  claim chassis.extreme_moment(gauge, extreme, after)
+    == chassis.extreme_moment(gauge, extreme, before)
+      - grams_removed(before, after) * chassis.lever(gauge, position)
+
+  if not before.is_empty() {
+    spec last = before.size - 1
+    spec cut = before[last].weight.low - after[last].weight.low
+    removing_frees_slack(chassis, gauge, extreme, before[..last], place, position, after[..last])
+    extreme_moments_add_up(chassis, gauge, extreme, before[..last], [before[last]], before)
+    extreme_moments_add_up(chassis, gauge, extreme, after[..last], [after[last]], after)
+    prove after[last].is_lightened(before[last], place, position)
+    prove chassis.extreme_moment(gauge, extreme, [after[last]])
+      == chassis.extreme_moment(gauge, extreme, [before[last]])
+        - cut * chassis.lever(gauge, position)
+    prove grams_removed(before, after) == grams_removed(before[..last], after[..last]) + cut
+  }
 }
 
 proof fn a_gram_off_the_front_shows(
