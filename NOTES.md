@@ -1,7 +1,7 @@
 # Notes
 
 ## Open questions about the spec
-None.
+- Does "ten places should at most double the time that a large file takes" cover a file that's nothing but trips? It's taken to mean a file with many parts or assemblies, where ten places add up to about 40%. With 30,000 empty trips, ten rated places make the report three times as long, and it takes three times as long too: 0.3 s in place of 0.1 s.
 
 ## Rules that must always hold
 1. The front and rear axle loads add up to the total, in whole grams.

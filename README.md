@@ -1,6 +1,6 @@
 # Camper Weight Report
 
-Adds up a camper conversion's parts, tanks and passengers. For each trip, it reports the margin on each axle, the remaining payload, the balance point, the load on each side and the heaviest assemblies. A trip is only called within limits if it stays so at the worst end of every estimate.
+Adds up a camper conversion's parts, tanks and passengers. For each trip, it reports the margin on each axle, the remaining payload, the balance point, the load on each side, the room in each storage place and the heaviest assemblies. A trip is only called within limits if it stays so at the worst end of every estimate.
 
     stet build -o tmp/camper-weight
     tmp/camper-weight examples/panel-van.van
@@ -65,7 +65,7 @@ Bike and rack  35.000  -14.000  49.000  17.500  17.500
 
 Each statement has its own line, and so does each `}`. Every measure has its own unit: `g`, `kg`, `mm`, `cm`, `m`, `l` or `%`, or for a material `g/m`, `kg/m`, `g/m2`, `kg/m2`, `kg/m3` or `kg/l`.
 
-- **Positions** are those of a thing's center of mass. `back`, `forward`, `left` and `right` are measured from the enclosing assembly, or else from the middle of the front axle.
+- **Positions** are those of a thing's center of mass. `back`, `forward`, `left` and `right` are measured from the enclosing assembly or the place that the thing is `in`, or else from the middle of the front axle.
 - **Assemblies** nest, and can also be a trip's cargo. `qty` multiplies all that's inside, and puts every copy at the same position. `qty 0` leaves a thing out.
 - **Estimates** are written `30 kg to 40 kg`, `35 kg +- 5 kg` or `35 kg +- 10%`. Weights, sizes, materials and tank levels can be estimates, but positions and limits can't.
 - **A sheet** can have a thickness, as in `2 m x 1 m x 1.5 mm`, if its material is in `kg/m3` or `kg/l`.
@@ -74,6 +74,40 @@ Each statement has its own line, and so does each `}`. Every measure has its own
 - **Optional limits** in the `van` block are `min-front`, for steering and traction, and `max-side-difference`. Both are weights.
 
 The remaining payload is the total's margin, or the two axles' margins together if that's less. It assumes that the extra weight is placed so that each axle stays within its own margin.
+
+## Storage places
+
+```
+place "Roof" max 100 kg back 1800 mm
+part "Solar panel" 12 kg qty 2 forward 600 mm in "Roof"
+```
+
+- **A place** goes wherever a seat can, is positioned the same way, and weighs nothing.
+- **Its rating,** `max`, is optional and follows the name. It's for each copy, so quantities multiply it. It adds a row such as `In Roof` to the loads, and is a limit like any other. It doesn't reduce the remaining payload, but a broken one leaves none.
+- **`in "Roof"`** can end a `part`, `sheet`, `cable`, `tank` or `assembly` line, before any `{`, unless that line is inside an assembly. The thing is positioned from the place, needs no `back` or `forward`, and doesn't take the place's quantity. All of it counts toward the rating, including what its tanks hold. It can't have a seat or a place inside.
+- **A place that's left out** by `qty 0`, its own or an assembly's, isn't listed. Only a line that has `qty 0` itself can name it.
+
+If any place is on board, each trip gets another table, whose rows each assume that nothing else changes. These are from examples/storage.van. A trip that's within limits has:
+
+```
+Any one place (kg)  Room left  Limited by
+Roof                   76.000  In Roof
+Rack                   10.000  In Rack
+Garage                557.454  Rear axle
+```
+
+**Room left** is the most that can be added in that place, at its position, with the trip still within every limit. **Limited by** is the limit that one more gram would break, or in a tie the first among the loads. It can be a minimum that isn't listed there, which keeps an axle or a side on the ground.
+
+A trip that's outside limits has:
+
+```
+Any one place (kg)  Removable  Take off
+Roof                    0.000  won't do
+Rack                   60.000    15.000
+Garage                 45.000  won't do
+```
+
+**Removable** adds up the light ends of the trip's own cargo that's in that place and exactly at its position. Fittings never come off. **Take off** is the least of that whose removal brings the trip within every limit, and comes off both ends of the estimates alike. `won't do` means that no amount does. Unloading a rear rack loads the front axle, so enough for one limit can be too much for another.
 
 ## What's proved
 
@@ -90,9 +124,12 @@ From a file's statements to each trip's list of weights, for any file that's acc
 For any list of positions and of weights in whole grams, which a file's are once they've been rounded:
 - The expected front and rear axle loads add up to the total in whole grams, and so do the two sides. Each is right to the nearest gram, and the balance point to the nearest millimeter.
 - Adding weight behind the rear axle, anywhere in the list, lowers the front's exact expected load, unless its own expected weight is 0 g. In whole grams, neither that load nor its worst cases ever rise, and all fall if even the light end of the weight takes off a gram.
-- A loading that's within limits meets every limit, and keeps both axles and both sides on the ground, at all weights within the estimates. If a loading is outside limits, some such weights really break one.
+- A loading that's within limits meets every limit, including each place's rating, and keeps both axles and both sides on the ground, at all weights within the estimates. If a loading is outside limits, some such weights really break one.
 - A margin is the most, in whole grams, that its limit could be tightened by and still be met in the worst case.
-- There's a remaining payload just when a loading is within limits. The van stays within limits with that much more on board, if it goes on the middle of the front axle up to that axle's margin, and the rest on the middle of the rear axle. Nothing that's more than a gram heavier fits, wherever it's put.
+- There's a remaining payload just when a loading is within limits. The van stays within limits with that much more on board, if it goes on the middle of the front axle up to that axle's margin, and the rest on the middle of the rear axle, in no storage place. Nothing that's more than a gram heavier fits, wherever it's put.
+- A loading that's within limits stays so with an exact weight added in a place, at its position, just when that weight is at most the place's Room left. One gram more breaks the limit that's named, and none that comes before it.
+- Removing a place's Take off brings a loading within limits, and nothing less does, however it's shared among the weights that are in that place and at its position. It's never more than Removable. If there's no Take off, no amount up to Removable will do.
+- Removable is the sum of the light ends of the trip's cargo that's in that place and at its position.
 
 For the verdict and the exit code:
 - The heading that's made from a loading says "within limits" just when it is.
@@ -104,9 +141,10 @@ The proofs don't cover a run that's cut short, by a crash or by a closed pipe.
 ## What's only tested
 
 - Splitting the text into statements, the size of each unit, and which files are accepted or refused.
-- That each number is put to the right use: the van's settings, the directions, the factors of a sheet or a cable, which level, capacity and density a tank is given, a passenger's position, and handing an assembly's placement on to what's inside it.
+- That each number is put to the right use: the van's settings, the directions, the factors of a sheet or a cable, which level, capacity and density a tank is given, a passenger's position, a place's position and rating, which place a thing is in, and handing an assembly's placement on to what's inside it.
+- That a file with no places gets the report that it always did.
 - Ranking the heaviest items, and the rest of the report's text, including which figure goes in which cell.
 
-A model checks every line of the report on generated files, by trying every combination of the estimates' ends. Its files have up to three trips, every kind of line, every form of estimate, and limits that are set close to a worst case. It also checks that a passenger is refused just when their seat is left out, and with which line and message. Another test adds a stray word to the example, or leaves one out, at each place in turn, and expects that line to be refused.
+A model checks every line of the report on generated files, by trying every combination of the estimates' ends. Its files have up to three trips and three places, every kind of line, every form of estimate, and limits that are set close to a worst case. It finds Room left and Take off by searching. It also checks that a passenger is refused just when their seat is left out, and with which line and message. Another test adds a stray word to each example, or leaves one out, at each place in turn, and expects that line to be refused.
 
 Numbers are checked against their ranges at run time, as the file is read.

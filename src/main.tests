@@ -104,9 +104,10 @@ test "a reader that goes away ends the tool with 141" with scenarios {
 }
 
 const example: [u8] = embed "../examples/panel-van.van"
+const storage_example: [u8] = embed "../examples/storage.van"
 
 test "a damaged file is refused or reported, with no panic or hang" (position: u16, new_byte: u8?) {
-  var input = copy example
+  var input = copy each(example, storage_example)
   index = Int(position) % input.size
   if new_byte is some(byte) { input[index] = byte } else { input.truncate(index) }
   _ = tasks.isolated(limits: tasks.Limits { cpu: :total(5s), memory: 1 << 28 }, () => {

@@ -240,6 +240,7 @@ test "a left-out seat keeps its name, and a left-out tank still needs a fill" {
 }
 
 const example: [u8] = embed "../examples/panel-van.van"
+const storage_example: [u8] = embed "../examples/storage.van"
 
 // Returns the ways to spoil a line: with a stray word anywhere, or without one of its words.
 fn typos_in(line: Str) -> List<Text> {
@@ -260,7 +261,7 @@ fn typos_in(line: Str) -> List<Text> {
 
 test "a stray or missing word anywhere in a file is refused, with its line" {
   set_time_limit(120s)
-  text = example.utf8_lossy()
+  text = each(example, storage_example).utf8_lossy()
   lines = text.lines()
   for index, line in lines {
     if line.is_blank() or line.starts_with("#") or line.trim() == "}" { continue }
