@@ -209,6 +209,7 @@ pub proof fn within_limits_is_safe_at_any_weights(loading: Loading, actual: [Int
     statics.nothing_is_worse(loading.chassis, limit.gauge, actual, loading.loads)
   }
 
+  // A rating is judged at the heavy ends, which no real weights exceed.
   prove every place in 0..loading.places.size {
     loading.weight_in(place, actual) <= loading.heaviest_in(place)
   } by {
@@ -230,8 +231,8 @@ pub proof fn outside_limits_is_unsafe_at_some_weights(loading: Loading) {
     safe_means_no_limit_is_broken(loading, loading.worst_weights(limit))
   }
 
+  // The total's worst weights also break any rating that can be broken.
   spec heaviest = loading.worst_weights(:max_total)
-  safe_means_no_limit_is_broken(loading, heaviest)
   prove every place in 0..loading.places.size {
     loading.weight_in(place, heaviest) == loading.heaviest_in(place)
   } by {

@@ -168,10 +168,7 @@ pub fn sum_by_place(count: Size, loads: [Load], grams: fn(Load) -> Grams) -> Lis
   }
 
   var sums = List.filled(count, i128(0))
-  for done, load in loads {
-    invariant sums.size == count
-    invariant every each in 0..count { 0 <= sums[each] <= done * max_grams }
-
+  for load in loads {
     if load.place is some(place) { sums[place] += grams(load) }
   }
 

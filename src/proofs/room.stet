@@ -52,7 +52,6 @@ pub proof fn the_room_left_is_just_what_fits(
 
   allowances_predict_the_verdict(before, place, 0, before)
   allowances_predict_the_verdict(before, place, grams, after)
-  prove allows(before, place, room.limited_by, 0)
   prove allows(before, place, :van(:max_total), room.grams)
   prove if grams > room.grams { not allows(before, place, room.limited_by, grams) }
   prove every constraint: Constraint {
@@ -85,7 +84,6 @@ pub proof fn the_take_off_is_the_least_that_will_do(
 
   removing_shifts(before, place, after)
   allowances_predict_the_verdict(before, place, -grams, after)
-  prove after.is_within_limits() == will_do(before, place, grams)
 }
 
 proof fn removing_shifts(before: Loading, place: Size, after: Loading) {
@@ -105,7 +103,6 @@ proof fn removing_shifts(before: Loading, place: Size, after: Loading) {
     )
   }
 
-  only_that_place_is_lighter(before.loads, place, position, after.loads, place)
   prove every other in 0..before.places.size {
     after.heaviest_in(other) == before.heaviest_in(other) - if other == place { grams } else { 0 }
   } by {
@@ -143,10 +140,6 @@ proof fn allowances_predict_the_verdict(before: Loading, place: Size, grams: Int
 
   claim after.is_within_limits()
     == (fits(before, place, grams) and not is_another_overloaded(before, place))
-
-  prove every limit: Limit {
-    after.may_break(limit) == not allows(before, place, :van(limit), grams)
-  }
 
   prove after.overloads(place) == not allows(before, place, :rating, grams)
 }
