@@ -1,7 +1,7 @@
 # Notes
 
 ## Open questions about the spec
-- Does "ten places should at most double the time that a large file takes" cover a file that's nothing but trips? It's taken to mean a file with many parts or assemblies, where ten places add up to about 40%. With 30,000 empty trips, ten rated places make the report three times as long, and it takes three times as long too: 0.3 s in place of 0.1 s.
+- What should happen when a trip lists a passenger whose seat is inside a fitting that stays behind? The ticket lists no such mistake, and says that everything else is counted as before, but that would break rule 8. So the `passenger` line is refused, as it is for a seat with `qty 0`, with `the seat "Bench" stays behind on this trip`.
 
 ## Rules that must always hold
 1. The front and rear axle loads add up to the total, in whole grams.
@@ -15,6 +15,7 @@
 9. Adding a place's Room left there keeps the trip within limits, and one gram more doesn't.
 10. Removing a place's Take off there brings the trip within limits, and nothing less does.
 11. A file with no `place` gets the report and the exit code that it got before there were places.
+12. A fitting that stays behind adds nothing to that trip, and changes no other trip.
 
 ## Other rules that a user would notice
 - Each line is rounded to whole grams once, after its quantities: the low end down, the high end up, and the expected weight to the nearest. So a calculated weight can be a gram wide with no tolerance, and rule 4 is about these rounded estimates. 1,000 separate lines of 0.4 g are expected to weigh nothing, and count as 1 kg at worst, while one line with `qty 1000` is exact. This never passes an overloaded van, but can fail one that's within about a gram per line of a limit.
@@ -35,6 +36,10 @@
 - Only `in` puts a thing in a place. One that merely has the same position, or is in the same assembly as the `place` line, doesn't count toward its rating or its Removable. A passenger's `in` always names a seat.
 - Removable goes by where a line ends up, so offsets that cancel out leave it at the place's position. It adds up the lines' rounded light ends.
 - While one place is over its rating, every other place's Take off is `won't do`.
+- `without` only looks at `part`, `sheet`, `cable` and `assembly` lines that are outside every trip and assembly. Two of those can share a name until a `without` names it, and are then refused even if one has `qty 0`. A tank, a seat, a place, cargo or an assembly's member with that name stays on board.
+- A place that stays behind isn't empty if a line that's `in` it weighs nothing, such as an assembly with no members or a tank at 0%. `without` can't name a tank, so one that's `in` such a place needs `qty 0`, or an assembly around it that stays behind too.
+- The `fill` of a tank that stays behind is checked like any other, so it can't be more than the tank holds.
+- Ten places at most double the time that a file of many parts takes. A longer report, such as one of many trips, may take longer.
 - Tanks, seats and places can't be defined in a trip. The names of materials, tanks, seats, places and trips are unique within their kind, and have to match exactly. A name can be used above the line that defines it.
 - A line ends at LF, CR LF or CR. Any other line break, such as U+2028 or a form feed, is a mistake if it has text on both sides, even in a comment.
 - Only one mistake is reported, which needn't be the first in the file, and then there's no report. A number with a comma or a sign, or one that's finer than a milligram, a micrometer, a milliliter or 0.01%, is a mistake. Limits are in whole grams.
