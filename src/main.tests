@@ -658,3 +658,224 @@ test "a place can't be in another" with scenarios {
     refused("plan.van:13: a place can't be inside an assembly that has `in`"),
   )
 }
+
+const plain_van = """
+  van "Small van" \{
+    wheelbase 3000 mm
+    track 1600 mm
+    empty-front 1150 kg
+    empty-rear 750 kg
+    max-front 1550 kg
+    max-rear 1450 kg
+    max-total 2800 kg
+  }
+  """
+
+test "a fitting stays behind on one trip, and is on board for the other" with scenarios {
+  lines = """
+    part "Awning" 30 kg +- 2 kg back 1500 mm right 800 mm
+    part "Bed" 60 kg back 3000 mm
+    trip "Summer" \{
+    }
+    trip "Winter" \{
+      without "Awning"
+    }
+    """
+  stdout = """
+    Small van: 2 of 2 trips within limits
+
+    == Summer: within limits ==
+
+    Loads (kg)   Expected  Worst case      Limit   Margin
+    Front axle  1,165.000   1,166.000  1,550.000  384.000
+    Rear axle     825.000     826.000  1,450.000  624.000
+    Total       1,990.000   1,992.000  2,800.000  808.000
+
+    Remaining payload  808.000 kg in the worst case
+    Balance point      1,244 mm behind the front axle, 12 mm right of the center line
+    Side to side       980.000 kg left, 1,010.000 kg right, at worst 32.000 kg apart
+
+    Heaviest (kg)  Weight   Front    Rear    Left   Right
+    Bed            60.000   0.000  60.000  30.000  30.000
+    Awning         30.000  15.000  15.000   0.000  30.000
+
+    == Winter: within limits ==
+
+    Loads (kg)   Expected  Worst case      Limit   Margin
+    Front axle  1,150.000   1,150.000  1,550.000  400.000
+    Rear axle     810.000     810.000  1,450.000  640.000
+    Total       1,960.000   1,960.000  2,800.000  840.000
+
+    Remaining payload  840.000 kg in the worst case
+    Balance point      1,240 mm behind the front axle, on the center line
+    Side to side       980.000 kg left, 980.000 kg right, at worst 0.000 kg apart
+    Stays behind       Awning
+
+    Heaviest (kg)  Weight  Front    Rear    Left   Right
+    Bed            60.000  0.000  60.000  30.000  30.000
+
+    """
+  expect_run("{plain_van}\n{lines}", CommandResult { exit_code: 0, stdout })
+}
+
+test "every copy stays behind with its tank, and the names are in the trip's order" with scenarios {
+  lines = """
+    material "Water" 1 kg/l
+    trip "Camping" \{
+      fill "Can" 100%
+      part "Tools" 600 kg back 3000 mm
+    }
+    trip "Work" \{
+      without "Table"
+      fill "Can" 100%
+      part "Tools" 600 kg back 3000 mm
+      without "Kitchen box"
+    }
+    assembly "Kitchen box" back 3300 mm qty 2 \{
+      part "Box" 30 kg
+      assembly "Drawer" \{
+        tank "Can" 20 l of "Water"
+      }
+    }
+    part "Table" 10 kg back 1500 mm qty 0
+    """
+  stdout = """
+    Small van: 1 of 2 trips within limits
+
+    == Camping: OUTSIDE LIMITS ==
+
+    Loads (kg)   Expected  Worst case      Limit   Margin
+    Front axle  1,140.000   1,140.000  1,550.000  410.000
+    Rear axle   1,460.000   1,460.000  1,450.000  -10.000  OVER
+    Total       2,600.000   2,600.000  2,800.000  200.000
+
+    Remaining payload  none, until this trip is within limits
+    Balance point      1,685 mm behind the front axle, on the center line
+    Side to side       1,300.000 kg left, 1,300.000 kg right, at worst 0.000 kg apart
+
+    Heaviest (kg)   Weight    Front     Rear     Left    Right
+    Tools          600.000    0.000  600.000  300.000  300.000
+    Kitchen box    100.000  -10.000  110.000   50.000   50.000
+
+    == Work: within limits ==
+
+    Loads (kg)   Expected  Worst case      Limit   Margin
+    Front axle  1,150.000   1,150.000  1,550.000  400.000
+    Rear axle   1,350.000   1,350.000  1,450.000  100.000
+    Total       2,500.000   2,500.000  2,800.000  300.000
+
+    Remaining payload  300.000 kg in the worst case
+    Balance point      1,620 mm behind the front axle, on the center line
+    Side to side       1,250.000 kg left, 1,250.000 kg right, at worst 0.000 kg apart
+    Stays behind       Table, Kitchen box
+
+    Heaviest (kg)   Weight  Front     Rear     Left    Right
+    Tools          600.000  0.000  600.000  300.000  300.000
+
+    """
+  expect_run("{plain_van}\n{lines}", CommandResult { exit_code: 1, stdout })
+}
+
+test "leaving a fitting behind can take a trip outside limits" with scenarios {
+  file = """
+    van "Small van" \{
+      wheelbase 3000 mm
+      track 1600 mm
+      empty-front 1150 kg
+      empty-rear 750 kg
+      max-front 1550 kg
+      max-rear 1450 kg
+      min-front 1130 kg
+      max-total 2800 kg
+    }
+    part "Front winch" 40 kg forward 750 mm
+    place "Garage" back 4500 mm
+    trip "Off road" \{
+      part "Gear" 100 kg in "Garage"
+    }
+    trip "On road" \{
+      without "Front winch"
+      part "Gear" 100 kg in "Garage"
+    }
+    """
+  stdout = """
+    Small van: 1 of 2 trips within limits
+
+    == Off road: within limits ==
+
+    Loads (kg)            Expected  Worst case      Limit   Margin
+    Front axle           1,150.000   1,150.000  1,550.000  400.000
+    Rear axle              890.000     890.000  1,450.000  560.000
+    Total                2,040.000   2,040.000  2,800.000  760.000
+    Front axle, minimum  1,150.000   1,150.000  1,130.000   20.000
+
+    Remaining payload  760.000 kg in the worst case
+    Balance point      1,309 mm behind the front axle, on the center line
+    Side to side       1,020.000 kg left, 1,020.000 kg right, at worst 0.000 kg apart
+
+    Any one place (kg)  Room left  Limited by
+    Garage                 40.000  Front axle, minimum
+
+    Heaviest (kg)   Weight    Front     Rear    Left   Right
+    Gear           100.000  -50.000  150.000  50.000  50.000
+    Front winch     40.000   50.000  -10.000  20.000  20.000
+
+    == On road: OUTSIDE LIMITS ==
+
+    Loads (kg)            Expected  Worst case      Limit   Margin
+    Front axle           1,100.000   1,100.000  1,550.000  450.000
+    Rear axle              900.000     900.000  1,450.000  550.000
+    Total                2,000.000   2,000.000  2,800.000  800.000
+    Front axle, minimum  1,100.000   1,100.000  1,130.000  -30.000  UNDER
+
+    Remaining payload  none, until this trip is within limits
+    Balance point      1,350 mm behind the front axle, on the center line
+    Side to side       1,000.000 kg left, 1,000.000 kg right, at worst 0.000 kg apart
+    Stays behind       Front winch
+
+    Any one place (kg)  Removable  Take off
+    Garage                100.000    60.000
+
+    Heaviest (kg)   Weight    Front     Rear    Left   Right
+    Gear           100.000  -50.000  150.000  50.000  50.000
+
+    """
+  expect_run(file, CommandResult { exit_code: 1, stdout })
+}
+
+test "an assembly's member isn't a fitting" with scenarios {
+  lines = """
+    assembly "Kitchen" back 2200 mm \{
+      part "Fridge" 21 kg
+    }
+    trip "Winter" \{
+      without "Fridge"
+    }
+    """
+  expect_run("{plain_van}\n{lines}", refused(`plan.van:14: there's no fitting named "Fridge"`))
+}
+
+test "a name that two fittings share can't be left behind" with scenarios {
+  lines = """
+    part "Awning" 30 kg back 1500 mm right 800 mm
+    part "Awning" 12 kg back 3600 mm
+    trip "Winter" \{
+      without "Awning"
+    }
+    """
+  expect_run(
+    "{plain_van}\n{lines}",
+    refused(`plan.van:13: there's more than one fitting named "Awning"`),
+  )
+}
+
+test "a fitting can only stay behind once" with scenarios {
+  lines = """
+    part "Awning" 30 kg back 1500 mm right 800 mm
+    trip "Winter" \{
+      without "Awning"
+      without "Awning"
+    }
+    """
+  expect_run("{plain_van}\n{lines}", refused(`plan.van:13: "Awning" already stays behind`))
+}

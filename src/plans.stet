@@ -25,8 +25,22 @@ pub spec fn Item.load_count(self) -> Int {
   }
 }
 
+// A `without` can name a part, a sheet, a cable or an assembly.
+pub fn Item.can_stay_behind(self) -> Bool { @contents is :load(_) | :assembly(_) }
+
+// Says whether this fitting is among those that a trip's `without` lines name.
+pub fn Item.stays_behind(self, without: Set<Text>) -> Bool {
+  @can_stay_behind() and without.has(@name)
+}
+
 // `tank_loads` has the contents of every tank, by its name. `cargo` includes the passengers.
-pub data Trip { name: Text, tank_loads: Map<Text, Load>, cargo: List<Item> }
+// `without` names the fittings that stay behind, in the order of its lines.
+pub data Trip {
+  name: Text,
+  tank_loads: Map<Text, Load>,
+  cargo: List<Item>,
+  without: Set<Text> = Set(),
+}
 
 // Says whether every tank on board is among `fittings`, and has a level on this trip.
 pub spec fn Trip.fills_every_tank(self, fittings: [Item]) -> Bool {
@@ -34,7 +48,7 @@ pub spec fn Trip.fills_every_tank(self, fittings: [Item]) -> Bool {
     and every tank in fittings.flat_map(item => item.tank_names()) { @tank_loads.has(tank) }
 }
 
-// The fittings are on board for every trip.
+// The fittings are on board for every trip that doesn't leave them behind.
 pub data Plan { van: Van, places: List<Place>, fittings: List<Item>, trips: List<Trip> }
 
 // One load for each part, passenger and filled tank in `item`, however deeply it's nested.
@@ -91,20 +105,28 @@ fn Trip.add_loads(self, item: Item, edit loads: List<Load>) {
 }
 
 // Everything that a trip adds to the empty van.
-pub fn Plan.on_board(self, trip: Trip) -> List<Item> { @fittings + trip.cargo }
+pub fn Plan.on_board(self, trip: Trip) -> List<Item> {
+  @fittings.filter(fitting => not fitting.stays_behind(trip.without)) + trip.cargo
+}
 
 pub fn Plan.loading(self, trip: Trip) -> Loading {
   claim result.chassis == @van.chassis and result.ratings == @van.ratings
   claim result.places == @places
 
-  // The empty van, the fittings and this trip's cargo each count once, and nothing else does.
+  // The empty van, the fittings that come along and this trip's cargo each count once, and nothing
+  // else does.
   claim result.loads
     == @van.empty
-      + @fittings.flat_map(item => trip.loads_within(item))
+      + @fittings.flat_map(item => {
+        if item.stays_behind(trip.without) { [] } else { trip.loads_within(item) }
+      })
       + trip.cargo.flat_map(item => trip.loads_within(item))
 
   var loads = @van.empty
-  for item in @fittings { trip.add_loads(item, edit loads) }
+  for item in @fittings {
+    if not item.stays_behind(trip.without) { trip.add_loads(item, edit loads) }
+  }
+
   for item in trip.cargo { trip.add_loads(item, edit loads) }
   Loading { chassis: @van.chassis, ratings: @van.ratings, loads, places: @places }
 }

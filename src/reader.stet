@@ -9,6 +9,7 @@ import ./plans { Item, Plan, Trip }
 import ./statics { Load }
 import ./tanks { Tank }
 import ./vans
+import ./without
 
 // Where a statement is: at the top of the file or in an assembly there, or directly in a trip or in
 // an assembly there.
@@ -20,7 +21,7 @@ fn Scope.keywords(self) -> List<Str> {
   match self {
     :file => item_keywords + ["tank", "seat", "place", "van", "material", "trip"]
     :fitting => item_keywords + ["tank", "seat", "place"]
-    :trip => item_keywords + ["fill", "passenger"]
+    :trip => item_keywords + ["fill", "passenger", "without"]
     :cargo => item_keywords
   }
 }
@@ -134,7 +135,7 @@ pub fn read(file: [u8]) -> Plan {
     }
 
     if statement.keyword != "trip" { continue }
-    trip = reader.read_trip(statement)
+    trip = reader.read_trip(statement, fittings)
     if not trip_names.add(trip.name) { fail statement.defined_twice(trip.name) }
     trips.push(trip)
   }
@@ -266,7 +267,7 @@ fn place_item(statement: Statement) -> Item {
   Item { name: line.expect_name(), contents: :place }
 }
 
-fn Reader.read_trip(edit self, statement: Statement) -> Trip {
+fn Reader.read_trip(edit self, statement: Statement, fittings: [Item]) -> Trip {
   // A tank that's forgotten mustn't count as empty.
   claim if succeeds {
     every tank, _ in @tanks { result.tank_loads.has(tank) }
@@ -285,6 +286,7 @@ fn Reader.read_trip(edit self, statement: Statement) -> Trip {
   var line = statement.line()
   name = line.expect_name()
   line.expect_block()
+  left_behind = without.read(statement, fittings)
 
   var tank_loads = Map<Text, Load>(), passengers = List<Item>(), cargo = List<Item>()
   for done, member in statement.block {
@@ -296,6 +298,7 @@ fn Reader.read_trip(edit self, statement: Statement) -> Trip {
     match member.keyword {
       "fill" => @read_fill(member, edit tank_loads)
       "passenger" => passengers.push(@read_passenger(member))
+      "without" => {}
       else => cargo.push(@read_item(member, Placement {}, :trip))
     }
   }
@@ -305,7 +308,7 @@ fn Reader.read_trip(edit self, statement: Statement) -> Trip {
   }
 
   cargo.push(Item { name: "Passengers", contents: :assembly(passengers) })
-  Trip { name, tank_loads, cargo }
+  Trip { name, tank_loads, cargo, without: left_behind }
 }
 
 fn Reader.read_fill(self, statement: Statement, edit tank_loads: Map<Text, Load>) {

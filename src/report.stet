@@ -23,7 +23,7 @@ fn trip_paragraphs(plan: Plan, trip: Trip, detail: Detail) -> List<Text> {
   var paragraphs: List<Text> = [
     heading(trip.name, loading),
     margins_table(loading),
-    overview(loading),
+    overview(loading, trip.without.keys()),
   ]
   if loading.places.any(place => place.is_on_board) {
     paragraphs.push(
@@ -102,12 +102,13 @@ fn margin_row(title: Str, extreme: Extreme, comparison: Comparison) -> List<Text
   row
 }
 
-fn overview(loading: Loading) -> Text {
-  rows: List<List<Text>> = [
+fn overview(loading: Loading, left_behind: [Text] = []) -> Text {
+  var rows: List<List<Text>> = [
     ["Remaining payload", payload(loading)],
     ["Balance point", balance_point(loading)],
     ["Side to side", sides(loading)],
   ]
+  if not left_behind.is_empty() { rows.push(["Stays behind", left_behind.join(", ")]) }
   unicode.format_table(rows, [:left, :left])
 }
 

@@ -1,0 +1,81 @@
+import ./plans { Plan }
+import ./reader
+import ./samples { exact, van_block }
+import ./statics { Load }
+
+// The trip opens on line 1, so the first of its lines is line 2. The fittings come after it.
+fn plan_of(trip: [Str], fittings: [Str]) -> Plan {
+  stock = "material \"Water\" 1 kg/l\nmaterial \"Ply\" 8 kg/m2\nmaterial \"Copper\" 100 g/m"
+  reader.read("trip \"A\" \{\n{trip.join("\n")}\n}\n{fittings.join("\n")}\n{stock}\n{van_block}")
+}
+
+// Returns the trip's loads, apart from the empty van's.
+fn loads_of(trip: [Str], fittings: [Str]) -> List<Load> {
+  plan = plan_of(trip, fittings)
+  copy plan.loading(plan.trips[0]).loads[2..]
+}
+
+fn refusal(trip: [Str], fittings: [Str]) -> Text {
+  _ = plan_of(trip, fittings) catch mistake {
+    return "{mistake.line else panic("it has no line")}: {mistake.message}"
+  }
+
+  panic("it was accepted")
+}
+
+const awning = `part "Awning" 30 kg back 1 m`
+
+test "a part, a sheet, a cable or an assembly stays behind, whatever its quantity" {
+  placed = "back 1 m {each("", "qty 0", "qty 3")}"
+  fitting = each(
+    "part \"X\" 1 kg {placed}",
+    "sheet \"X\" 1 m x 1 m of \"Ply\" {placed}",
+    "cable \"X\" 1 m of \"Copper\" {placed}",
+    "assembly \"X\" {placed} \{\npart \"Y\" 1 kg\n}",
+    "assembly \"X\" {placed} \{\n}",
+  )
+  expect loads_of([`without "X"`], [fitting, awning]) == [exact(30_000, 1000)]
+}
+
+test "nothing but a fitting can be named, and any other namesake stays on board" {
+  trip = [`without "X"`, `fill "X" 100%`, `part "X" 2 kg in "X"`, `passenger "X" 70 kg in "X"`]
+  others = [
+    `tank "X" 5 l of "Water" back 1 m`,
+    `seat "X" back 2 m`,
+    `place "X" back 3 m`,
+    "assembly \"Box\" back 4 m \{\npart \"X\" 3 kg\n}",
+  ]
+  expect refusal(trip, others) == `2: there's no fitting named "X"`
+  expect loads_of(trip, others + [`part "X" 9 kg back 1 m`]) == loads_of(trip[1..], others)
+}
+
+test "a name has to match one fitting exactly, and a repeat doesn't hide that" {
+  twice = [`without "Awning"`, `without "Awning"`]
+  expect refusal(twice, [`part "awning" 30 kg back 1 m`]) == `2: there's no fitting named "Awning"`
+  expect refusal(twice, [awning, each("{awning} qty 0", "assembly \"Awning\" \{\n}")])
+    == `2: there's more than one fitting named "Awning"`
+  expect refusal(twice, [awning]) == `3: "Awning" already stays behind`
+}
+
+test "fittings that no `without` names can share a name" {
+  screw = `part "Screw" 2 g back 1 m`
+  expect loads_of([`without "Awning"`], [screw, awning, screw]) == List.filled(2, exact(2, 1000))
+}
+
+test "`without` has one name, and goes directly in a trip" {
+  line = `without "Awning"`
+  refused = "`without` can't be used here"
+  expect refusal([`assembly "Box" {`, line, `}`], [awning]).starts_with("3: {refused}")
+  expect refusal([""], [line, awning]).starts_with("4: {refused}")
+  expect refusal([""], [`assembly "Box" {`, line, `}`, awning]).starts_with("5: {refused}")
+  expect refusal(["without"], [awning]).starts_with("2: expected a name in quotes")
+  expect refusal(["{line} {each("qty 1", `"Awning"`, "\{\n}")}"], [awning])
+    .starts_with("2: expected the end of the line")
+}
+
+test "a tank that stays behind still needs a valid fill, and holds nothing" {
+  box = [`assembly "Box" back 1 m {`, `tank "Can" 20 l of "Water"`, `}`]
+  expect loads_of([`without "Box"`, `fill "Can" 100%`], box).is_empty()
+  expect refusal([`without "Box"`], box) == "1: this trip has no `fill` for \"Can\""
+  expect refusal([`without "Box"`, `fill "Can" 21 l`], box) == "3: that's more than the tank holds"
+}
