@@ -879,3 +879,89 @@ test "a fitting can only stay behind once" with scenarios {
     """
   expect_run("{plain_van}\n{lines}", refused(`plan.van:13: "Awning" already stays behind`))
 }
+
+test "a place that stays behind is in neither table" with scenarios {
+  lines = """
+    place "Roof" max 50 kg back 1500 mm
+    part "Roof box" 20 kg in "Roof"
+    assembly "Carrier" back 4200 mm \{
+      part "Frame" 20 kg
+      place "Rack" max 60 kg
+    }
+    part "Rack light" 1 kg in "Rack"
+    trip "Cycling" \{
+      part "Bike" 20 kg to 25 kg qty 2 in "Rack"
+    }
+    trip "Paddling" \{
+      without "Carrier"
+      without "Rack light"
+      without "Roof box"
+      part "Bike" 20 kg to 25 kg qty 0 in "Rack"
+      part "Kayak" 35 kg in "Roof"
+    }
+    """
+  stdout = """
+    Small van: 2 of 2 trips within limits
+
+    == Cycling: within limits ==
+
+    Loads (kg)   Expected  Worst case      Limit   Margin
+    Front axle  1,133.600   1,135.600  1,550.000  414.400
+    Rear axle     852.400     859.400  1,450.000  590.600
+    Total       1,986.000   1,991.000  2,800.000  809.000
+    In Roof        20.000      20.000     50.000   30.000
+    In Rack        46.000      51.000     60.000    9.000
+
+    Remaining payload  809.000 kg in the worst case
+    Balance point      1,288 mm behind the front axle, on the center line
+    Side to side       993.000 kg left, 993.000 kg right, at worst 0.000 kg apart
+
+    Any one place (kg)  Room left  Limited by
+    Roof                   30.000  In Roof
+    Rack                    9.000  In Rack
+
+    Heaviest (kg)  Weight    Front    Rear    Left   Right
+    Bike           45.000  -18.000  63.000  22.500  22.500
+    Roof box       20.000   10.000  10.000  10.000  10.000
+    Carrier        20.000   -8.000  28.000  10.000  10.000
+    Rack light      1.000   -0.400   1.400   0.500   0.500
+
+    == Paddling: within limits ==
+
+    Loads (kg)   Expected  Worst case      Limit   Margin
+    Front axle  1,167.500   1,167.500  1,550.000  382.500
+    Rear axle     767.500     767.500  1,450.000  682.500
+    Total       1,935.000   1,935.000  2,800.000  865.000
+    In Roof        35.000      35.000     50.000   15.000
+
+    Remaining payload  865.000 kg in the worst case
+    Balance point      1,190 mm behind the front axle, on the center line
+    Side to side       967.500 kg left, 967.500 kg right, at worst 0.000 kg apart
+    Stays behind       Carrier, Rack light, Roof box
+
+    Any one place (kg)  Room left  Limited by
+    Roof                   15.000  In Roof
+
+    Heaviest (kg)  Weight   Front    Rear    Left   Right
+    Kayak          35.000  17.500  17.500  17.500  17.500
+
+    """
+  expect_run("{plain_van}\n{lines}", CommandResult { exit_code: 0, stdout })
+}
+
+test "cargo can't be in a place that stays behind" with scenarios {
+  lines = """
+    assembly "Carrier" back 4200 mm \{
+      part "Frame" 20 kg
+      place "Rack" max 60 kg
+    }
+    trip "Winter" \{
+      without "Carrier"
+      part "Bike" 20 kg in "Rack"
+    }
+    """
+  expect_run(
+    "{plain_van}\n{lines}",
+    refused(`plan.van:15: the place "Rack" stays behind, but isn't empty`),
+  )
+}

@@ -123,6 +123,11 @@ fn read_quantity(edit line: Line) -> Quantity {
   fail line.mistake("`qty` needs a whole number")
 }
 
+// A thing with a quantity of 0 leaves its place empty.
+pub fn Placement.occupies(self) -> Size? {
+  if @quantity > 0 { @place } else { none }
+}
+
 // A forgotten position mustn't put a thing on the front axle.
 pub fn Placement.located(self, line: Line) -> Position {
   if not @is_located {

@@ -20,6 +20,8 @@ pub fn read(statements: [Statement]) -> Places {
 
 pub fn Places.list(self) -> List<Place> { @by_name.values() }
 
+pub fn Places.name_at(self, index: Size) -> Str { @by_name.key_at(index) }
+
 fn first_place(statement: Statement) -> read Statement? {
   if statement.keyword == "place" { return statement }
   if statement.keyword != "assembly" { return none }

@@ -3,7 +3,8 @@ import ./limits { Loading, Place }
 import ./statics { Load, is_possible }
 import ./vans { Van }
 
-pub data Item { name: Text, contents: Contents }
+// `occupies` is the index of the place that it's in, unless its quantity is 0.
+pub data Item { name: Text, contents: Contents, occupies: Size? = none }
 
 // A load already has its final position, and the weight of all its copies. What a tank holds
 // depends on the trip, and seats and places weigh nothing.
@@ -31,6 +32,31 @@ pub fn Item.can_stay_behind(self) -> Bool { @contents is :load(_) | :assembly(_)
 // Says whether this fitting is among those that a trip's `without` lines name.
 pub fn Item.stays_behind(self, without: Set<Text>) -> Bool {
   @can_stay_behind() and without.has(@name)
+}
+
+// Returns the names of the seats or the places in this item, however deeply they're nested.
+pub fn Item.names_of(self, kind: Contents) -> Set<Text> {
+  var names = Set<Text>()
+  @add_names(kind, edit names)
+  names
+}
+
+fn Item.add_names(self, kind: Contents, edit names: Set<Text>) {
+  if @contents is :assembly(members) {
+    for member in members { member.add_names(kind, edit names) }
+  } else if @contents == kind {
+    names.add(@name)
+  }
+}
+
+// The same, for all the fittings that stay behind.
+pub fn names_left_behind(kind: Contents, fittings: [Item], without: Set<Text>) -> Set<Text> {
+  var names = Set<Text>()
+  for fitting in fittings {
+    if fitting.stays_behind(without) { fitting.add_names(kind, edit names) }
+  }
+
+  names
 }
 
 // `tank_loads` has the contents of every tank, by its name. `cargo` includes the passengers.
@@ -109,9 +135,19 @@ pub fn Plan.on_board(self, trip: Trip) -> List<Item> {
   @fittings.filter(fitting => not fitting.stays_behind(trip.without)) + trip.cargo
 }
 
+// A place that stays behind keeps its index, as one that's left out does.
+fn Plan.places_on(self, trip: Trip) -> List<Place> {
+  if trip.without.is_empty() { return @places }
+
+  gone = names_left_behind(:place, @fittings, trip.without)
+  @places.map(place => {
+    Place { ..place, is_on_board: place.is_on_board and not gone.has(place.name) }
+  })
+}
+
 pub fn Plan.loading(self, trip: Trip) -> Loading {
   claim result.chassis == @van.chassis and result.ratings == @van.ratings
-  claim result.places == @places
+  claim result.places == @places_on(trip)
 
   // The empty van, the fittings that come along and this trip's cargo each count once, and nothing
   // else does.
@@ -128,7 +164,7 @@ pub fn Plan.loading(self, trip: Trip) -> Loading {
   }
 
   for item in trip.cargo { trip.add_loads(item, edit loads) }
-  Loading { chassis: @van.chassis, ratings: @van.ratings, loads, places: @places }
+  Loading { chassis: @van.chassis, ratings: @van.ratings, loads, places: @places_on(trip) }
 }
 
 // For each place, adds up the light ends of the trip's cargo that's in it, at its very position.

@@ -221,7 +221,7 @@ fn Reader.read_assembly(edit self, statement: Statement, outer: Placement, scope
   members.reserve(statement.block.size)
   for member in statement.block { members.push(@read_item(member, placed, scope)) }
 
-  Item { name, contents: :assembly(members) }
+  Item { name, contents: :assembly(members), occupies: placed.occupies() }
 }
 
 fn Reader.read_part(
@@ -235,7 +235,7 @@ fn Reader.read_part(
   weight = read_weight(edit line)
   placed = @places.read_placement(edit line, outer)
   line.expect_end()
-  Item { name, contents: :load(placed.load(weight, line)) }
+  Item { name, contents: :load(placed.load(weight, line)), occupies: placed.occupies() }
 }
 
 fn Reader.read_tank(edit self, statement: Statement, outer: Placement) -> Item {
@@ -243,7 +243,7 @@ fn Reader.read_tank(edit self, statement: Statement, outer: Placement) -> Item {
   name = line.expect_name()
   if @tanks.has(name) { fail statement.defined_twice(name) }
   @tanks[name] = tanks.read(edit line, @materials, @places, outer)
-  Item { name, contents: :tank }
+  Item { name, contents: :tank, occupies: @tanks[name].placed.occupies() }
 }
 
 fn Reader.read_seat(edit self, statement: Statement, outer: Placement) -> Item {
@@ -308,7 +308,9 @@ fn Reader.read_trip(edit self, statement: Statement, fittings: [Item]) -> Trip {
   }
 
   cargo.push(Item { name: "Passengers", contents: :assembly(passengers) })
-  Trip { name, tank_loads, cargo, without: left_behind }
+  trip = Trip { name, tank_loads, cargo, without: left_behind }
+  without.check_places(statement, trip, fittings, @places)
+  trip
 }
 
 fn Reader.read_fill(self, statement: Statement, edit tank_loads: Map<Text, Load>) {

@@ -10,7 +10,7 @@ import ./statics { Load, Weight }
 const milliliters_per_liter = 1000
 
 // The capacity is in milliliters. If there are several copies, it's that of each one.
-pub type Tank { capacity: Estimate, density: Estimate, placed: Placement }
+pub type Tank { capacity: Estimate, density: Estimate, pub readonly placed: Placement }
 
 // Reads `CAPACITY of MATERIAL`, and a placement.
 pub fn read(edit line: Line, materials: Materials, places: Places, outer: Placement) -> Tank {

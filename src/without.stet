@@ -1,10 +1,11 @@
 // Reads the `without` lines, by which a trip leaves fittings behind.
 import ./outline { Statement }
-import ./plans { Item }
+import ./places { Places }
+import ./plans { Item, Trip }
 
 // Returns the names of the fittings that stay behind on `trip`, in the order of its lines.
 pub fn read(trip: Statement, fittings: [Item]) -> Set<Text> {
-  lines = trip.block.filter(member => member.keyword == "without")
+  lines = lines_of(trip)
   var names = Set<Text>()
   if lines.is_empty() { return names }
 
@@ -25,6 +26,36 @@ pub fn read(trip: Statement, fittings: [Item]) -> Set<Text> {
   }
 
   names
+}
+
+// Refuses a trip that has something on board in a place that stays behind.
+pub fn check_places(statement: Statement, trip: Trip, fittings: [Item], places: Places) {
+  if trip.without.is_empty() { return }
+
+  var occupied = Set<Text>(), places_by_fitting = Map<Text, Set<Text>>()
+  for fitting in fittings {
+    if fitting.stays_behind(trip.without) {
+      places_by_fitting[fitting.name] = fitting.names_of(:place)
+    } else if fitting.occupies is some(place) {
+      occupied.add(places.name_at(place))
+    }
+  }
+
+  for item in trip.cargo {
+    if item.occupies is some(place) { occupied.add(places.name_at(place)) }
+  }
+
+  for line in lines_of(statement) {
+    for place in places_by_fitting[read_name(line)] {
+      if occupied.has(place) {
+        fail line.mistake("the place \"{place}\" stays behind, but isn't empty")
+      }
+    }
+  }
+}
+
+fn lines_of(trip: Statement) -> List<Statement> {
+  trip.block.filter(member => member.keyword == "without")
 }
 
 fn read_name(statement: Statement) -> Text {

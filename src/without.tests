@@ -79,3 +79,68 @@ test "a tank that stays behind still needs a valid fill, and holds nothing" {
   expect refusal([`without "Box"`], box) == "1: this trip has no `fill` for \"Can\""
   expect refusal([`without "Box"`, `fill "Can" 21 l`], box) == "3: that's more than the tank holds"
 }
+
+const carrier = """
+  assembly "Carrier" back 5 m \{
+    assembly "Frame" \{
+      place "Hook"
+      place "Rack" max 60 kg
+    }
+  }
+  place "Garage" back 3 m
+  """
+
+const not_empty = `the place "Rack" stays behind, but isn't empty`
+
+// Returns a line that's in the rack, and has or hasn't any weight.
+fn in_rack(quantity: Str) -> Text {
+  ending = "{quantity} in \"Rack\""
+  each(
+    "part \"X\" 1 kg {ending}",
+    "part \"X\" 0 kg {ending}",
+    "assembly \"X\" {ending} \{\n}",
+    "assembly \"X\" {ending} \{\npart \"Y\" 1 kg qty 0\n}",
+  )
+}
+
+test "the places in a fitting stay behind with it, at any depth, and no others do" {
+  plan = plan_of([`without "Carrier"`, `part "Bag" 5 kg in "Garage"`], [carrier])
+  expect plan.loading(plan.trips[0]).places.map(place => place.is_on_board) == [false, false, true]
+}
+
+test "a line in a place that stays behind is refused, even if it weighs nothing" {
+  line = in_rack("")
+  trip = [`without "Awning"`, `without "Carrier"`]
+  expect refusal(trip, [line, carrier, awning]) == "3: {not_empty}"
+  expect refusal(trip + [line[..]], [carrier, awning]) == "3: {not_empty}"
+}
+
+test "a line in a place that stays behind can have `qty 0`, or stay behind too" {
+  line = in_rack("qty 0")
+  expect loads_of([line, `without "Carrier"`], [line, carrier]).all(load => load.weight.high == 0)
+  expect loads_of([`without "Carrier"`, `without "X"`], [line.replace("0 in", "2 in"), carrier])
+    .is_empty()
+}
+
+test "cargo doesn't leave its place by having the name of a fitting that stays behind" {
+  trip = [`without "Carrier"`, `without "Awning"`, `part "Awning" 1 kg in "Rack"`]
+  expect refusal(trip, [carrier, awning]) == "2: {not_empty}"
+}
+
+test "a tank is in its place even when it's empty" {
+  trip = [`without "Carrier"`, `fill "Can" 0%`]
+  tank = `tank "Can" 20 l of "Water"`
+  expect refusal(trip, [carrier, "{tank} in \"Rack\""]) == "2: {not_empty}"
+  expect plan_of(trip, [carrier, "{tank} qty 0 in \"Rack\""]) succeeds
+  expect plan_of(trip + [`without "Box"`], [
+    carrier,
+    `assembly "Box" in "Rack" {`,
+    tank,
+    `}`,
+  ]) succeeds
+}
+
+test "a misspelled `without` is reported on its own line, and not as a place that isn't empty" {
+  expect refusal([`without "Carrier"`, `withuot "X"`], [carrier, `part "X" 1 kg in "Rack"`])
+    .starts_with("3: `withuot` can't be used here")
+}
