@@ -287,6 +287,7 @@ fn Reader.read_trip(edit self, statement: Statement, fittings: [Item]) -> Trip {
   name = line.expect_name()
   line.expect_block()
   left_behind = without.read(statement, fittings)
+  seats_behind = plans.names_left_behind(:seat, fittings, left_behind)
 
   var tank_loads = Map<Text, Load>(), passengers = List<Item>(), cargo = List<Item>()
   for done, member in statement.block {
@@ -297,7 +298,7 @@ fn Reader.read_trip(edit self, statement: Statement, fittings: [Item]) -> Trip {
 
     match member.keyword {
       "fill" => @read_fill(member, edit tank_loads)
-      "passenger" => passengers.push(@read_passenger(member))
+      "passenger" => passengers.push(@read_passenger(member, seats_behind))
       "without" => {}
       else => cargo.push(@read_item(member, Placement {}, :trip))
     }
@@ -322,7 +323,7 @@ fn Reader.read_fill(self, statement: Statement, edit tank_loads: Map<Text, Load>
 }
 
 // A passenger takes the seat's position, but not its quantity.
-fn Reader.read_passenger(self, statement: Statement) -> Item {
+fn Reader.read_passenger(self, statement: Statement, seats_behind: Set<Text>) -> Item {
   claim if succeeds {
     statement.line().rest.last() is some(:name(named)) and @has_seat(named)
   }
@@ -336,6 +337,10 @@ fn Reader.read_passenger(self, statement: Statement) -> Item {
   placed = @seats.get(seat) else fail line.mistake("there's no seat named \"{seat}\"")
   if placed.quantity == 0 {
     fail line.mistake("the seat \"{seat}\" is left out by `qty 0`")
+  }
+
+  if seats_behind.has(seat) {
+    fail line.mistake("the seat \"{seat}\" stays behind on this trip")
   }
 
   Item { name, contents: :load(Placement { ..placed, quantity: 1 }.load(weight, line)) }

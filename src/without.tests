@@ -144,3 +144,27 @@ test "a misspelled `without` is reported on its own line, and not as a place tha
   expect refusal([`without "Carrier"`, `withuot "X"`], [carrier, `part "X" 1 kg in "Rack"`])
     .starts_with("3: `withuot` can't be used here")
 }
+
+const bench = """
+  assembly "Bench" back 2 m \{
+    part "Frame" 60 kg
+    assembly "Cushions" \{
+      seat "Rear"
+    }
+  }
+  seat "Bench" back 1 m
+  """
+
+test "a passenger is refused if their seat stays behind, above or below that line" {
+  passenger = "passenger \"Ann\" {each("0 kg", "70 kg")} in \"Rear\""
+  refused = `the seat "Rear" stays behind on this trip`
+  expect refusal([`without "Bench"`, passenger], [bench]) == "3: {refused}"
+  expect refusal([passenger, `without "Bench"`], [bench]) == "2: {refused}"
+}
+
+test "an empty seat can stay behind, and is still there for another trip" {
+  other_trip = "trip \"B\" \{\npassenger \"Bo\" 30 kg in \"Rear\"\n}"
+  plan = plan_of([`without "Bench"`, `passenger "Ann" 70 kg in "Bench"`], [bench, other_trip])
+  expect plan.loading(plan.trips[0]).loads[2..] == [exact(70_000, 1000)]
+  expect plan.loading(plan.trips[1]).loads[2..] == [exact(60_000, 2000), exact(30_000, 2000)]
+}
