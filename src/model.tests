@@ -14,13 +14,15 @@ type Small = Int where 0 <= it <= 20_000
 type Slack = Int where -1 <= it <= 2
 
 // `place` picks the place that the line names, if it may name one. In a place, a line that
-// `stays_put` gives no offsets.
+// `stays_put` gives no offsets. `is_unwanted` says which trips would leave it behind, if it's a
+// fitting.
 data Spot {
   back: Distance,
   right: Distance,
   copies: Copies,
   place: Few = 1,
   stays_put: Bool = false,
+  is_unwanted: [Bool; max_trips] = [false; max_trips],
 }
 
 // A place, and the assembly that it may be in. It's rated if it has a slack.
@@ -62,6 +64,7 @@ data Sketch {
   fittings: Steps,
   trips: Trips,
   places: Nooks,
+  has_without: [Bool; max_trips],
 }
 
 // A measure as it's written, and its ends in hundredths of its unit. `skew` is twice as much as its
@@ -89,21 +92,26 @@ data Mass {
 const wheelbase = 3665
 const track = 1730
 
-// A `passenger` line whose seat is left out.
-data Stranded { line: Text, seat: Text }
+// A line that would be refused if it were added to a trip.
+data Refusal { line: Text, message: Text }
 
 // One trip's view of the file. Its axles and fittings are written the same for every trip.
 type Model {
   trip_index: Size,
+  has_without: Bool,
   places: List<Nook>,
-  place: Size? = none,  // This is the one that the latest outermost line named.
+  place: Size? = none,      // This is the one that the latest outermost line named.
+  is_behind: Bool = false,  // This says whether that line stays behind.
+  left_behind: List<Text> = [],
+  occupied: Set<Size> = Set(),
+  places_behind: Set<Size> = Set(),
   is_in_trip: Bool = false,
   axles: Text = "",
   fittings: Text = "",
   trip: Text = "",
   open: List<(Text, Spot)> = [],
   masses: List<Mass> = [],
-  stranded: List<Stranded> = [],  // These are kept out of `trip`, so that there's still a report.
+  refusals: List<Refusal> = [],  // These are kept out of `trip`, so that there's still a report.
 }
 
 // Drawn numbers lean toward 0, and a product of those would seldom weigh a gram.
@@ -177,7 +185,7 @@ fn Nook.lines(self, place: Size, rating: Int?) -> Text {
   max_each = rating.map(grams => "max {grams / max(@copies(), 1)} g") else ""
   line = "place \"Place {place}\" {max_each} {@spot.words()}\n"
   outer = @assembly else return line
-  "assembly \"Unit\" {outer.words()} \{\n{line}}\n"
+  "assembly \"Unit {place}\" {outer.words()} \{\n{line}}\n"
 }
 
 // A half is rounded away from zero.
@@ -195,6 +203,8 @@ fn Model.add(
   per_gram: Int,
   is_passenger: Bool = false,
 ) {
+  if @is_behind { return }
+
   var path: List<Text> = if is_passenger { ["Passengers"] } else { @open.map(level => level.0) }
   if name is some(own) { path.push(own) }
 
@@ -241,14 +251,48 @@ fn Model.apply_all(edit self, steps: [Step], prefix: Str, stock: Stock) {
   while not @open.is_empty() { @apply(:close, "", stock) }
 }
 
-// Returns the spot that a line ends up with, and the words for it.
-fn Model.settle(edit self, drawn: Spot) -> (Spot, Text) {
+fn Model.would_leave(self, spot: Spot) -> Bool { @has_without and spot.is_unwanted[@trip_index] }
+
+// The line goes at the top of the trip, so that the names aren't in the fittings' order.
+fn Model.leave(edit self, name: Str) {
+  @trip.insert(0, "without {name}\n")
+  @left_behind.insert(0, name.replace("\"", ""))
+}
+
+// This comes after all the lines that can be in a place.
+fn Model.leave_places(edit self) {
+  for place, nook in copy @places {
+    if not (nook.assembly is some(unit) and @would_leave(unit)) { continue }
+
+    if @occupied.has(place) {
+      message = "the place \"Place {place}\" stays behind, but isn't empty"
+      @refusals.push(Refusal { line: "without \"Unit {place}\"\n", message })
+    } else {
+      @leave("\"Unit {place}\"")
+      @places_behind.add(place)
+    }
+  }
+}
+
+fn Model.places_on_board(self) -> List<Size> {
+  List
+    .filled_by(@places.size, place => Size(place))
+    .filter(place => @places[place].copies() > 0 and not @places_behind.has(place))
+}
+
+// Returns the spot that a line ends up with, and the words for it. `name` is none for a line that
+// `without` can't name.
+fn Model.settle(edit self, drawn: Spot, name: Str?) -> (Spot, Text) {
   var ending = ""
   if @open.is_empty() {
     pick = (drawn.place - 1) % (@places.size + 1)
     may_name = @places.get(pick) is some(nook) and (nook.copies() > 0 or drawn.copies == 0)
     @place = if may_name { pick } else { none }
     if may_name { ending = " in \"Place {pick}\"" }
+
+    @is_behind = name is not none and not @is_in_trip and @would_leave(drawn)
+    if @is_behind and name is some(fitting) { @leave(fitting) }
+    if may_name and drawn.copies > 0 and not @is_behind { @occupied.add(pick) }
   }
 
   if @place is none or not drawn.stays_put { return (drawn, drawn.words() + ending) }
@@ -258,19 +302,19 @@ fn Model.settle(edit self, drawn: Spot) -> (Spot, Text) {
 fn Model.apply(edit self, step: Step, name: Str, stock: Stock) {
   match step {
     :open(drawn) => {
-      (spot, words) = @settle(drawn)
+      (spot, words) = @settle(drawn, name)
       @write("assembly {name} {words} \{\n")
       @open.push((name, spot))
     }
     :close => if @open.pop() is not none { @write("}\n") }
     :part(drawn, guess) => {
-      (spot, words) = @settle(drawn)
+      (spot, words) = @settle(drawn, name)
       weight = guess.amount(60_000, "g")
       @write("part {name} {weight.text} {words}\n")
       @add(name, spot, [weight], 1)
     }
     :sheet(drawn, length, width, thickness) => {
-      (spot, words) = @settle(drawn)
+      (spot, words) = @settle(drawn, name)
       var sides: List<Amount> = [length.amount(20_000, "mm"), width.amount(100, "cm")]
       if thickness is some(guess) { sides.push(guess.amount(30, "mm")) }
       material: Material = if thickness is none { :ply } else { :metal }
@@ -279,13 +323,13 @@ fn Model.apply(edit self, step: Step, name: Str, stock: Stock) {
       @add(name, spot, sides + [stock.rate(material)], 100_000)
     }
     :cable(drawn, guess) => {
-      (spot, words) = @settle(drawn)
+      (spot, words) = @settle(drawn, name)
       length = guess.amount(20_000, "mm")
       @write("cable {name} {length.text} of \"wire\" {words}\n")
       @add(name, spot, [length, stock.rate(:wire)], 1000)
     }
     :tank(drawn, guess, levels) => {
-      (spot, words) = @settle(drawn)
+      (spot, words) = @settle(drawn, none)
       level = levels[@trip_index]
       capacity = guess.amount(200, "l")
       @write("tank {name} {capacity.text} of \"fuel\" {words}\n")
@@ -300,7 +344,11 @@ fn Model.apply(edit self, step: Step, name: Str, stock: Stock) {
       }
     }
     :seat(spot, passengers) => {
-      if @open.is_empty() { @place = none }
+      if @open.is_empty() {
+        @place = none
+        @is_behind = false
+      }
+
       if @place is not none { return }  // A seat can't be in a place.
 
       @write("seat {name} {spot.words()}\n")
@@ -308,7 +356,9 @@ fn Model.apply(edit self, step: Step, name: Str, stock: Stock) {
       weight = guess.amount(120_000, "g")
       line = "passenger {name} {weight.text} in {name}\n"
       if spot.copies == 0 or @open.any(level => level.1.copies == 0) {
-        @stranded.push(Stranded { line, seat: name })
+        @refusals.push(Refusal { line, message: "the seat {name} is left out by `qty 0`" })
+      } else if @is_behind {
+        @refusals.push(Refusal { line, message: "the seat {name} stays behind on this trip" })
       } else {
         @trip.add(line)
         @add(name, spot, [weight], 1, is_passenger: true)
@@ -389,9 +439,7 @@ fn Row.new(label: Str, setting: Setting?, expected: Int, worst: Int) -> Row {
 
 fn Model.rows(self) -> List<Row> {
   var rows = @van_rows()
-  for place, nook in @places {
-    if nook.copies() == 0 { continue }
-
+  for place in @places_on_board() {
     stored = @masses.filter(mass => mass.place == place)
     expected = stored.sum(mass => mass.expected)
     rows.push(Row("In Place {place}", :rating(place), expected, stored.sum(mass => mass.high)))
@@ -555,6 +603,10 @@ fn sides_line(rows: [Row]) -> Text {
   "Side to side {left} kg left, {right} kg right, at worst {kilograms(apart)} kg apart"
 }
 
+fn Model.stays_behind_lines(self) -> List<Text> {
+  if @left_behind.is_empty() { [] } else { ["Stays behind {@left_behind.join(", ")}"] }
+}
+
 fn Model.broken_with(self, place: Size, grams: Int, limits: Map<Setting, Int>) -> List<Text> {
   changed = Model { ..self, masses: @masses + [@places[place].holding(place, grams)] }
   broken_labels(changed.rows(), limits)
@@ -601,9 +653,7 @@ fn Model.places_lines(self, limits: Map<Setting, Int>) -> List<Text> {
   is_within = is_safe(@rows(), limits)
   columns = if is_within { "Room left Limited by" } else { "Removable Take off" }
   var lines: List<Text> = ["Any one place (kg) {columns}"]
-  for place, nook in @places {
-    if nook.copies() == 0 { continue }
-
+  for place in @places_on_board() {
     cells = if is_within { @room_cells(place, limits) } else { @take_off_cells(place, limits) }
     lines.push("Place {place} {cells}")
   }
@@ -667,7 +717,7 @@ fn paragraphs_of(output: Str) -> List<List<Text>> {
 }
 
 fn Sketch.model(self, trip_index: Size) -> Model {
-  var model = Model { trip_index, places: @places }
+  var model = Model { trip_index, has_without: @has_without[trip_index], places: @places }
   model.add_axle("empty-front", @front, 0, @is_light)
   model.add_axle("empty-rear", @rear, wheelbase, @is_light)
   model.apply_all(@fittings, "Fitting", @stock)
@@ -676,6 +726,7 @@ fn Sketch.model(self, trip_index: Size) -> Model {
   model.is_in_trip = true
   cargo = @trips[trip_index].filter(step => step is not :tank(_, _, _) | :seat(_, _))
   model.apply_all(cargo, "Cargo", @stock)
+  model.leave_places()
   model
 }
 
@@ -712,23 +763,23 @@ test "the report agrees with trying every end of every estimate" (
   expect plan.is_within_limits() == (passed == models.size)
   expect printed[0] == ["Model: {passed} of {models.size.with_noun("trip")} within limits"]
 
-  has_places = sketch.places.any(nook => nook.copies() > 0)
-  per_trip = if has_places { 5 } else { 4 }
-  expect printed.size == 1 + per_trip * models.size
+  sizes: List<Int> = models.map(model => if model.places_on_board().is_empty() { 4 } else { 5 })
+  expect printed.size == 1 + sizes.sum()
 
   for i, rows in tables {
-    section = printed[1 + per_trip * i..]
+    section = printed[1 + sizes[..i].sum()..]
     verdict = if is_safe(rows, limits) { "within limits" } else { "OUTSIDE LIMITS" }
     expect section[0] == ["== Trip {i}: {verdict} =="]
     expect section[1] == loads_lines(rows, limits)
     expect section[2]
       == [payload_line(rows, limits), balance_line(models[i].masses), sides_line(rows)]
-    if has_places { expect section[3] == models[i].places_lines(limits) }
-    expect section[per_trip - 1] == heaviest_lines(models[i].masses, top, depth)
+        + models[i].stays_behind_lines()
+    if sizes[i] == 5 { expect section[3] == models[i].places_lines(limits) }
+    expect section[sizes[i] - 1] == heaviest_lines(models[i].masses, top, depth)
   }
 }
 
-test "a passenger is refused just when a `qty 0` leaves their seat out" (sketch: Sketch) {
+test "a trip is refused just when it uses a seat or a place that isn't on board" (sketch: Sketch) {
   models = List.filled_by(sketch.trips.size, i => sketch.model(i))
   file = sketch.file(models, Map.of(van_settings, setting => (setting, 1)))
   expect reader.read(file) succeeds
@@ -736,12 +787,25 @@ test "a passenger is refused just when a `qty 0` leaves their seat out" (sketch:
   for i, model in models {
     heading = "trip \"Trip {i}\" \{\n"
     line = file.cut_text(heading).0.count("\n") + 2
-    for passenger in model.stranded {
-      message = "the seat {passenger.seat} is left out by `qty 0`"
-      expect reader.read(file.replace(heading, heading + passenger.line)) fails Mistake {
+    for refusal in model.refusals {
+      expect reader.read(file.replace(heading, heading + refusal.line)) fails Mistake {
         line: line,
-        message: message,
+        message: refusal.message,
       }
     }
   }
+}
+
+test "a trip's `without` lines change no other trip" (sketch: Sketch) {
+  kept = each(0..sketch.trips.size)
+  var alone = Sketch { ..sketch, has_without: [false; max_trips] }
+  alone.has_without[kept] = sketch.has_without[kept]
+
+  sections = [sketch, alone].map(version => {
+    models = List.filled_by(version.trips.size, i => version.model(i))
+    plan = reader.read(version.file(models, Map.of(van_settings, setting => (setting, 1))))
+    report.render(plan, Detail { top: 9, depth: 9 }).split_text("\n== ").list()[1 + kept] + ""
+  })
+
+  expect sections[0] == sections[1]
 }
