@@ -17,7 +17,7 @@ pub fn Contributor.loads(self, trip: Trip) -> List<Load> {
 
 // Returns the heaviest of `items` first, and ties in the file's order. Those that aren't named are
 // combined into a last entry, so that nothing with any weight is left out.
-pub fn rank(trip: Trip, items: [Item], detail: Detail) -> List<Contributor> {
+pub fn rank(trip: Trip, items: [read Item], detail: Detail) -> List<Contributor> {
   weights = items.map(item => expected_grams(trip.loads_of(item)))
   order = List
     .filled_by(items.size, i => i)
@@ -44,7 +44,7 @@ pub fn rank(trip: Trip, items: [Item], detail: Detail) -> List<Contributor> {
 fn rank_members(trip: Trip, item: Item, detail: Detail) -> List<Contributor> {
   :assembly(members) = item.contents else return []
   depth = Count.of(detail.depth - 1) else return []
-  rank(trip, members, Detail { ..detail, depth })
+  rank(trip, members.map(member => member), Detail { ..detail, depth })
 }
 
 // Returns none if `loads` can't weigh anything.

@@ -23,7 +23,7 @@ fn ranking(water: statics.Grams, top: Count, depth: Count) -> Text {
     weighing("Bed", 40),
     weighing("Fan", 5),
   ]
-  outline_of(trip, rank(trip, items, Detail { top, depth }))
+  outline_of(trip, rank(trip, items.map(item => item), Detail { top, depth }))
 }
 
 test "the heaviest come first, and ties stay in the file's order" {

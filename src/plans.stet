@@ -52,6 +52,8 @@ fn Item.add_names(self, kind: Contents, edit names: Set<Text>) {
 // The same, for all the fittings that stay behind.
 pub fn names_left_behind(kind: Contents, fittings: [Item], without: Set<Text>) -> Set<Text> {
   var names = Set<Text>()
+  if without.is_empty() { return names }
+
   for fitting in fittings {
     if fitting.stays_behind(without) { fitting.add_names(kind, edit names) }
   }
@@ -131,8 +133,14 @@ fn Trip.add_loads(self, item: Item, edit loads: List<Load>) {
 }
 
 // Everything that a trip adds to the empty van.
-pub fn Plan.on_board(self, trip: Trip) -> List<Item> {
-  @fittings.filter(fitting => not fitting.stays_behind(trip.without)) + trip.cargo
+pub fn Plan.on_board(self, trip: Trip) -> List<read Item> {
+  var items = List<read Item>()
+  for fitting in @fittings {
+    if not fitting.stays_behind(trip.without) { items.push(fitting) }
+  }
+
+  for item in trip.cargo { items.push(item) }
+  items
 }
 
 // A place that stays behind keeps its index, as one that's left out does.

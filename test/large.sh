@@ -56,3 +56,21 @@ code=0
 [ "$code" = 1 ]
 grep -Eq '^Bin 99999 +0.004 +In Bin 99999$' out
 grep -Eq '^Bin 99999 +0.007 +0.003$' out
+
+# The same goes for each `without` line having its own pass over the fittings.
+{
+  van
+  awk 'BEGIN {
+    for (i = 0; i < 50000; i++) {
+      printf "assembly \"Unit %d\" back 1 m {\nplace \"Bin %d\" max 10 g\n}\n", i, i
+      printf "part \"Screw %d\" 2 g in \"Bin %d\"\n", i, i
+    }
+    print "trip \"Stripped\" {"
+    for (i = 1; i < 50000; i++) printf "without \"Unit %d\"\nwithout \"Screw %d\"\n", i, i
+    print "}"
+  }'
+} > without.van
+"$PROGRAM" without.van > out
+grep -Eq '^Total +2,000.002 ' out
+grep -Eq '^Stays behind +Unit 1, Screw 1, .*, Screw 49999$' out
+[ "$(grep -c '^Bin ' out)" = 1 ]
