@@ -34,6 +34,12 @@ pub fn Item.stays_behind(self, without: Set<Text>) -> Bool {
   @can_stay_behind() and without.has(@name)
 }
 
+// Says whether this is the seat or the place `name`, or has it inside.
+pub spec fn Item.holds(self, kind: Contents, name: Str) -> Bool {
+  if @contents is :assembly(members) { return members.any(member => member.holds(kind, name)) }
+  @contents == kind and @name == name
+}
+
 // Returns the names of the seats or the places in this item, however deeply they're nested.
 pub fn Item.names_of(self, kind: Contents) -> Set<Text> {
   var names = Set<Text>()
@@ -42,6 +48,10 @@ pub fn Item.names_of(self, kind: Contents) -> Set<Text> {
 }
 
 fn Item.add_names(self, kind: Contents, edit names: Set<Text>) {
+  claim every name: Text {
+    names.has(name) == ((old names).has(name) or @holds(kind, name))
+  }
+
   if @contents is :assembly(members) {
     for member in members { member.add_names(kind, edit names) }
   } else if @contents == kind {
@@ -51,6 +61,11 @@ fn Item.add_names(self, kind: Contents, edit names: Set<Text>) {
 
 // The same, for all the fittings that stay behind.
 pub fn names_left_behind(kind: Contents, fittings: [Item], without: Set<Text>) -> Set<Text> {
+  claim every name: Text {
+    result.has(name)
+      == fittings.any(fitting => fitting.stays_behind(without) and fitting.holds(kind, name))
+  }
+
   var names = Set<Text>()
   if without.is_empty() { return names }
 
@@ -134,6 +149,8 @@ fn Trip.add_loads(self, item: Item, edit loads: List<Load>) {
 
 // Everything that a trip adds to the empty van.
 pub fn Plan.on_board(self, trip: Trip) -> List<read Item> {
+  claim result == @fittings.filter(fitting => not fitting.stays_behind(trip.without)) + trip.cargo
+
   var items = List<read Item>()
   for fitting in @fittings {
     if not fitting.stays_behind(trip.without) { items.push(fitting) }
@@ -155,7 +172,18 @@ fn Plan.places_on(self, trip: Trip) -> List<Place> {
 
 pub fn Plan.loading(self, trip: Trip) -> Loading {
   claim result.chassis == @van.chassis and result.ratings == @van.ratings
-  claim result.places == @places_on(trip)
+
+  // The places are the plan's, and only those in a fitting that stays behind leave the van.
+  claim result.places.size == @places.size
+  claim every index, place in @places {
+    result.places[index] == Place {
+      ..place,
+      is_on_board: place.is_on_board
+        and not @fittings.any(
+          item => item.stays_behind(trip.without) and item.holds(:place, place.name)
+        ),
+    }
+  }
 
   // The empty van, the fittings that come along and this trip's cargo each count once, and nothing
   // else does.

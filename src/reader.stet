@@ -56,6 +56,25 @@ spec fn are_trips_of(trips: [Trip], statements: [Statement]) -> Bool {
     == statements.filter(each => each.keyword == "trip").map(each => each.block.sum(weighed_lines))
 }
 
+// Says whether each trip leaves behind just the names on its own `without` lines.
+spec fn leave_what_they_name(trips: [Trip], statements: [Statement]) -> Bool {
+  trips.map(trip => trip.without.keys().map(name => some(name)))
+    == statements.filter(each => each.keyword == "trip").map(without.names_in)
+}
+
+// Says whether `item` answers to the name on its line, if `without` can name such a line.
+spec fn is_named_as(item: Item, statement: Statement) -> Bool {
+  without.name_on(statement) == item.name
+    and item.can_stay_behind() == (statement.keyword is "part" | "sheet" | "cable" | "assembly")
+}
+
+spec fn are_fittings_of(fittings: [Item], statements: [Statement]) -> Bool {
+  lines = statements.filter(each => each.keyword is not "van" | "material" | "trip")
+  fittings.size == lines.size and every at, fitting in fittings {
+    is_named_as(fitting, lines[at]) and fitting.load_count() == weighed_lines(lines[at])
+  }
+}
+
 // Says whether `statement` is the seat `name` or has it inside, with no `qty 0` on the way there.
 spec fn brings_seat(statement: Statement, name: Str) -> Bool {
   words = statement.line().rest
@@ -92,6 +111,12 @@ pub fn read(file: [u8]) -> Plan {
       and are_trips_of(result.trips, outline.parse(file))
   }
 
+  // A fitting stays behind on just the trips that name it.
+  claim if succeeds {
+    are_fittings_of(result.fittings, outline.parse(file))
+      and leave_what_they_name(result.trips, outline.parse(file))
+  }
+
   // No passenger is counted whose seat isn't on board.
   claim if succeeds {
     every trip in outline.parse(file) {
@@ -110,6 +135,7 @@ pub fn read(file: [u8]) -> Plan {
   var fittings = List<Item>()
   for done, statement in statements {
     invariant load_count(fittings) == statements[..done].sum(weighed_lines)
+    invariant are_fittings_of(fittings, statements[..done])
     invariant reader.tanks.keys() == fittings.flat_map(item => item.tank_names())
     invariant every seat: Text {
       if reader.has_seat(seat) { statements.any(each => brings_seat(each, seat)) }
@@ -122,6 +148,7 @@ pub fn read(file: [u8]) -> Plan {
   var trips = List<Trip>(), trip_names = Set<Text>()
   for done, statement in statements {
     invariant are_trips_of(trips, statements[..done])
+    invariant leave_what_they_name(trips, statements[..done])
     invariant reader.tanks.keys() == fittings.flat_map(item => item.tank_names())
     invariant every each in trips { each.fills_every_tank(fittings) }
     invariant every seat: Text {
@@ -177,6 +204,7 @@ fn read_only_van(statements: [Statement]) -> vans.Van {
 
 fn Reader.read_item(edit self, statement: Statement, outer: Placement, scope: Scope) -> Item {
   claim if succeeds { result.load_count() == weighed_lines(statement) }
+  claim if succeeds { is_named_as(result, statement) }
   claim if succeeds { @tanks.keys() == (old @tanks).keys() + result.tank_names() }
   claim if succeeds and scope is :trip | :cargo { result.tank_names().is_empty() }
   claim if succeeds and scope is :trip | :cargo { identical(@seats, old @seats) }
@@ -200,6 +228,10 @@ fn Reader.read_item(edit self, statement: Statement, outer: Placement, scope: Sc
 
 fn Reader.read_assembly(edit self, statement: Statement, outer: Placement, scope: Scope) -> Item {
   claim if succeeds { result.load_count() == statement.block.sum(weighed_lines) }
+  claim if succeeds {
+    without.name_on(statement) == result.name and result.can_stay_behind()
+  }
+
   claim if succeeds { @tanks.keys() == (old @tanks).keys() + result.tank_names() }
   claim if succeeds and scope is :trip | :cargo { result.tank_names().is_empty() }
   claim if succeeds and scope is :trip | :cargo { identical(@seats, old @seats) }
@@ -275,6 +307,10 @@ fn Reader.read_trip(edit self, statement: Statement, fittings: [Item]) -> Trip {
 
   claim if succeeds {
     load_count(result.cargo) == statement.block.sum(weighed_lines)
+  }
+
+  claim if succeeds {
+    result.without.keys().map(name => some(name)) == without.names_in(statement)
   }
 
   claim if succeeds { @tanks.keys() == (old @tanks).keys() }

@@ -3,8 +3,19 @@ import ./outline { Statement }
 import ./places { Places }
 import ./plans { Item, Trip }
 
+// The name that follows a line's keyword.
+pub spec fn name_on(statement: Statement) -> Text? {
+  if statement.line().rest.first() is some(:name(name)) { name } else { none }
+}
+
+pub spec fn names_in(trip: Statement) -> [Text?] {
+  trip.block.filter(member => member.keyword == "without").map(name_on)
+}
+
 // Returns the names of the fittings that stay behind on `trip`, in the order of its lines.
 pub fn read(trip: Statement, fittings: [Item]) -> Set<Text> {
+  claim if succeeds { result.keys().map(name => some(name)) == names_in(trip) }
+
   lines = lines_of(trip)
   var names = Set<Text>()
   if lines.is_empty() { return names }
@@ -15,7 +26,9 @@ pub fn read(trip: Statement, fittings: [Item]) -> Set<Text> {
     if fitting.can_stay_behind() and edit counts.get(fitting.name) is some(count) { count += 1 }
   }
 
-  for line in lines {
+  for done, line in lines {
+    invariant names.keys().map(name => some(name)) == lines[..done].map(name_on)
+
     name = read_name(line)
     if counts[name] == 0 { fail line.mistake("there's no fitting named \"{name}\"") }
     if counts[name] > 1 {
