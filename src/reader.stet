@@ -71,7 +71,9 @@ spec fn is_named_as(item: Item, statement: Statement) -> Bool {
 spec fn are_fittings_of(fittings: [Item], statements: [Statement]) -> Bool {
   lines = statements.filter(each => each.keyword is not "van" | "material" | "trip")
   fittings.size == lines.size and every at, fitting in fittings {
-    is_named_as(fitting, lines[at]) and fitting.load_count() == weighed_lines(lines[at])
+    is_named_as(fitting, lines[at])
+      and fitting.load_count() == weighed_lines(lines[at])
+      and has_seats_of(fitting, lines[at])
   }
 }
 
@@ -83,6 +85,17 @@ spec fn brings_seat(statement: Statement, name: Str) -> Bool {
     "assembly" => statement.block.any(member => brings_seat(member, name))
     else => false
   }
+}
+
+spec fn has_seats_of(item: Item, statement: Statement) -> Bool {
+  every seat: Text {
+    if brings_seat(statement, seat) { item.holds(:seat, seat) }
+  }
+}
+
+// Says whether the seat `name` is on board for `trip`.
+spec fn has_seat_on(trip: Statement, statements: [Statement], name: Str) -> Bool {
+  statements.any(each => brings_seat(each, name) and not without.leaves_behind(trip, each))
 }
 
 // Says whether each of a trip's `passenger` lines ends in the name of a seat that `has_seat` knows.
@@ -121,7 +134,7 @@ pub fn read(file: [u8]) -> Plan {
   claim if succeeds {
     every trip in outline.parse(file) {
       if trip.keyword == "trip" {
-        is_everyone_seated(trip, seat => outline.parse(file).any(each => brings_seat(each, seat)))
+        is_everyone_seated(trip, seat => has_seat_on(trip, outline.parse(file), seat))
       }
     }
   }
@@ -157,13 +170,14 @@ pub fn read(file: [u8]) -> Plan {
 
     invariant every each in statements[..done] {
       if each.keyword == "trip" {
-        is_everyone_seated(each, seat => statements.any(other => brings_seat(other, seat)))
+        is_everyone_seated(each, seat => has_seat_on(each, statements, seat))
       }
     }
 
     if statement.keyword != "trip" { continue }
     trip = reader.read_trip(statement, fittings)
     if not trip_names.add(trip.name) { fail statement.defined_twice(trip.name) }
+    proof seats_come_along(statement, trip, statements, fittings)
     trips.push(trip)
   }
 
@@ -172,6 +186,41 @@ pub fn read(file: [u8]) -> Plan {
   }
 
   Plan { van, places: reader.places.list(), fittings, trips }
+}
+
+proof fn stays_behind_if_named(item: Item, fitting: Statement, trip: Trip, statement: Statement) {
+  require is_named_as(item, fitting)
+  require trip.without.keys().map(name => some(name)) == without.names_in(statement)
+
+  claim item.stays_behind(trip.without) == without.leaves_behind(statement, fitting)
+}
+
+spec fn is_seat_behind(name: Str, trip: Trip, fittings: [Item]) -> Bool {
+  fittings.any(fitting => fitting.stays_behind(trip.without) and fitting.holds(:seat, name))
+}
+
+proof fn seats_come_along(
+  statement: Statement,
+  trip: Trip,
+  statements: [Statement],
+  fittings: [Item],
+) {
+  require are_fittings_of(fittings, statements)
+  require trip.without.keys().map(name => some(name)) == without.names_in(statement)
+
+  claim every seat: Text {
+    if statements.any(each => brings_seat(each, seat))
+        and not is_seat_behind(seat, trip, fittings) {
+      has_seat_on(statement, statements, seat)
+    }
+  }
+
+  spec lines = statements.filter(each => each.keyword is not "van" | "material" | "trip")
+  prove every at, fitting in fittings {
+    fitting.stays_behind(trip.without) == without.leaves_behind(statement, lines[at])
+  } by {
+    stays_behind_if_named(fitting, lines[at], trip, statement)
+  }
 }
 
 // This comes first, so that a misspelled `van` or `material` isn't reported as a missing one.
@@ -204,7 +253,10 @@ fn read_only_van(statements: [Statement]) -> vans.Van {
 
 fn Reader.read_item(edit self, statement: Statement, outer: Placement, scope: Scope) -> Item {
   claim if succeeds { result.load_count() == weighed_lines(statement) }
-  claim if succeeds { is_named_as(result, statement) }
+  claim if succeeds {
+    is_named_as(result, statement) and has_seats_of(result, statement)
+  }
+
   claim if succeeds { @tanks.keys() == (old @tanks).keys() + result.tank_names() }
   claim if succeeds and scope is :trip | :cargo { result.tank_names().is_empty() }
   claim if succeeds and scope is :trip | :cargo { identical(@seats, old @seats) }
@@ -232,6 +284,7 @@ fn Reader.read_assembly(edit self, statement: Statement, outer: Placement, scope
     without.name_on(statement) == result.name and result.can_stay_behind()
   }
 
+  claim if succeeds and statement.keyword == "assembly" { has_seats_of(result, statement) }
   claim if succeeds { @tanks.keys() == (old @tanks).keys() + result.tank_names() }
   claim if succeeds and scope is :trip | :cargo { result.tank_names().is_empty() }
   claim if succeeds and scope is :trip | :cargo { identical(@seats, old @seats) }
@@ -316,7 +369,11 @@ fn Reader.read_trip(edit self, statement: Statement, fittings: [Item]) -> Trip {
   claim if succeeds { @tanks.keys() == (old @tanks).keys() }
   claim if succeeds { result.cargo.flat_map(item => item.tank_names()).is_empty() }
   claim if succeeds {
-    identical(@seats, old @seats) and is_everyone_seated(statement, seat => @has_seat(seat))
+    identical(@seats, old @seats)
+      and is_everyone_seated(
+        statement,
+        seat => @has_seat(seat) and not is_seat_behind(seat, result, fittings),
+      )
   }
 
   var line = statement.line()
@@ -361,7 +418,9 @@ fn Reader.read_fill(self, statement: Statement, edit tank_loads: Map<Text, Load>
 // A passenger takes the seat's position, but not its quantity.
 fn Reader.read_passenger(self, statement: Statement, seats_behind: Set<Text>) -> Item {
   claim if succeeds {
-    statement.line().rest.last() is some(:name(named)) and @has_seat(named)
+    statement.line().rest.last() is some(:name(named))
+      and @has_seat(named)
+      and not seats_behind.has(named)
   }
 
   var line = statement.line()

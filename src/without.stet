@@ -12,6 +12,12 @@ pub spec fn names_in(trip: Statement) -> [Text?] {
   trip.block.filter(member => member.keyword == "without").map(name_on)
 }
 
+// Says whether `trip` has a `without` line for the outermost line `fitting`.
+pub spec fn leaves_behind(trip: Statement, fitting: Statement) -> Bool {
+  fitting.keyword is "part" | "sheet" | "cable" | "assembly"
+    and names_in(trip).has(name_on(fitting))
+}
+
 // Returns the names of the fittings that stay behind on `trip`, in the order of its lines.
 pub fn read(trip: Statement, fittings: [Item]) -> Set<Text> {
   claim if succeeds { result.keys().map(name => some(name)) == names_in(trip) }
