@@ -213,6 +213,7 @@ pub proof fn within_limits_is_safe_at_any_weights(loading: Loading, actual: [Int
   prove every place in 0..loading.places.size {
     loading.weight_in(place, actual) <= loading.heaviest_in(place)
   } by {
+    // This is the first of that lemma's claims.
     a_place_is_heaviest_when_the_van_is(loading, place, actual)
   }
 }
