@@ -70,7 +70,7 @@ Each statement has its own line, and so does each `}`. Every measure has its own
 - **Estimates** are written `30 kg to 40 kg`, `35 kg +- 5 kg` or `35 kg +- 10%`. Weights, sizes, materials and tank levels can be estimates, but positions and limits can't.
 - **A sheet** can have a thickness, as in `2 m x 1 m x 1.5 mm`, if its material is in `kg/m3` or `kg/l`.
 - **A tank or a seat** weighs nothing itself, so add a `part` for that. Every trip has to `fill` every tank, in `%` or `l`. `0% to 100%` covers any level. If the capacity is an estimate, the worst case allows for liters that don't fit.
-- **A passenger** needs a seat that's on board. If the seat has `qty 0`, or any assembly that it's in has, the `passenger` line is refused.
+- **A passenger** needs a seat that's on board. If the seat has `qty 0`, or any assembly that it's in has, or it stays behind on that trip, the `passenger` line is refused.
 - **Optional limits** in the `van` block are `min-front`, for steering and traction, and `max-side-difference`. Both are weights.
 
 The remaining payload is the total's margin, or the two axles' margins together if that's less. It assumes that the extra weight is placed so that each axle stays within its own margin.
@@ -87,7 +87,7 @@ part "Solar panel" 12 kg qty 2 forward 600 mm in "Roof"
 - **`in "Roof"`** can end a `part`, `sheet`, `cable`, `tank` or `assembly` line, before any `{`, unless that line is inside an assembly. The thing is positioned from the place, needs no `back` or `forward`, and doesn't take the place's quantity. All of it counts toward the rating, including what its tanks hold. It can't have a seat or a place inside.
 - **A place that's left out** by `qty 0`, its own or an assembly's, isn't listed. Only a line that has `qty 0` itself can name it.
 
-If any place is on board, each trip gets another table, whose rows each assume that nothing else changes. These are from examples/storage.van. A trip that's within limits has:
+A trip with any place on board gets another table, whose rows each assume that nothing else changes. These are from examples/storage.van. A trip that's within limits has:
 
 ```
 Any one place (kg)  Room left  Limited by
@@ -109,6 +109,21 @@ Garage                 45.000  won't do
 
 **Removable** adds up the light ends of the trip's own cargo that's in that place and exactly at its position. Fittings never come off. **Take off** is the least of that whose removal brings the trip within every limit, and comes off both ends of the estimates alike. `won't do` means that no amount does. Unloading a rear rack loads the front axle, so enough for one limit can be too much for another.
 
+## Leaving a fitting behind
+
+```
+trip "Winter" {
+  without "Roof bars"
+  without "Solar panel"
+}
+```
+
+- **`without`** goes anywhere directly inside a trip, any number of times. It names a `part`, `sheet`, `cable` or `assembly` line that's outside every trip and assembly. Exactly one such line has to have that name, and a trip can only name it once. It may have `qty 0`.
+- **On that trip,** the fitting stays behind with all its copies and all that's inside it, and adds nothing to any figure. A row `Stays behind`, under `Side to side`, lists the names in the trip's order. No other trip changes.
+- **A tank** inside it still needs its `fill`, and holds nothing.
+- **A place** inside it is in neither table. Every line that's `in` that place has to stay behind too, or have `qty 0` itself. Otherwise the `without` line is refused.
+- **A seat** inside it can't take a passenger on that trip, and the `passenger` line is refused.
+
 ## What's proved
 
 From a file's statements to each trip's list of weights, for any file that's accepted:
@@ -117,9 +132,11 @@ From a file's statements to each trip's list of weights, for any file that's acc
 - One step of nesting adds its offset and multiplies its quantity exactly.
 - There's at least one trip, and none is dropped. The fittings, and each trip's cargo, have as many weights as they have `part`, `sheet`, `cable`, `tank` and `passenger` lines. The empty van has one weight on each axle.
 - Every trip fills every tank, however deeply it's nested.
-- Every passenger that a trip lists names a seat that has no `qty 0` on its own line or on any assembly that it's in. That a `passenger` line is refused anywhere else, such as in an assembly, is only tested.
+- Every passenger that a trip lists names a seat that has no `qty 0` on its own line or on any assembly that it's in, and isn't in a fitting that the trip leaves behind. That a `passenger` line is refused anywhere else, such as in an assembly, is only tested.
 - The weight that's worked out from a tank's level, capacity and density covers what it really holds, wherever those fall within their estimates.
-- A trip's list has the empty van, the fittings, its own tank contents and its own cargo and passengers, each once, and nothing else.
+- A fitting stays behind on a trip just when it's an outermost `part`, `sheet`, `cable` or `assembly` line, and one of that trip's own `without` lines has its name.
+- A trip's list has the empty van, the fittings that don't stay behind, what their tanks hold on that trip, and its own cargo and passengers, each once, and nothing else. The items that are ranked as its heaviest come from the same fittings and cargo.
+- A trip's places are the file's, except that those in a fitting that stays behind aren't on board. That such a place has to be empty, and that it's left out of the tables, is only tested.
 
 For any list of positions and of weights in whole grams, which a file's are once they've been rounded:
 - The expected front and rear axle loads add up to the total in whole grams, and so do the two sides. Each is right to the nearest gram, and the balance point to the nearest millimeter.
@@ -142,9 +159,9 @@ The proofs don't cover a run that's cut short, by a crash or by a closed pipe.
 
 - Splitting the text into statements, the size of each unit, and which files are accepted or refused.
 - That each number is put to the right use: the van's settings, the directions, the factors of a sheet or a cable, which level, capacity and density a tank is given, a passenger's position, a place's position and rating, which place a thing is in, and handing an assembly's placement on to what's inside it.
-- That a file with no places gets the report that it always did.
+- That a file with no places, or with no `without`, gets the report that it always did.
 - Ranking the heaviest items, and the rest of the report's text, including which figure goes in which cell.
 
-A model checks every line of the report on generated files, by trying every combination of the estimates' ends. Its files have up to three trips and three places, every kind of line, every form of estimate, and limits that are set close to a worst case. It finds Room left and Take off by searching. It also checks that a passenger is refused just when their seat is left out, and with which line and message. Another test adds a stray word to each example, or leaves one out, at each place in turn, and expects that line to be refused.
+A model checks every line of the report on generated files, by trying every combination of the estimates' ends. Its files have up to three trips and three places, every kind of line, every form of estimate, fittings that stay behind, and limits that are set close to a worst case. It finds Room left and Take off by searching. It also checks that a trip is refused just when it uses a seat that isn't on board or a place that stays behind, and with which line and message, and that one trip's `without` lines don't change another's report. Another test adds a stray word to each example, or leaves one out, at each place in turn, and expects that line to be refused.
 
 Numbers are checked against their ranges at run time, as the file is read.

@@ -30,3 +30,8 @@ trip "With a friend" {
     part "Bag" 15 kg qty 3
   }
 }
+
+trip "Winter" {
+  without "Roof bars"
+  without "Solar panel"
+}
