@@ -126,30 +126,35 @@ trip "Winter" {
 
 ## What's proved
 
-From a file's statements to each trip's list of weights, for any file that's accepted:
+The program reads the file, makes a list of weights and their positions for each trip, judges that list, and prints the report. The judging is proved, and so are some steps of the reading. That the right numbers get from the file to the list, and from there to the report, is only tested.
+
+Working out one line:
 - Reading `A to B` or `A +- B` keeps both ends as they're written. Reading `A +- N%` moves them outward by less than the finest unit, such as a milligram. The expected value is the middle, to that unit.
-- Multiplying out a weight's factors and its quantity is exact. Each end is then rounded outward by less than a gram, and the expected weight to the nearest gram.
+- Sizes, materials and quantities are multiplied exactly. Each end of the weight is then rounded outward by less than a gram, and the expected weight to the nearest gram.
 - One step of nesting adds its offset and multiplies its quantity exactly.
-- There's at least one trip, and none is dropped. The fittings, and each trip's cargo, have as many weights as they have `part`, `sheet`, `cable`, `tank` and `passenger` lines. The empty van has one weight on each axle.
-- Every trip fills every tank, however deeply it's nested.
-- Every passenger that a trip lists names a seat that has no `qty 0` on its own line or on any assembly that it's in, and isn't in a fitting that the trip leaves behind. That a `passenger` line is refused anywhere else, such as in an assembly, is only tested.
 - The weight that's worked out from a tank's level, capacity and density covers what it really holds, wherever those fall within their estimates.
-- A fitting stays behind on a trip just when it's an outermost `part`, `sheet`, `cable` or `assembly` line, and one of that trip's own `without` lines has its name.
-- A trip's list has the empty van, the fittings that don't stay behind, what their tanks hold on that trip, and its own cargo and passengers, each once, and nothing else. The items that are ranked as its heaviest come from the same fittings and cargo.
-- A trip's places are the file's, except that those in a fitting that stays behind aren't on board. That such a place has to be empty, and that it's left out of the tables, is only tested.
 
-For any list of positions and of weights in whole grams, which a file's are once they've been rounded:
+What's on board, for any file that's accepted:
+- There's at least one trip, and none is dropped.
+- No weight is dropped: each fitting, and each trip, has as many weights as it has `part`, `sheet`, `cable`, `tank` and `passenger` lines. The empty van has one weight on each axle.
+- Every trip fills every tank, however deeply it's nested.
+- A fitting stays behind on just the trips that name it in a `without` line. Only an outermost `part`, `sheet`, `cable` or `assembly` can.
+- A trip's list has the empty van, the fittings that don't stay behind, what their tanks hold on that trip, and its own cargo and passengers, each once, and nothing else.
+- Every passenger that's listed directly in a trip names a seat that's on board. Neither that seat nor any assembly around it has `qty 0` or stays behind.
+- When a fitting stays behind, so do the places that were found in it, and no others. Finding them is only tested.
+
+Judging a trip's list, for a van at rest on level ground. The weights are the ones that were rounded to whole grams:
 - The expected front and rear axle loads add up to the total in whole grams, and so do the two sides. Each is right to the nearest gram, and the balance point to the nearest millimeter.
-- Adding weight behind the rear axle, anywhere in the list, lowers the front's exact expected load, unless its own expected weight is 0 g. In whole grams, neither that load nor its worst cases ever rise, and all fall if even the light end of the weight takes off a gram.
-- A loading that's within limits meets every limit, including each place's rating, and keeps both axles and both sides on the ground, at all weights within the estimates. If a loading is outside limits, some such weights really break one.
+- Adding a gram or more of expected weight behind the rear axle lowers the front's exact load. Once they're rounded to grams, the front's expected load and worst cases never rise. They all fall if even the weight's light end takes a gram off the front.
+- A trip that's within limits meets every limit, including each place's rating, and keeps both axles and both sides on the ground, at all weights within the estimates. If a trip is outside limits, some such weights really break one.
 - A margin is the most, in whole grams, that its limit could be tightened by and still be met in the worst case.
-- There's a remaining payload just when a loading is within limits. The van stays within limits with that much more on board, if it goes on the middle of the front axle up to that axle's margin, and the rest on the middle of the rear axle, in no storage place. Nothing that's more than a gram heavier fits, wherever it's put.
-- A loading that's within limits stays so with an exact weight added in a place, at its position, just when that weight is at most the place's Room left. One gram more breaks the limit that's named, and none that comes before it.
-- Removing a place's Take off brings a loading within limits, and nothing less does, however it's shared among the weights that are in that place and at its position. It's never more than Removable. If there's no Take off, no amount up to Removable will do.
+- There's a remaining payload just when a trip is within limits. All of it fits if it goes over the middle of the front axle, up to that axle's margin, and the rest over the middle of the rear axle, in no storage place. Nothing that's more than a gram heavier fits, wherever it's put.
+- Adding up to a place's Room left, at that place's position, keeps a trip within limits, and adding more doesn't. One gram more breaks the limit under Limited by, and none that comes before it.
 - Removable is the sum of the light ends of the trip's cargo that's in that place and at its position.
+- Removing exactly a place's Take off brings a trip within limits, and nothing less does. It can come from any of the things that are in that place and at its position, if both ends of their estimates fall alike. It's never more than Removable, and `won't do` means that no amount up to Removable works.
 
-For the verdict and the exit code:
-- The heading that's made from a loading says "within limits" just when it is.
+The verdict and the exit code:
+- A heading says "within limits" just when its list of weights is within limits. That each trip's heading gets the right list is only tested.
 - If the file is accepted and the report is written, the code is 0 when every trip is within limits, and otherwise 1. Given a valid command line, other than `--help`, there's no other way to get 0 or 1.
 - It's 2, with no report, if a mistake is found in the file, and 3 if writing the report fails.
 
@@ -157,10 +162,12 @@ The proofs don't cover a run that's cut short, by a crash or by a closed pipe.
 
 ## What's only tested
 
-- Splitting the text into statements, the size of each unit, and which files are accepted or refused.
-- That each number is put to the right use: the van's settings, the directions, the factors of a sheet or a cable, which level, capacity and density a tank is given, a passenger's position, a place's position and rating, which place a thing is in, and handing an assembly's placement on to what's inside it.
+- Splitting the text into statements, and the size of each unit.
+- Which files are accepted or refused. That includes refusing a `passenger` in an assembly, and a place that stays behind but isn't empty.
+- That each number is put to the right use: the van's settings, the directions, each line's own weight, quantity and position, the factors of a sheet or a cable, a tank's level, capacity and density, a passenger's position, and handing an assembly's position and quantity on to what's inside it.
+- Finding the places: that none is missed, each one's position and rating, which fitting it's in, and which things are in it.
 - That a file with no places, or with no `without`, gets the report that it always did.
-- Ranking the heaviest items, and the rest of the report's text, including which figure goes in which cell.
+- The rest of the report: the count on its first line, which figure goes in which cell, ranking the heaviest items, and that what stays behind is left out of Heaviest and the places' rows.
 
 A model checks every line of the report on generated files, by trying every combination of the estimates' ends. Its files have up to three trips and three places, every kind of line, every form of estimate, fittings that stay behind, and limits that are set close to a worst case. It finds Room left and Take off by searching. It also checks that a trip is refused just when it uses a seat that isn't on board or a place that stays behind, and with which line and message, and that one trip's `without` lines don't change another's report. Another test adds a stray word to each example, or leaves one out, at each place in turn, and expects that line to be refused.
 
