@@ -15,7 +15,7 @@ type Slack = Int where -1 <= it <= 2
 
 // `place` picks the place that the line names, if it may name one. In a place, a line that
 // `stays_put` gives no offsets. `is_unwanted` says which trips would leave it behind, if it's a
-// fitting.
+// fitting, or leave its namesake behind, if it's a seat, a tank or a place.
 data Spot {
   back: Distance,
   right: Distance,
@@ -108,6 +108,7 @@ type Model {
   is_in_trip: Bool = false,
   axles: Text = "",
   fittings: Text = "",
+  namesakes: Text = "",
   trip: Text = "",
   open: List<(Text, Spot)> = [],
   masses: List<Mass> = [],
@@ -259,6 +260,23 @@ fn Model.leave(edit self, name: Str) {
   @left_behind.insert(0, name.replace("\"", ""))
 }
 
+// Adds a part that weighs nothing, and has the name of a seat, a tank or a place.
+fn Model.add_namesake(edit self, kind: Str, name: Str, spot: Spot, is_on_board: Bool) {
+  @namesakes.add("part {name} 0 g back 0 m\n")
+  if not @would_leave(spot) { return }
+
+  if is_on_board {
+    message = "{name} stays behind, but the {kind} {name} doesn't: put them in one assembly"
+    @refusals.push(Refusal { line: "without {name}\n", message })
+  } else {
+    @leave(name)
+  }
+}
+
+fn Model.is_left_out(self, spot: Spot) -> Bool {
+  spot.copies == 0 or @open.any(level => level.1.copies == 0)
+}
+
 // This comes after all the lines that can be in a place.
 fn Model.leave_places(edit self) {
   for place, nook in copy @places {
@@ -271,6 +289,10 @@ fn Model.leave_places(edit self) {
       @leave("\"Unit {place}\"")
       @places_behind.add(place)
     }
+  }
+
+  for place, nook in copy @places {
+    @add_namesake("place", "\"Place {place}\"", nook.spot, @places_on_board().has(place))
   }
 }
 
@@ -333,6 +355,7 @@ fn Model.apply(edit self, step: Step, name: Str, stock: Stock) {
       level = levels[@trip_index]
       capacity = guess.amount(200, "l")
       @write("tank {name} {capacity.text} of \"fuel\" {words}\n")
+      @add_namesake("tank", name, spot, not @is_left_out(spot) and not @is_behind)
       if level.is_in_liters {
         liters = level.guess.amount(capacity.high / 100, "l")
         @trip.add("fill {name} {liters.text}\n")
@@ -352,10 +375,11 @@ fn Model.apply(edit self, step: Step, name: Str, stock: Stock) {
       if @place is not none { return }  // A seat can't be in a place.
 
       @write("seat {name} {spot.words()}\n")
+      @add_namesake("seat", name, spot, not @is_left_out(spot) and not @is_behind)
       guess = passengers[@trip_index] else return
       weight = guess.amount(120_000, "g")
       line = "passenger {name} {weight.text} in {name}\n"
-      if spot.copies == 0 or @open.any(level => level.1.copies == 0) {
+      if @is_left_out(spot) {
         @refusals.push(Refusal { line, message: "the seat {name} is left out by `qty 0`" })
       } else if @is_behind {
         @refusals.push(Refusal { line, message: "the seat {name} stays behind on this trip" })
@@ -742,7 +766,7 @@ fn Sketch.file(self, models: [Model], limits: Map<Setting, Int>) -> Text {
   }
 
   for i, model in models { text.add("trip \"Trip {i}\" \{\n{model.trip}}\n") }
-  text.add(models[0].fittings)
+  text.add(models[0].fittings + models[0].namesakes)
   for place, nook in @places { text.add(nook.lines(place, limits.get(:rating(place)))) }
   text
 }
@@ -779,7 +803,9 @@ test "the report agrees with trying every end of every estimate" (
   }
 }
 
-test "a trip is refused just when it uses a seat or a place that isn't on board" (sketch: Sketch) {
+test "a trip is refused just when it uses what isn't on board, or keeps a namesake" (
+  sketch: Sketch,
+) {
   models = List.filled_by(sketch.trips.size, i => sketch.model(i))
   file = sketch.file(models, Map.of(van_settings, setting => (setting, 1)))
   expect reader.read(file) succeeds

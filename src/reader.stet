@@ -1,11 +1,12 @@
 // Reads a van file into a Plan. README.md describes the format.
 import ./estimates { Formula }
+import ./limits { Place }
 import ./materials { Materials }
 import ./measures
 import ./outline { Line, Mistake, Statement }
 import ./placement { Placement, has_qty_0 }
 import ./places { Places }
-import ./plans { Item, Plan, Trip }
+import ./plans { Contents, Item, Plan, Trip }
 import ./statics { Load }
 import ./tanks { Tank }
 import ./vans
@@ -107,6 +108,16 @@ spec fn is_everyone_seated(trip: Statement, has_seat: fn(Str) -> Bool) -> Bool {
   }
 }
 
+// Says whether each place whose name stays behind is left out, or is in a fitting that stays
+// behind.
+spec fn leaves_places_it_names(trip: Trip, all_places: [Place], fittings: [Item]) -> Bool {
+  every place in all_places {
+    if place.is_on_board and trip.without.has(place.name) {
+      is_behind(:place, place.name, trip, fittings)
+    }
+  }
+}
+
 spec fn Reader.has_seat(self, name: Str) -> Bool {
   @seats.get(name) is some(seat) and seat.quantity > 0
 }
@@ -137,6 +148,19 @@ pub fn read(file: [u8]) -> Plan {
         is_everyone_seated(trip, seat => has_seat_on(trip, outline.parse(file), seat))
       }
     }
+  }
+
+  // No passenger's seat, and no place that's on board, has a name that stays behind.
+  claim if succeeds {
+    every trip in outline.parse(file) {
+      if trip.keyword == "trip" {
+        is_everyone_seated(trip, seat => not without.names_in(trip).has(seat))
+      }
+    }
+  }
+
+  claim if succeeds {
+    every trip in result.trips { leaves_places_it_names(trip, result.places, result.fittings) }
   }
 
   statements = outline.parse(file)
@@ -195,8 +219,8 @@ proof fn stays_behind_if_named(item: Item, fitting: Statement, trip: Trip, state
   claim item.stays_behind(trip.without) == without.leaves_behind(statement, fitting)
 }
 
-spec fn is_seat_behind(name: Str, trip: Trip, fittings: [Item]) -> Bool {
-  fittings.any(fitting => fitting.stays_behind(trip.without) and fitting.holds(:seat, name))
+spec fn is_behind(kind: Contents, name: Str, trip: Trip, fittings: [Item]) -> Bool {
+  fittings.any(fitting => fitting.stays_behind(trip.without) and fitting.holds(kind, name))
 }
 
 proof fn seats_come_along(
@@ -210,7 +234,7 @@ proof fn seats_come_along(
 
   claim every seat: Text {
     if statements.any(each => brings_seat(each, seat))
-        and not is_seat_behind(seat, trip, fittings) {
+        and not is_behind(:seat, seat, trip, fittings) {
       has_seat_on(statement, statements, seat)
     }
   }
@@ -372,7 +396,7 @@ fn Reader.read_trip(edit self, statement: Statement, fittings: [Item]) -> Trip {
     identical(@seats, old @seats)
       and is_everyone_seated(
         statement,
-        seat => @has_seat(seat) and not is_seat_behind(seat, result, fittings),
+        seat => @has_seat(seat) and not is_behind(:seat, seat, result, fittings),
       )
   }
 

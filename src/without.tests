@@ -168,3 +168,35 @@ test "an empty seat can stay behind, and is still there for another trip" {
   expect plan.loading(plan.trips[0]).loads[2..] == [exact(70_000, 1000)]
   expect plan.loading(plan.trips[1]).loads[2..] == [exact(60_000, 2000), exact(30_000, 2000)]
 }
+
+// Where a seat, a tank or a place is, on a trip that leaves "X" and "Trailer" behind.
+table Whereabouts | fitting: Str | outer: Int | own: Int | is_on_board: Bool {
+  with_namesake   | "X"          | 1          | 1        | false
+  in_trailer      | "Trailer"    | 1          | 1        | false
+  in_cab          | "Cab"        | 2          | 3        | true
+  left_out        | "Cab"        | 1          | 0        | false
+  in_left_out     | "Cab"        | 0          | 1        | false
+}
+
+test "a name can stay behind just when no seat, tank or place on board has it" {
+  things = ["seat", "tank", "place"].map(kind => (kind, each(Whereabouts.all)))
+  var fittings = ""
+  for name in ["Cab", "X", "Trailer"] {
+    fittings.add("assembly \"{name}\" back 1 m \{\n")
+    for (kind, at) in things {
+      if at.fitting != name { continue }
+      contents = if kind == "tank" { `5 l of "Water"` } else { "" }
+      fittings.add("assembly \"Box\" qty {at.outer} \{\n{kind} \"X\" {contents} qty {at.own}\n}\n")
+    }
+
+    fittings.add("}\n")
+  }
+
+  trip = [`fill "X" 0%`, `without "X"`, `without "Trailer"`]
+  if things.first_where(((_, at)) => at.is_on_board) is some((kind, _)) {
+    expect refusal(trip, [fittings])
+      == "3: \"X\" stays behind, but the {kind} \"X\" doesn't: put them in one assembly"
+  } else {
+    expect plan_of(trip, [fittings]) succeeds
+  }
+}
