@@ -16,6 +16,7 @@
 10. Removing a place's Take off there brings the trip within limits, and nothing less does.
 11. A file with no `place` gets the report and the exit code that it got before there were places.
 12. A fitting that stays behind adds nothing to that trip, and changes no other trip.
+13. No report lists a name under `Stays behind` while a seat, tank or place of that name is on board.
 
 ## Other rules that a user would notice
 - Each line is rounded to whole grams once, after its quantities: the low end down, the high end up, and the expected weight to the nearest. So a calculated weight can be a gram wide with no tolerance, and rule 4 is about these rounded estimates. 1,000 separate lines of 0.4 g are expected to weigh nothing, and count as 1 kg at worst, while one line with `qty 1000` is exact. This never passes an overloaded van, but can fail one that's within about a gram per line of a limit.
@@ -36,7 +37,8 @@
 - Only `in` puts a thing in a place. One that merely has the same position, or is in the same assembly as the `place` line, doesn't count toward its rating or its Removable. A passenger's `in` always names a seat.
 - Removable goes by where a line ends up, so offsets that cancel out leave it at the place's position. It adds up the lines' rounded light ends.
 - While one place is over its rating, every other place's Take off is `won't do`.
-- `without` only looks at `part`, `sheet`, `cable` and `assembly` lines that are outside every trip and assembly. Two of those can share a name until a `without` names it, and are then refused even if one has `qty 0`. A tank, a seat, a place, cargo or an assembly's member with that name stays on board.
+- `without` only looks at `part`, `sheet`, `cable` and `assembly` lines that are outside every trip and assembly. Two of those can share a name until a `without` names it, and are then refused even if one has `qty 0`. Cargo with that name stays on board, and so does a part, sheet, cable or assembly inside another fitting.
+- If several kinds of namesake would be on board, the refusal names the seat, or else the tank.
 - A place that stays behind isn't empty if a line that's `in` it weighs nothing, such as an assembly with no members or a tank at 0%. `without` can't name a tank, so one that's `in` such a place needs `qty 0`, or an assembly around it that stays behind too.
 - The `fill` of a tank that stays behind is checked like any other, so it can't be more than the tank holds.
 - Ten places at most double the time that a file of many parts takes. A longer report, such as one of many trips, may take longer.

@@ -123,6 +123,7 @@ trip "Winter" {
 - **A tank** inside it still needs its `fill`, and holds nothing.
 - **A place** inside it is in neither table. Every line that's `in` that place has to stay behind too, or have `qty 0` itself. Otherwise the `without` line is refused.
 - **A seat** inside it can't take a passenger on that trip, and the `passenger` line is refused.
+- **A seat, tank or place with exactly the same name,** at any depth, can't be on board on that trip, even unused. It has to be inside a fitting that stays behind, or be left out by `qty 0`, its own or an assembly's. Otherwise the `without` line is refused. So put a bench's `part` and its `seat` in one assembly.
 
 ## What's proved
 
@@ -142,6 +143,7 @@ What's on board, for any file that's accepted:
 - A trip's list has the empty van, the fittings that don't stay behind, what their tanks hold on that trip, and its own cargo and passengers, each once, and nothing else.
 - Every passenger that's listed directly in a trip names a seat that's on board. Neither that seat nor any assembly around it has `qty 0` or stays behind.
 - When a fitting stays behind, so do the places that were found in it, and no others. Finding them is only tested.
+- No passenger sits in a seat that has the name of a fitting that stays behind, and no place that was found with such a name is on board. The same rule for tanks and for empty seats is only tested.
 
 Judging a trip's list, for a van at rest on level ground. The weights are the ones that were rounded to whole grams:
 - The expected front and rear axle loads add up to the total in whole grams, and so do the two sides. Each is right to the nearest gram, and the balance point to the nearest millimeter.
@@ -169,6 +171,6 @@ The proofs don't cover a run that's cut short, by a crash or by a closed pipe.
 - That a file with no places, or with no `without`, gets the report that it always did.
 - The rest of the report: the count on its first line, which figure goes in which cell, ranking the heaviest items, and that what stays behind is left out of Heaviest and the places' rows.
 
-A model checks every line of the report on generated files, by trying every combination of the estimates' ends. Its files have up to three trips and three places, every kind of line, every form of estimate, fittings that stay behind, and limits that are set close to a worst case. It finds Room left and Take off by searching. It also checks that a trip is refused just when it uses a seat that isn't on board or a place that stays behind, and with which line and message, and that one trip's `without` lines don't change another's report. Another test adds a stray word to each example, or leaves one out, at each place in turn, and expects that line to be refused.
+A model checks every line of the report on generated files, by trying every combination of the estimates' ends. Its files have up to three trips and three places, every kind of line, every form of estimate, fittings that stay behind, fittings that are named after seats, tanks and places, and limits that are set close to a worst case. It finds Room left and Take off by searching. It also checks that a trip is refused just when it uses a seat that isn't on board or a place that stays behind, or keeps a seat, tank or place whose name stays behind, and with which line and message, and that one trip's `without` lines don't change another's report. Another test adds a stray word to each example, or leaves one out, at each place in turn, and expects that line to be refused.
 
 Numbers are checked against their ranges at run time, as the file is read.

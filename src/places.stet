@@ -6,6 +6,7 @@ import ./placement { Placement }
 
 // These are in the file's order, and include those that are left out.
 pub type Places { by_name: Map<Text, Place> = Map() }
+  claim every name, place in @by_name { place.name == name }
 
 // Reads the places among the fittings. This is a pass of its own, since a fitting can name a place
 // that's defined below it.
@@ -19,6 +20,11 @@ pub fn read(statements: [Statement]) -> Places {
 }
 
 pub fn Places.list(self) -> List<Place> { @by_name.values() }
+
+// A place that's left out doesn't count.
+pub fn Places.has(self, name: Str) -> Bool {
+  @by_name.get(name) is some(place) and place.is_on_board
+}
 
 pub fn Places.name_at(self, index: Size) -> Str { @by_name.key_at(index) }
 

@@ -34,13 +34,13 @@ pub fn Item.stays_behind(self, without: Set<Text>) -> Bool {
   @can_stay_behind() and without.has(@name)
 }
 
-// Says whether this is the seat or the place `name`, or has it inside.
+// Says whether this is the seat, the tank or the place `name`, or has it inside.
 pub spec fn Item.holds(self, kind: Contents, name: Str) -> Bool {
   if @contents is :assembly(members) { return members.any(member => member.holds(kind, name)) }
   @contents == kind and @name == name
 }
 
-// Returns the names of the seats or the places in this item, however deeply they're nested.
+// Returns the names of the seats, tanks or places in this item, however deeply they're nested.
 pub fn Item.names_of(self, kind: Contents) -> Set<Text> {
   var names = Set<Text>()
   @add_names(kind, edit names)

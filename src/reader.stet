@@ -6,11 +6,11 @@ import ./measures
 import ./outline { Line, Mistake, Statement }
 import ./placement { Placement, has_qty_0 }
 import ./places { Places }
-import ./plans { Contents, Item, Plan, Trip }
+import ./plans { Item, Plan, Trip }
 import ./statics { Load }
 import ./tanks { Tank }
 import ./vans
-import ./without
+import ./without { is_behind }
 
 // Where a statement is: at the top of the file or in an assembly there, or directly in a trip or in
 // an assembly there.
@@ -118,8 +118,11 @@ spec fn leaves_places_it_names(trip: Trip, all_places: [Place], fittings: [Item]
   }
 }
 
-spec fn Reader.has_seat(self, name: Str) -> Bool {
-  @seats.get(name) is some(seat) and seat.quantity > 0
+// Here and in `has_tank`, one that's left out doesn't count.
+fn Reader.has_seat(self, name: Str) -> Bool { @seats.get(name) is some(seat) and seat.quantity > 0 }
+
+fn Reader.has_tank(self, name: Str) -> Bool {
+  @tanks.get(name) is some(tank) and tank.placed.quantity > 0
 }
 
 pub fn read(file: [u8]) -> Plan {
@@ -198,6 +201,14 @@ pub fn read(file: [u8]) -> Plan {
       }
     }
 
+    invariant every each in statements[..done] {
+      if each.keyword == "trip" {
+        is_everyone_seated(each, seat => not without.names_in(each).has(seat))
+      }
+    }
+
+    invariant every each in trips { leaves_places_it_names(each, reader.places.list(), fittings) }
+
     if statement.keyword != "trip" { continue }
     trip = reader.read_trip(statement, fittings)
     if not trip_names.add(trip.name) { fail statement.defined_twice(trip.name) }
@@ -217,10 +228,6 @@ proof fn stays_behind_if_named(item: Item, fitting: Statement, trip: Trip, state
   require trip.without.keys().map(name => some(name)) == without.names_in(statement)
 
   claim item.stays_behind(trip.without) == without.leaves_behind(statement, fitting)
-}
-
-spec fn is_behind(kind: Contents, name: Str, trip: Trip, fittings: [Item]) -> Bool {
-  fittings.any(fitting => fitting.stays_behind(trip.without) and fitting.holds(kind, name))
 }
 
 proof fn seats_come_along(
@@ -400,6 +407,12 @@ fn Reader.read_trip(edit self, statement: Statement, fittings: [Item]) -> Trip {
       )
   }
 
+  claim if succeeds {
+    is_everyone_seated(statement, seat => not without.names_in(statement).has(seat))
+  }
+
+  claim if succeeds { leaves_places_it_names(result, @places.list(), fittings) }
+
   var line = statement.line()
   name = line.expect_name()
   line.expect_block()
@@ -428,6 +441,9 @@ fn Reader.read_trip(edit self, statement: Statement, fittings: [Item]) -> Trip {
   cargo.push(Item { name: "Passengers", contents: :assembly(passengers) })
   trip = Trip { name, tank_loads, cargo, without: left_behind }
   without.check_places(statement, trip, fittings, @places)
+  without.check_namesakes(statement, trip, fittings, :seat, "seat", seat => @has_seat(seat))
+  without.check_namesakes(statement, trip, fittings, :tank, "tank", tank => @has_tank(tank))
+  without.check_namesakes(statement, trip, fittings, :place, "place", place => @places.has(place))
   trip
 }
 

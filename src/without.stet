@@ -1,7 +1,7 @@
 // Reads the `without` lines, by which a trip leaves fittings behind.
 import ./outline { Statement }
 import ./places { Places }
-import ./plans { Item, Trip }
+import ./plans { Contents, Item, Trip }
 
 // The name that follows a line's keyword.
 pub spec fn name_on(statement: Statement) -> Text? {
@@ -16,6 +16,10 @@ pub spec fn names_in(trip: Statement) -> [Text?] {
 pub spec fn leaves_behind(trip: Statement, fitting: Statement) -> Bool {
   fitting.keyword is "part" | "sheet" | "cable" | "assembly"
     and names_in(trip).has(name_on(fitting))
+}
+
+pub spec fn is_behind(kind: Contents, name: Str, trip: Trip, fittings: [Item]) -> Bool {
+  fittings.any(fitting => fitting.stays_behind(trip.without) and fitting.holds(kind, name))
 }
 
 // Returns the names of the fittings that stay behind on `trip`, in the order of its lines.
@@ -69,6 +73,40 @@ pub fn check_places(statement: Statement, trip: Trip, fittings: [Item], places: 
       if occupied.has(place) {
         fail line.mistake("the place \"{place}\" stays behind, but isn't empty")
       }
+    }
+  }
+}
+
+// Refuses a trip that leaves a name behind, and keeps the seat, tank or place of that name. `noun`
+// is the word for `kind`, and `is_fitted` knows the names of that kind that aren't left out.
+pub fn check_namesakes(
+  statement: Statement,
+  trip: Trip,
+  fittings: [Item],
+  kind: Contents,
+  noun: Str,
+  is_fitted: fn(Str) -> Bool,
+) {
+  claim if succeeds and trip.without.keys().map(name => some(name)) == names_in(statement) {
+    every name: Text {
+      if trip.without.has(name) and is_fitted(name) { is_behind(kind, name, trip, fittings) }
+    }
+  }
+
+  if not trip.without.any(name => is_fitted(name)) { return }
+
+  behind = plans.names_left_behind(kind, fittings, trip.without)
+  lines = lines_of(statement)
+  for done, line in lines {
+    invariant every each in lines[..done] {
+      if name_on(each) is some(named) and is_fitted(named) { behind.has(named) }
+    }
+
+    name = read_name(line)
+    if is_fitted(name) and not behind.has(name) {
+      fail line.mistake(
+        "\"{name}\" stays behind, but the {noun} \"{name}\" doesn't: put them in one assembly"
+      )
     }
   }
 }

@@ -37,7 +37,7 @@ test "a part, a sheet, a cable or an assembly stays behind, whatever its quantit
   expect loads_of([`without "X"`], [fitting, awning]) == [exact(30_000, 1000)]
 }
 
-test "nothing but a fitting can be named, and any other namesake stays on board" {
+test "nothing but a fitting can be named" {
   trip = [`without "X"`, `fill "X" 100%`, `part "X" 2 kg in "X"`, `passenger "X" 70 kg in "X"`]
   others = [
     `tank "X" 5 l of "Water" back 1 m`,
@@ -46,7 +46,24 @@ test "nothing but a fitting can be named, and any other namesake stays on board"
     "assembly \"Box\" back 4 m \{\npart \"X\" 3 kg\n}",
   ]
   expect refusal(trip, others) == `2: there's no fitting named "X"`
+  expect refusal(trip, others + [`part "X" 9 kg back 1 m`])
+    == `2: "X" stays behind, but the seat "X" doesn't: put them in one assembly`
+}
+
+test "any other namesake stays on board, and so does a name that's only alike" {
+  trip = [`without "X"`, `fill "x" 100%`, `part "X" 2 kg in "X "`, `passenger "X" 70 kg in "XX"`]
+  others = [
+    `tank "x" 5 l of "Water" back 1 m`,
+    `seat "XX" back 2 m`,
+    `place "X " back 3 m`,
+    "assembly \"Box\" back 4 m \{\npart \"X\" 3 kg\n}",
+  ]
   expect loads_of(trip, others + [`part "X" 9 kg back 1 m`]) == loads_of(trip[1..], others)
+}
+
+test "a fitting with `qty 0` can't leave its namesake on board either" {
+  expect refusal([`without "Awning"`], ["{awning} qty 0", `place "Awning" back 1 m`])
+    == `2: "Awning" stays behind, but the place "Awning" doesn't: put them in one assembly`
 }
 
 test "a name has to match one fitting exactly, and a repeat doesn't hide that" {
@@ -152,7 +169,7 @@ const bench = """
       seat "Rear"
     }
   }
-  seat "Bench" back 1 m
+  seat "Front" back 1 m
   """
 
 test "a passenger is refused if their seat stays behind, above or below that line" {
@@ -164,7 +181,7 @@ test "a passenger is refused if their seat stays behind, above or below that lin
 
 test "an empty seat can stay behind, and is still there for another trip" {
   other_trip = "trip \"B\" \{\npassenger \"Bo\" 30 kg in \"Rear\"\n}"
-  plan = plan_of([`without "Bench"`, `passenger "Ann" 70 kg in "Bench"`], [bench, other_trip])
+  plan = plan_of([`without "Bench"`, `passenger "Ann" 70 kg in "Front"`], [bench, other_trip])
   expect plan.loading(plan.trips[0]).loads[2..] == [exact(70_000, 1000)]
   expect plan.loading(plan.trips[1]).loads[2..] == [exact(60_000, 2000), exact(30_000, 2000)]
 }

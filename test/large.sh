@@ -74,3 +74,8 @@ grep -Eq '^Bin 99999 +0.007 +0.003$' out
 grep -Eq '^Total +2,000.002 ' out
 grep -Eq '^Stays behind +Unit 1, Screw 1, .*, Screw 49999$' out
 [ "$(grep -c '^Bin ' out)" = 1 ]
+
+# It also goes for each place that has the name of a fitting that stays behind.
+sed 's/"Unit /"Bin /' without.van > namesakes.van
+"$PROGRAM" namesakes.van > out
+grep -Eq '^Stays behind +Bin 1, Screw 1, .*, Screw 49999$' out
