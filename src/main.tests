@@ -1107,3 +1107,43 @@ test "a bench that takes its seat with it has no room for a passenger" with scen
     refused(`plan.van:17: the seat "Bench" stays behind on this trip`),
   )
 }
+
+test "a dot between thousands doesn't lighten an empty axle" with scenarios {
+  file = """
+    van "Small van" \{
+      wheelbase 3000 mm
+      track 1600 mm
+      empty-front 1.150 kg
+      empty-rear 750 kg
+      max-front 1550 kg
+      max-rear 1450 kg
+      max-total 2800 kg
+    }
+    material "Water" 1 kg/l
+    trip "T" \{
+      part "Load" 500 kg back 0 m
+    }
+    """
+  expect_run(
+    file,
+    refused(
+      "plan.van:4: `1.150` may have a dot between thousands: leave out the dot, or add a 0 if it's a decimal point"
+    ),
+  )
+}
+
+test "a dot between thousands doesn't shrink a sheet" with scenarios {
+  lines = """
+    material "Water" 1 kg/l
+    material "Ply" 8.2 kg/m2
+    sheet "Wall" 2440 mm x 1.220 mm of "Ply" qty 7 back 3 m
+    trip "T" \{
+    }
+    """
+  expect_run(
+    "{plain_van}\n{lines}",
+    refused(
+      "plan.van:12: `1.220` may have a dot between thousands: leave out the dot, or add a 0 if it's a decimal point"
+    ),
+  )
+}
