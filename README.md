@@ -68,6 +68,7 @@ Each statement has its own line, and so does each `}`. Every measure has its own
 - **Positions** are those of a thing's center of mass. `back`, `forward`, `left` and `right` are measured from the enclosing assembly or the place that the thing is `in`, or else from the middle of the front axle.
 - **Assemblies** nest, and can also be a trip's cargo. `qty` multiplies all that's inside, and puts every copy at the same position. `qty 0` leaves a thing out.
 - **Estimates** are written `30 kg to 40 kg`, `35 kg +- 5 kg` or `35 kg +- 10%`. Weights, sizes, materials and tank levels can be estimates, but positions and limits can't.
+- **Numbers** have nothing between their thousands. One that's written as one or two digits, the first not 0, then a dot and exactly three digits, such as `1.150`, could be meant either way. It's refused wherever its unit is `mm`, `g`, `g/m`, `g/m2` or `kg/m3`, and in the `van` block also where it's `kg`. Write `1150`, or `1.1500` if the dot is a decimal point. Any other dot is one, so a part of `1.150 kg` weighs 1150 g.
 - **A sheet** can have a thickness, as in `2 m x 1 m x 1.5 mm`, if its material is in `kg/m3` or `kg/l`.
 - **A tank or a seat** weighs nothing itself, so add a `part` for that. Every trip has to `fill` every tank, in `%` or `l`. `0% to 100%` covers any level. If the capacity is an estimate, the worst case allows for liters that don't fit.
 - **A passenger** needs a seat that's on board. If the seat has `qty 0`, or any assembly that it's in has, or it stays behind on that trip, the `passenger` line is refused.

@@ -1,7 +1,7 @@
 // Reads numbers with units, such as `12 mm`, and estimates, such as `21 kg +- 5%`.
 import decimal
 import ./estimates { Estimate, Formula }
-import ./outline { Line, Token }
+import ./outline { Line, Statement, Token }
 import ./statics { Grams }
 
 // Each is read as a whole number of the base unit that's beside it.
@@ -17,21 +17,56 @@ pub type Dimension =
 pub const milligrams_per_gram = 1000
 pub const hundred_percent = 10_000
 
+// Where a unit is counted in thousands, so that `1.150` could mean 1150.
+type Thousands = anywhere | in_van | nowhere
+
 // A unit is 10 to the power of `places` base units.
-table Unit  | symbol: Str | dimension: Dimension | places: Int {
-  g         | "g"         | :mass                | 3
-  kg        | "kg"        | :mass                | 6
-  mm        | "mm"        | :length              | 3
-  cm        | "cm"        | :length              | 4
-  m         | "m"         | :length              | 6
-  l         | "l"         | :volume              | 3
-  g_per_m   | "g/m"       | :per_length          | 3
-  kg_per_m  | "kg/m"      | :per_length          | 6
-  g_per_m2  | "g/m2"      | :per_area            | 3
-  kg_per_m2 | "kg/m2"     | :per_area            | 6
-  kg_per_m3 | "kg/m3"     | :density             | 3
-  kg_per_l  | "kg/l"      | :density             | 6
-  percent   | "%"         | :fraction            | 2
+table Unit  | symbol: Str | dimension: Dimension | places: Int | thousands: Thousands {
+  g         | "g"         | :mass                | 3           | :anywhere
+  kg        | "kg"        | :mass                | 6           | :in_van
+  mm        | "mm"        | :length              | 3           | :anywhere
+  cm        | "cm"        | :length              | 4           | :nowhere
+  m         | "m"         | :length              | 6           | :nowhere
+  l         | "l"         | :volume              | 3           | :nowhere
+  g_per_m   | "g/m"       | :per_length          | 3           | :anywhere
+  kg_per_m  | "kg/m"      | :per_length          | 6           | :nowhere
+  g_per_m2  | "g/m2"      | :per_area            | 3           | :anywhere
+  kg_per_m2 | "kg/m2"     | :per_area            | 6           | :nowhere
+  kg_per_m3 | "kg/m3"     | :density             | 3           | :anywhere
+  kg_per_l  | "kg/l"      | :density             | 6           | :nowhere
+  percent   | "%"         | :fraction            | 2           | :nowhere
+}
+
+// Refuses any measure whose dot may be between thousands. This has to come before they're read, or
+// `900 g to 1.100 g` would be refused as a range that's the wrong way round.
+pub fn check_dots(statements: [Statement], is_in_van: Bool = false) {
+  for statement in statements {
+    tokens = statement.line().rest
+    for at in 0..tokens.size {
+      [:number(digits), :word(symbol), ..] = tokens[at..] else continue
+      if is_doubtful(digits) and comes_in_thousands(symbol, is_in_van) {
+        advice = "leave out the dot, or add a 0 if it's a decimal point"
+        fail statement.mistake("`{digits}` may have a dot between thousands: {advice}")
+      }
+    }
+
+    check_dots(statement.block, is_in_van: statement.keyword == "van")
+  }
+}
+
+fn is_doubtful(number: Str) -> Bool {
+  (whole, some(fraction)) = number.cut('.') else return false
+  whole.bytes is ['1'..='9'] | ['1'..='9', '0'..='9']
+    and fraction.bytes is ['0'..='9', '0'..='9', '0'..='9']
+}
+
+fn comes_in_thousands(symbol: Str, is_in_van: Bool) -> Bool {
+  unit = Unit.all.first_where(each => each.symbol == symbol) else return false
+  match unit.thousands {
+    :anywhere => true
+    :in_van => is_in_van
+    :nowhere => false
+  }
 }
 
 type BaseUnits = Int where it >= 0

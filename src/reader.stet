@@ -169,6 +169,7 @@ pub fn read(file: [u8]) -> Plan {
   statements = outline.parse(file)
   check_keywords(statements, :file)
   if statements.any(each => each.line().rest.has(:word("in"))) { check_nested_keywords(statements) }
+  measures.check_dots(statements)
   van = read_only_van(statements)
   var reader = Reader { materials: materials.read(statements), places: places.read(statements) }
 
