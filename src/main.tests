@@ -1147,3 +1147,44 @@ test "a dot between thousands doesn't shrink a sheet" with scenarios {
     ),
   )
 }
+
+test "joined files are read past their byte order marks, and plain decimals stay so"
+    with scenarios {
+  file = """
+    \u{feff}van "Small van" \{
+      wheelbase 3.000 m
+      track 1600 mm
+      empty-front 1150 kg
+      empty-rear 888.104 kg
+      max-front 1550 kg
+      max-rear 1450 kg
+      max-total 2800 kg
+    }
+    material "Water" 1 kg/l
+    \u{feff}part "Pump 1.150 g" 1.150 kg back 3.000 m # Not 3.000 mm.
+    part "Winch" 30 kg back 4.2000 mm left 0.125 mm
+    \u{feff}# The trips.
+    trip "T" \{
+    }
+    """
+  stdout = """
+    Small van: 1 of 1 trip within limits
+
+    == T: within limits ==
+
+    Loads (kg)   Expected  Worst case      Limit   Margin
+    Front axle  1,179.958   1,179.958  1,550.000  370.042
+    Rear axle     889.296     889.296  1,450.000  560.704
+    Total       2,069.254   2,069.254  2,800.000  730.746
+
+    Remaining payload  730.746 kg in the worst case
+    Balance point      1,289 mm behind the front axle, on the center line
+    Side to side       1,034.629 kg left, 1,034.625 kg right, at worst 0.005 kg apart
+
+    Heaviest (kg)  Weight   Front   Rear    Left   Right
+    Winch          30.000  29.958  0.042  15.002  14.998
+    Pump 1.150 g    1.150   0.000  1.150   0.575   0.575
+
+    """
+  expect_run(file, CommandResult { exit_code: 0, stdout })
+}
