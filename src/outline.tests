@@ -16,6 +16,12 @@ test "a page break that's beside a plain line break is only a space" {
   expect statements.map(statement => statement.line_number) == [2, 3]
 }
 
+test "a byte order mark is only ignored at the very start of a line" {
+  statements = parse("a \"\u{feff}b\"\n \u{feff}c\n\u{feff}\u{c}d\u{feff}")
+  expect statements.map(statement => statement.keyword) == ["a", "\u{feff}c", "d\u{feff}"]
+  expect statements[0].tokens == [:name("\u{feff}b")]
+}
+
 test "units and tolerances need no spaces" {
   spaced = tokenize("8.2 kg/m2 +- 5 %", 1)
   expect spaced == [:number("8.2"), :word("kg/m2"), :word("+-"), :number("5"), :word("%")]

@@ -304,6 +304,18 @@ test "whatever ends a line, the file means the same or that line is refused" {
   }
 }
 
+test "byte order marks at the start of any line change nothing" {
+  set_time_limit(120s)
+
+  marks = "\u{feff}".repeat(each(1, 3))
+  ending = each("\n", "\r\n", "\r")
+  intended = read(storage_example)
+  lines = storage_example.utf8_lossy().lines().map(line => "{line}{ending}")
+  for at in 0..=lines.size {
+    expect read("{lines[..at].join("")}{marks}{lines[at..].join("")}") == intended
+  }
+}
+
 // Every measure here that has four or five digits could be written with a dot between thousands.
 const thousands = """
   van "Truck" \{
