@@ -44,6 +44,7 @@
 - Ten places at most double the time that a file of many parts takes. A longer report, such as one of many trips, may take longer.
 - Tanks, seats and places can't be defined in a trip. The names of materials, tanks, seats, places and trips are unique within their kind, and have to match exactly. A name can be used above the line that defines it.
 - A line ends at LF, CR LF or CR. Any other line break, such as U+2028 or a form feed, is a mistake if it has text on both sides, even in a comment.
+- Any number of byte order marks are ignored at the very start of a line. Anywhere else, one is a character like any other.
 - Only one mistake is reported, which needn't be the first in the file, and then there's no report. A number with a comma or a sign, or one that's finer than a milligram, a micrometer, a milliliter or 0.01%, is a mistake. Limits are in whole grams.
 - So that the arithmetic and the stack can't overflow, a position is within 1,000 m of the front axle, a line's weight and a limit are each at most a million tonnes, and blocks nest at most 999 deep.
 - A quantity is at most 2^63 - 1, as it's written and when it's multiplied by those of its assemblies. A larger one gets "this quantity is too large". A missing, signed or fractional one gets "`qty` needs a whole number".

@@ -29,6 +29,13 @@ fn is_word_char(c: Char) -> Bool {
 // Some editors begin a new line at these, and others don't.
 fn is_unclear_break(c: Char) -> Bool { c is '\u{b}' | '\u{c}' | '\u{85}' | '\u{2028}' | '\u{2029}' }
 
+// Each of the files that were joined to make this one may have begun with a mark.
+fn trim_byte_order_marks(line: Str) -> Str {
+  var rest = line
+  while rest.strip_prefix("\u{feff}") is some(after) { rest = after }
+  rest
+}
+
 fn tokenize(text: Str, line: Int) -> List<Token> {
   // Either guess could be wrong: one hides a part in a comment, and the other brings one out of it.
   if unicode.trim(text).chars.any(is_unclear_break) {
@@ -75,7 +82,7 @@ fn parse_block(lines: [Str], edit next: Size, opened: Int?) -> List<Statement> {
   var statements = List<Statement>()
   while next < lines.size {
     line = next + 1
-    var tokens = tokenize(lines[next], line)
+    var tokens = tokenize(trim_byte_order_marks(lines[next]), line)
     next += 1
     if tokens.is_empty() { continue }
 
@@ -117,7 +124,7 @@ fn decode(file: [u8]) -> Text {
 pub fn parse(file: [u8]) -> List<Statement> {
   text = decode(file)
   var next: Size = 0
-  parse_block(text.trim_prefix("\u{feff}").lines(), edit next, none) catch TooDeep(_) {
+  parse_block(text.lines(), edit next, none) catch TooDeep(_) {
     fail Mistake { line: next, message: "blocks are nested too deeply" }
   }
 }
