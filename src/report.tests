@@ -8,6 +8,18 @@ fn carrying(take loads: List<statics.Load>, take places: List<Place> = []) -> Lo
   Loading { chassis, ratings, loads, places }
 }
 
+fn summary_of(within: Size, outside: Size) -> Text {
+  trips = List.filled_by(within + outside, i => {
+    "trip \"{i}\" \{\npart \"Box\" {if i < within { 1 } else { 9000 }} kg back 1 m\n}\n"
+  })
+
+  summary(reader.read("{van_block}\n{trips.join("")}"))
+}
+
+test "the first line has no comma" {
+  expect summary_of(1200, 0) == "Test van: 1200 of 1200 trips within limits\n"
+}
+
 test "the overview gives the payload and the balance" {
   expect overview(carrying([exact(1000, 0), estimated(800, 1200, 3000, -500)])) == """
     Remaining payload  1.300 kg in the worst case
