@@ -785,7 +785,8 @@ test "the report agrees with trying every end of every estimate" (
 
   passed = tables.count(rows => is_safe(rows, limits))
   expect plan.is_within_limits() == (passed == models.size)
-  expect printed[0] == ["Model: {passed} of {models.size.with_noun("trip")} within limits"]
+  plural = if models.size > 1 { "s" } else { "" }
+  expect printed[0] == ["Model: {passed} of {models.size} trip{plural} within limits"]
 
   sizes: List<Int> = models.map(model => if model.places_on_board().is_empty() { 4 } else { 5 })
   expect printed.size == 1 + sizes.sum()

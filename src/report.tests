@@ -20,6 +20,15 @@ test "the first line has no comma" {
   expect summary_of(1200, 0) == "Test van: 1200 of 1200 trips within limits\n"
 }
 
+test "both counts on the first line are plain digits, on either side of a thousand" {
+  within = each(0, 1, 999, 1000)
+  outside = each(1, 1000)
+  [_, _, passed, "of", all, noun, ..] =
+    summary_of(within, outside).words().list() else panic("too few words")
+  expect passed.parse_digits(10) == within and all.parse_digits(10) == within + outside
+  expect noun == if all == "1" { "trip" } else { "trips" }
+}
+
 test "the overview gives the payload and the balance" {
   expect overview(carrying([exact(1000, 0), estimated(800, 1200, 3000, -500)])) == """
     Remaining payload  1.300 kg in the worst case
