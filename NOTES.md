@@ -27,6 +27,7 @@
 - A load that's exactly at its limit is within it. Worst cases are rounded toward the limit, and each limit has its own, so they needn't add up.
 - The front and the left are rounded to the nearest gram, and the rear and the right take the rest. Here and in the balance point, a half is rounded away from zero. Each contributor's row is rounded by itself, so only the Weight column is sure to add up downward.
 - The left side gets an odd gram. A centered van can then read `1,000.001 kg left, 1,000.000 kg right, at worst 0.000 kg apart`, and the expected "Left minus right" can be a gram above its worst case. No verdict uses that figure.
+- Counts have no commas, as in `1200 of 1200 trips` and `(1295 more)`.
 - Minimums of 0 are only listed when they're broken. Sides are judged as a whole, with one track for both axles, and single wheels aren't judged.
 - Contributors are ranked by expected weight, with ties in the file's order, and fittings before cargo. A tank's contents count toward its assembly, and passengers are one entry of their own, which comes last in a tie. The empty van, and things with no weight, aren't listed.
 - Every thing needs a `back` or a `forward`, on its own line or on an assembly that it's in, unless it's in a place. With no `left` or `right`, it's on the center line.

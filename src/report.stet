@@ -14,7 +14,8 @@ pub fn render(plan: Plan, detail: Detail) -> Text {
 
 fn summary(plan: Plan) -> Text {
   passed = plan.trips.count(trip => plan.loading(trip).is_within_limits())
-  "{plan.van.name}: {passed} of {plan.trips.size.with_noun("trip")} within limits\n"
+  noun = if plan.trips.size == 1 { "trip" } else { "trips" }
+  "{plan.van.name}: {passed} of {plan.trips.size} {noun} within limits\n"
 }
 
 fn trip_paragraphs(plan: Plan, trip: Trip, detail: Detail) -> List<Text> {
