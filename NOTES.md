@@ -1,7 +1,7 @@
 # Notes
 
 ## Open questions about the spec
-- What should happen when a trip lists a passenger whose seat is inside a fitting that stays behind? The ticket lists no such mistake, and says that everything else is counted as before, but that would break rule 8. So the `passenger` line is refused, as it is for a seat with `qty 0`, with `the seat "Bench" stays behind on this trip`.
+None.
 
 ## Rules that must always hold
 1. The front and rear axle loads add up to the total, in whole grams.
@@ -28,14 +28,14 @@
 - The front and the left are rounded to the nearest gram, and the rear and the right take the rest. Here and in the balance point, a half is rounded away from zero. Each contributor's row is rounded by itself, so only the Weight column is sure to add up downward.
 - The left side gets an odd gram. A centered van can then read `1,000.001 kg left, 1,000.000 kg right, at worst 0.000 kg apart`, and the expected "Left minus right" can be a gram above its worst case. No verdict uses that figure.
 - Counts have no commas, as in `1200 of 1200 trips` and `(1295 more)`.
-- Minimums of 0 are only listed when they're broken. Sides are judged as a whole, with one track for both axles, and single wheels aren't judged.
+- Minimums of 0 are only listed when they're broken. Sides are judged with one track for both axles.
 - Contributors are ranked by expected weight, with ties in the file's order, and fittings before cargo. A tank's contents count toward its assembly, and passengers are one entry of their own, which comes last in a tie. The empty van, and things with no weight, aren't listed.
 - Every thing needs a `back` or a `forward`, on its own line or on an assembly that it's in, unless it's in a place. With no `left` or `right`, it's on the center line.
 - A fill in liters is only refused if it's more than the capacity's high end. Its low end and its expected value are each at most the capacity's. So in a tank of `90 l to 110 l`, `95 l` counts as 90 l to 95 l, and `110 l` is the same as `100%`.
 - A tank's capacity and level are those of each copy. A tank that's left out still needs a `fill` on every trip, and holds nothing.
 - A seat with a quantity of 1 or more can take any number of passengers, and each counts once. A seat that's left out is fine if no passenger names it, and its name is still taken.
 - A place that's left out still needs a position and a valid `max`, and its name is still taken. A line with `qty 0` still has to name a place that exists, and an assembly with `qty 0` and `in` still can't have a seat or a place inside.
-- Only `in` puts a thing in a place. One that merely has the same position, or is in the same assembly as the `place` line, doesn't count toward its rating or its Removable. A passenger's `in` always names a seat.
+- Only `in` makes cargo count toward a place's Removable. A passenger's `in` always names a seat.
 - Removable goes by where a line ends up, so offsets that cancel out leave it at the place's position. It adds up the lines' rounded light ends.
 - While one place is over its rating, every other place's Take off is `won't do`.
 - `without` only looks at `part`, `sheet`, `cable` and `assembly` lines that are outside every trip and assembly. Two of those can share a name until a `without` names it, and are then refused even if one has `qty 0`. Cargo with that name stays on board, and so does a part, sheet, cable or assembly inside another fitting.

@@ -68,11 +68,14 @@ Each statement has its own line, and so does each `}`. Every measure has its own
 - **Positions** are those of a thing's center of mass. `back`, `forward`, `left` and `right` are measured from the enclosing assembly or the place that the thing is `in`, or else from the middle of the front axle.
 - **Assemblies** nest, and can also be a trip's cargo. `qty` multiplies all that's inside, and puts every copy at the same position. `qty 0` leaves a thing out.
 - **Estimates** are written `30 kg to 40 kg`, `35 kg +- 5 kg` or `35 kg +- 10%`. Weights, sizes, materials and tank levels can be estimates, but positions and limits can't.
-- **Numbers** have nothing between their thousands. One that's written as one or two digits, the first not 0, then a dot and exactly three digits, such as `1.150`, could be meant either way. It's refused wherever its unit is `mm`, `g`, `g/m`, `g/m2` or `kg/m3`, and in the `van` block also where it's `kg`. Write `1150`, or `1.1500` if the dot is a decimal point. Any other dot is one, so a part of `1.150 kg` weighs 1150 g.
+- **Numbers** have nothing between their thousands. One that's written as one or two digits, the first not 0, then a dot and exactly three digits, such as `1.150`, could be meant either way. It's refused wherever its unit is `mm`, `g`, `g/m`, `g/m2` or `kg/m3`, and in the `van` block also where it's `kg`. Write `1150`, or `1.1500` if the dot is a decimal point. Any other dot is read as a decimal point, so a part of `1.150 kg` weighs 1150 g.
 - **A sheet** can have a thickness, as in `2 m x 1 m x 1.5 mm`, if its material is in `kg/m3` or `kg/l`.
 - **A tank or a seat** weighs nothing itself, so add a `part` for that. Every trip has to `fill` every tank, in `%` or `l`. `0% to 100%` covers any level. If the capacity is an estimate, the worst case allows for liters that don't fit.
 - **A passenger** needs a seat that's on board. If the seat has `qty 0`, or any assembly that it's in has, or it stays behind on that trip, the `passenger` line is refused.
+- **`empty-front` and `empty-rear`** take a `left` or a `right`, for a van that's heavier on one side, as in `empty-rear 750 kg left 20 mm`.
 - **Optional limits** in the `van` block are `min-front`, for steering and traction, and `max-side-difference`. Both are weights.
+
+Single wheels aren't judged, only whole axles and whole sides, so one wheel can be overloaded on a trip that's within limits. No driver is assumed: give each trip a `passenger` line for its driver.
 
 The remaining payload is the total's margin, or the two axles' margins together if that's less. It assumes that the extra weight is placed so that each axle stays within its own margin.
 
@@ -86,6 +89,9 @@ part "Solar panel" 12 kg qty 2 forward 600 mm in "Roof"
 - **A place** goes wherever a seat can, is positioned the same way, and weighs nothing.
 - **Its rating,** `max`, is optional and follows the name. It's for each copy, so quantities multiply it. It adds a row such as `In Roof` to the loads, and is a limit like any other. It doesn't reduce the remaining payload, but a broken one leaves none.
 - **`in "Roof"`** can end a `part`, `sheet`, `cable`, `tank` or `assembly` line, before any `{`, unless that line is inside an assembly. The thing is positioned from the place, needs no `back` or `forward`, and doesn't take the place's quantity. All of it counts toward the rating, including what its tanks hold. It can't have a seat or a place inside.
+- **Adding `in` to a line turns its position into an offset from that place.** If the garage is 3300 mm back, then `back 3300 mm in "Garage"` is 6600 mm back. So take the old position off the line.
+- **Only `in` makes a thing count toward a rating.** One that merely has the same position, or is in the same assembly as the `place` line, doesn't count.
+- **A place can't be in another.** If a roof box is a place, what's in it doesn't count toward the roof's rating.
 - **A place that's left out** by `qty 0`, its own or an assembly's, isn't listed. Only a line that has `qty 0` itself can name it.
 
 A trip with any place on board gets another table, whose rows each assume that nothing else changes. These are from examples/storage.van. A trip that's within limits has:
@@ -166,7 +172,7 @@ The proofs don't cover a run that's cut short, by a crash or by a closed pipe.
 ## What's only tested
 
 - Splitting the text into statements, and the size of each unit.
-- Which files are accepted or refused. That includes refusing a `passenger` in an assembly, and a place that stays behind but isn't empty.
+- Which files are accepted or refused. That includes refusing a dot that may be between thousands, a `passenger` in an assembly, and a place that stays behind but isn't empty.
 - That each number is put to the right use: the van's settings, the directions, each line's own weight, quantity and position, the factors of a sheet or a cable, a tank's level, capacity and density, a passenger's position, and handing an assembly's position and quantity on to what's inside it.
 - Finding the places: that none is missed, each one's position and rating, which fitting it's in, and which things are in it.
 - That a file with no places, or with no `without`, gets the report that it always did.

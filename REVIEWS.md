@@ -1,5 +1,7 @@
 # Reviews
 
+The owner has settled questions 1 to 10 below. Cases 1 and 6 are now refused, the others stay as built, and the three small things are mended.
+
 ## 2027-01-08, at e2596c9
 
 **No bug was found.**
