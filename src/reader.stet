@@ -118,11 +118,8 @@ spec fn leaves_places_it_names(trip: Trip, all_places: [Place], fittings: [Item]
   }
 }
 
-// Here and in `has_tank`, one that's left out doesn't count.
-fn Reader.has_seat(self, name: Str) -> Bool { @seats.get(name) is some(seat) and seat.quantity > 0 }
-
-fn Reader.has_tank(self, name: Str) -> Bool {
-  @tanks.get(name) is some(tank) and tank.placed.quantity > 0
+spec fn Reader.has_seat(self, name: Str) -> Bool {
+  @seats.get(name) is some(seat) and seat.quantity > 0
 }
 
 pub fn read(file: [u8]) -> Plan {
@@ -442,10 +439,20 @@ fn Reader.read_trip(edit self, statement: Statement, fittings: [Item]) -> Trip {
   cargo.push(Item { name: "Passengers", contents: :assembly(passengers) })
   trip = Trip { name, tank_loads, cargo, without: left_behind }
   without.check_places(statement, trip, fittings, @places)
-  without.check_namesakes(statement, trip, fittings, :seat, "seat", seat => @has_seat(seat))
-  without.check_namesakes(statement, trip, fittings, :tank, "tank", tank => @has_tank(tank))
-  without.check_namesakes(statement, trip, fittings, :place, "place", place => @places.has(place))
+  @check_namesakes(statement, trip, fittings)
   trip
+}
+
+fn Reader.check_namesakes(self, statement: Statement, trip: Trip, fittings: [Item]) {
+  without.check_namesakes(statement, trip, fittings, :seat, "seat", name => {
+    @seats.get(name) is some(seat) and seat.quantity > 0
+  })
+
+  without.check_namesakes(statement, trip, fittings, :tank, "tank", name => {
+    @tanks.get(name) is some(tank) and tank.placed.quantity > 0
+  })
+
+  without.check_namesakes(statement, trip, fittings, :place, "place", name => @places.has(name))
 }
 
 fn Reader.read_fill(self, statement: Statement, edit tank_loads: Map<Text, Load>) {
