@@ -1,7 +1,7 @@
 # Notes
 
 ## Open questions about the spec
-None.
+- Should a byte order mark inside a comment be refused? If a file ends in a comment with no line ending, `cat` puts the next file's first line in that comment, and a part there isn't counted. Such a file is accepted, since it has to keep the report that it's always had.
 
 ## Rules that must always hold
 1. The front and rear axle loads add up to the total, in whole grams.
