@@ -73,7 +73,8 @@ Each statement has its own line, and so does each `}`. Every measure has its own
 - **A tank or a seat** weighs nothing itself, so add a `part` for that. Every trip has to `fill` every tank, in `%` or `l`. `0% to 100%` covers any level. If the capacity is an estimate, the worst case allows for liters that don't fit.
 - **A passenger** needs a seat that's on board. If the seat has `qty 0`, or any assembly that it's in has, or it stays behind on that trip, the `passenger` line is refused.
 - **`empty-front` and `empty-rear`** take a `left` or a `right`, for a van that's heavier on one side, as in `empty-rear 750 kg left 20 mm`.
-- **Optional limits** in the `van` block are `min-front`, for steering and traction, and `max-side-difference`. Both are weights.
+- **Optional limits** in the `van` block are `min-front`, for steering and traction, and `max-side-difference`. Both are weights, and have no defaults. Every other setting is required.
+- **Files can be joined,** as by `cat`, but each must end with a line ending before it's joined to another. Otherwise, if it ends in a comment, the next file's first line becomes part of that comment, and isn't counted. Any number of byte order marks are ignored at the very start of a line. Anywhere else one is a character like any other, so one inside a comment is part of that comment.
 
 Single wheels aren't judged, only whole axles and whole sides, so one wheel can be overloaded on a trip that's within limits. No driver is assumed: give each trip a `passenger` line for its driver.
 
