@@ -1,11 +1,4 @@
-import ./samples { chassis, estimated, exact, in_place }
-
-const ratings = Ratings { max_total: 3500, max_front: 1800, max_rear: 2200 }
-
-// The empty van has 1,200 g on the front axle and 800 g on the rear.
-fn loaded(cargo: [Load], rated: Ratings = ratings, take places: List<Place> = []) -> Loading {
-  Loading { chassis, ratings: rated, loads: [exact(1200, 0), exact(800, 4000)] + cargo, places }
-}
+import ./samples { estimated, exact, in_place, loaded, ratings, roomy, strong }
 
 fn Loading.broken(self) -> List<Limit> { Limit.all.filter(limit => @may_break(limit)) }
 
@@ -32,39 +25,37 @@ test "the light end of an estimate behind the rear axle can overload the front" 
 
 test "a heavy overhang can leave too little on the front" {
   steerable = Ratings { ..ratings, min_front: 1100 }
-  expect loaded([exact(400, 5000)], steerable).is_within_limits()
-  expect loaded([estimated(300, 401, 5000)], steerable).broken() == [:min_front]
+  expect loaded([exact(400, 5000)], rated: steerable).is_within_limits()
+  expect loaded([estimated(300, 401, 5000)], rated: steerable).broken() == [:min_front]
 }
 
 test "either side can be too much heavier than the other" {
   level = Ratings { ..ratings, max_side_difference: 100 }
-  expect loaded([exact(100, 2000, -1000)], level).is_within_limits()
-  expect loaded([exact(101, 2000, -1000)], level).broken() == [:max_left_excess]
-  expect loaded([exact(101, 2000, 1000)], level).broken() == [:max_right_excess]
+  expect loaded([exact(100, 2000, -1000)], rated: level).is_within_limits()
+  expect loaded([exact(101, 2000, -1000)], rated: level).broken() == [:max_left_excess]
+  expect loaded([exact(101, 2000, 1000)], rated: level).broken() == [:max_right_excess]
   expect loaded([exact(101, 2000, 1000)]).is_within_limits()
 }
 
 test "wheels off the ground are never within limits" {
-  strong = Ratings { max_total: 9000, max_front: 9000, max_rear: 9000 }
-  expect loaded([exact(1201, 8000)], strong).broken() == [:min_front]
-  expect loaded([exact(801, -4000)], strong).broken() == [:min_rear]
-  expect loaded([exact(1001, 0, 3000)], strong).broken() == [:min_left]
-  expect loaded([exact(1001, 0, -3000)], strong).broken() == [:min_right]
+  expect loaded([exact(1201, 8000)], rated: strong).broken() == [:min_front]
+  expect loaded([exact(801, -4000)], rated: strong).broken() == [:min_rear]
+  expect loaded([exact(1001, 0, 3000)], rated: strong).broken() == [:min_left]
+  expect loaded([exact(1001, 0, -3000)], rated: strong).broken() == [:min_right]
 }
 
 test "the remaining payload allows for estimates, and for the axles" {
   cargo = [estimated(100, 300, 2000)]
   expect loaded(cargo).remaining_payload() == 1200
-  expect loaded(cargo, Ratings { ..ratings, max_total: 9000 }).remaining_payload() == 1700
+  expect loaded(cargo, rated: roomy).remaining_payload() == 1700
   expect loaded([exact(1500, 3000)]).remaining_payload() == 0
   expect loaded([exact(601, 0)]).remaining_payload() is none
 }
 
 test "rounding both axles' margins down can leave room for one more gram" {
-  roomy = Ratings { ..ratings, max_total: 9000 }
   cargo: List<Load> = [exact(599, 0), exact(1399, 4000), exact(1, 2000)]
-  expect loaded(cargo, roomy).remaining_payload() == 0
-  expect loaded(cargo + [exact(1, 2000)], roomy).is_within_limits()
+  expect loaded(cargo, rated: roomy).remaining_payload() == 0
+  expect loaded(cargo + [exact(1, 2000)], rated: roomy).is_within_limits()
 }
 
 fn with_roof(cargo: [Load]) -> Loading {
@@ -72,7 +63,7 @@ fn with_roof(cargo: [Load]) -> Loading {
     Place { name: "Aisle", position: Position {} },
     Place { name: "Roof", position: Position { back: 2_000_000 }, rating: 100 },
   ]
-  loaded(cargo, ratings, places)
+  loaded(cargo, places)
 }
 
 test "a rating counts the heavy end of all that's in its place, and nothing else" {

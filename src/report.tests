@@ -1,10 +1,8 @@
 import tasks
-import ./limits { Ratings }
 import ./reader
-import ./samples { chassis, estimated, exact, in_place, van_block }
+import ./samples { chassis, estimated, exact, in_place, ratings, van_block }
 
 fn carrying(take loads: List<statics.Load>, take places: List<Place> = []) -> Loading {
-  ratings = Ratings { max_total: 3500, max_front: 1800, max_rear: 2200 }
   Loading { chassis, ratings, loads, places }
 }
 
