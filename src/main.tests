@@ -1,7 +1,7 @@
 // These tests run the real main on a simulated machine.
 import tasks
 import server/scenarios { CommandResult, run_command, start_command, write_file }
-import ./samples { van_block }
+import ./sample_files { example, storage_example, van_block }
 
 // Runs a test's commands on a machine where the file `van` has the sample van, and then `lines`.
 fn with_van(lines: [Str], scene: fn()) {
@@ -102,9 +102,6 @@ test "a reader that goes away ends the tool with 141" with scenarios {
     expect process.wait_for_exit(1m) == 141
   })
 }
-
-const example: [u8] = embed "../examples/panel-van.van"
-const storage_example: [u8] = embed "../examples/storage.van"
 
 test "a damaged file is refused or reported, with no panic or hang" (position: u16, new_byte: u8?) {
   var input = copy each(example, storage_example)

@@ -1,20 +1,6 @@
-import ./plans { Plan }
-import ./reader
-import ./samples { exact, in_place, van_block }
+import ./sample_files { bare_trip, loads_of, plan_of, refusal, stock }
+import ./samples { exact, in_place }
 import ./statics { Position }
-
-// The first of `lines` is line 1. The van and a trip with no cargo come after them.
-fn plan_of(lines: [Str], fills: Str = "") -> Plan {
-  reader.read("{lines.join("\n")}\n{van_block}\ntrip \"Bare\" \{\n{fills}\n}")
-}
-
-fn refusal(lines: [Str]) -> Text {
-  _ = plan_of(lines) catch mistake {
-    return "{mistake.line else panic("it has no line")}: {mistake.message}"
-  }
-
-  panic("it was accepted")
-}
 
 test "a place is positioned like a seat, its quantities multiply its rating, and it's weightless" {
   plan = plan_of([
@@ -22,6 +8,7 @@ test "a place is positioned like a seat, its quantities multiply its rating, and
     `  place "Drawers" max 1.5 kg qty 3 back 100 mm`,
     `}`,
     `place "Aisle" back 1 m`,
+    bare_trip,
   ])
   expect plan.places == [
     Place {
@@ -40,6 +27,7 @@ test "a place is left out by its own `qty 0`, or an assembly's" {
     `assembly "Bars" back 2 m qty 0 {`,
     `  place "Roof" qty 2`,
     `}`,
+    bare_trip,
   ])
   expect plan.places.map(place => place.is_on_board) == [false, false]
 }
@@ -54,7 +42,7 @@ test "a place is a fitting, with a position and a name of its own" {
   expect refusal([`trip "A" {`, `assembly "B" {`, roof, `}`, `}`])
     .starts_with("3: `place` can't be used here")
   expect refusal(["{roof} \{", `}`]) == "1: expected the end of the line, but found `\{`"
-  expect plan_of([roof, `seat "Roof" back 1 m`]) succeeds
+  expect plan_of([roof, `seat "Roof" back 1 m`, bare_trip]) succeeds
 }
 
 fn rated(words: Str) -> Text { "place \"Roof\" max {words} back 1 m" }
@@ -67,35 +55,30 @@ test "a rating follows the name, and is exact and in whole grams" {
 }
 
 test "a rating can't be too large, as it's written or once it's multiplied" {
-  expect plan_of([rated("500000000 kg qty 2")]).places[0].rating == 1_000_000_000_000
-  expect plan_of([rated("0 g qty 9223372036854775807")]).places[0].rating == 0
+  expect plan_of([rated("500000000 kg qty 2"), bare_trip]).places[0].rating == 1_000_000_000_000
+  expect plan_of([rated("0 g qty 9223372036854775807"), bare_trip]).places[0].rating == 0
 
   words = each("1000000000.001 kg qty 0", "500000000.001 kg qty 2", "2 g qty 9223372036854775807")
   expect refusal([rated(words)]) == "1: this limit is too large"
 }
 
 test "any fitting or cargo is positioned from its place, and doesn't take its quantity" {
-  plan = plan_of(
-    [
-      `part "Panel" 12 kg qty 2 forward 600 mm in "Roof"`,
-      `sheet "Deck" 1 m x 1 m of "Ply" in "Roof"`,
-      `cable "Feed" 2 m of "Copper" right 300 mm in "Roof"`,
-      `tank "Shower" 10 l of "Water" in "Roof"`,
-      `trip "A" {`,
-      `  fill "Shower" 50%`,
-      `  assembly "Box" back 100 mm qty 2 in "Roof" {`,
-      `    part "Ski" 2 kg back 50 mm`,
-      `  }`,
-      `  part "Loose" 1 kg back 2 m left 100 mm`,
-      `}`,
-      `place "Roof" back 2 m left 100 mm qty 3`,
-      `material "Ply" 8 kg/m2`,
-      `material "Copper" 100 g/m`,
-      `material "Water" 1 kg/l`,
-    ],
-    fills: `fill "Shower" 0%`,
-  )
-  expect plan.loading(plan.trips[0]).loads[2..] == [
+  loads = loads_of([
+    `part "Panel" 12 kg qty 2 forward 600 mm in "Roof"`,
+    `sheet "Deck" 1 m x 1 m of "Ply" in "Roof"`,
+    `cable "Feed" 2 m of "Copper" right 300 mm in "Roof"`,
+    `tank "Shower" 10 l of "Water" in "Roof"`,
+    `trip "A" {`,
+    `  fill "Shower" 50%`,
+    `  assembly "Box" back 100 mm qty 2 in "Roof" {`,
+    `    part "Ski" 2 kg back 50 mm`,
+    `  }`,
+    `  part "Loose" 1 kg back 2 m left 100 mm`,
+    `}`,
+    `place "Roof" back 2 m left 100 mm qty 3`,
+    stock,
+  ])
+  expect loads == [
     in_place(0, exact(24_000, 1400, -100)),
     in_place(0, exact(8000, 2000, -100)),
     in_place(0, exact(200, 2000, 200)),
@@ -106,7 +89,7 @@ test "any fitting or cargo is positioned from its place, and doesn't take its qu
 }
 
 test "only where a stored thing ends up has to be within 1,000 m" {
-  expect plan_of([roof, `part "Kite" 1 g forward 1001 m in "Roof"`]) succeeds
+  expect plan_of([roof, `part "Kite" 1 g forward 1001 m in "Roof"`, bare_trip]) succeeds
   expect refusal([roof, `part "Kite" 1 g back 1000 m in "Roof"`])
     == "2: this is more than 1,000 m from the front axle"
 }
@@ -139,8 +122,14 @@ test "a seat or a place can't be at any depth inside an assembly that has `in`" 
 test "only a line that has `qty 0` itself can name a place that's left out" {
   gone = "{roof} qty 0"
   refused = "2: the place \"Roof\" is left out by `qty 0`"
-  expect plan_of([gone, `part "Ski" 2 kg qty 0 in "Roof"`]) succeeds
-  expect plan_of([gone, `assembly "Box" qty 0 in "Roof" {`, `part "Ski" 2 kg`, `}`]) succeeds
+  expect plan_of([gone, `part "Ski" 2 kg qty 0 in "Roof"`, bare_trip]) succeeds
+  expect plan_of([
+    gone,
+    `assembly "Box" qty 0 in "Roof" {`,
+    `part "Ski" 2 kg`,
+    `}`,
+    bare_trip,
+  ]) succeeds
   expect refusal([gone, `part "Ski" 0 kg in "Roof"`]) == refused
   expect refusal([gone, `assembly "Box" in "Roof" {`, `part "Ski" 2 kg qty 0`, `}`]) == refused
 }

@@ -1,22 +1,11 @@
-import ./samples { estimated, exact, van_block }
+import ./sample_files {
+  bare_trip, example, loads_of, plan_of, refusal, storage_example, trip_with, van_block,
+}
+import ./samples { estimated, exact }
 import ./statics { Load, Weight }
 
-// The first of `lines` is line 1. The van comes after them.
-fn plan_of(lines: [Str]) -> Plan { read(lines.join("\n") + "\n" + van_block) }
-
-// Returns a trip's loads, apart from the empty van's.
-fn Plan.loads(self, trip: Size = 0) -> List<Load> { copy @loading(@trips[trip]).loads[2..] }
-
-fn refusal(lines: [Str]) -> Text {
-  _ = plan_of(lines) catch mistake {
-    return if mistake.line is some(line) { "{line}: {mistake.message}" } else { mistake.message }
-  }
-
-  panic("it was accepted")
-}
-
 test "an assembly moves and multiplies what's in it, and nothing after it" {
-  plan = plan_of([
+  loads = loads_of([
     `assembly "Kitchen" back 2 m left 400 mm qty 2 {`,
     `  assembly "Drawer" qty 3 back 100 mm {`,
     `    part "Runner" 250 g +- 10 g qty 2 right 50 mm`,
@@ -24,29 +13,25 @@ test "an assembly moves and multiplies what's in it, and nothing after it" {
     `  part "Sink" 3 kg`,
     `}`,
     `part "Winch" 30 kg forward 700 mm`,
-    `trip "Bare" {`,
-    `}`,
+    bare_trip,
   ])
-  expect plan.loads()
-    == [estimated(2880, 3120, 2100, -350), exact(6000, 2000, -400), exact(30_000, -700)]
+  expect loads == [estimated(2880, 3120, 2100, -350), exact(6000, 2000, -400), exact(30_000, -700)]
 }
 
 test "each line is rounded by itself, so fractions of a gram only add up within one" {
-  trip = "trip \"Bare\" \{\n}"
-  expect plan_of([`part "Screw" 0.4 g back 5 m qty 10`, trip]).loads() == [exact(4, 5000)]
-  expect plan_of(["part \"Screw\" 0.4 g back 5 m\n".repeat(10), trip]).loads()
+  expect loads_of([`part "Screw" 0.4 g back 5 m qty 10`, bare_trip]) == [exact(4, 5000)]
+  expect loads_of(["part \"Screw\" 0.4 g back 5 m\n".repeat(10), bare_trip])
     == List.filled(10, estimated(0, 1, 5000))
 
   // These reach the front axle's limit exactly.
-  expect not plan_of([`part "A" 599999.5 g back 0 m`, `part "B" 0.5 g back 0 m`, trip])
+  expect not plan_of([`part "A" 599999.5 g back 0 m`, `part "B" 0.5 g back 0 m`, bare_trip])
     .is_within_limits()
 }
 
 test "cargo is only on board for its own trip" {
-  plan =
-    plan_of([`trip "Cycling" {`, `part "Bike" 15 kg qty 2 back 5 m`, `}`, `trip "Bare" {`, `}`])
-  expect plan.loads(0) == [exact(30_000, 5000)]
-  expect plan.loads(1).is_empty()
+  lines = [`trip "Cycling" {`, `part "Bike" 15 kg qty 2 back 5 m`, `}`, bare_trip]
+  expect loads_of(lines, trip: 0) == [exact(30_000, 5000)]
+  expect loads_of(lines, trip: 1).is_empty()
 }
 
 test "a file needs one van, and trips with different names" {
@@ -79,7 +64,7 @@ test "a misspelled definition is reported on its own line, and not as a missing 
     .starts_with("2: `materiel` can't be used here")
 }
 
-const stock = """
+const supplies = """
   material "Ply" 8.2 kg/m2 +- 5%
   material "Aluminum" 2700 kg/m3
   material "Copper" 190 g/m
@@ -87,7 +72,7 @@ const stock = """
 
 // Returns the low, expected and high weights of the thing on `line`.
 fn grams_of(line: Str) -> (Int, Int, Int) {
-  weight = plan_of(["{line} back 1 m", stock, `trip "Bare" {`, `}`]).loads()[0].weight
+  weight = loads_of(["{line} back 1 m", supplies, bare_trip])[0].weight
   (weight.low, weight.expected, weight.high)
 }
 
@@ -105,13 +90,14 @@ test "an estimated size and an estimated material compound" {
 }
 
 test "a material has to be defined once, and suit its use" {
-  expect refusal([`cable "Feed" 1 m of "Gold"`, stock]) == `1: there's no material named "Gold"`
-  expect refusal([`material "Ply" 1 kg/m2`, stock]) == `2: there's already a material named "Ply"`
-  expect refusal([`cable "Feed" 1 m of "Ply"`, stock])
+  expect refusal([`cable "Feed" 1 m of "Gold"`, supplies]) == `1: there's no material named "Gold"`
+  expect refusal([`material "Ply" 1 kg/m2`, supplies])
+    == `2: there's already a material named "Ply"`
+  expect refusal([`cable "Feed" 1 m of "Ply"`, supplies])
     == `1: a cable needs a material in g/m or kg/m, and "Ply" isn't`
-  expect refusal([`sheet "Side" 1 m x 1 m x 9 mm of "Ply"`, stock])
+  expect refusal([`sheet "Side" 1 m x 1 m x 9 mm of "Ply"`, supplies])
     == `1: a sheet with a thickness needs a material in kg/m3 or kg/l, and "Ply" isn't`
-  expect refusal([`sheet "Tray" 1 m x 1 m of "Aluminum"`, stock])
+  expect refusal([`sheet "Tray" 1 m x 1 m of "Aluminum"`, supplies])
     == `1: a sheet with no thickness needs a material in g/m2 or kg/m2, and "Aluminum" isn't`
 }
 
@@ -123,7 +109,7 @@ const gas_locker = """
   """
 
 fn filled(level: Str) -> List<Load> {
-  plan_of([`trip "A" {`, "fill \"Gas\" {level}", `}`, gas_locker]).loads()
+  loads_of([`trip "A" {`, "fill \"Gas\" {level}", `}`, gas_locker])
 }
 
 test "a trip fills every copy of a tank, by percentage or by volume" {
@@ -137,32 +123,29 @@ test "a trip fills every copy of a tank, by percentage or by volume" {
   }
 }
 
-// A bladder behind the rear axle, which holds somewhere from 90 to 110 liters.
-fn bladder_plan(level: Str, cargo: Str = "") -> Plan {
-  plan_of([
-    `trip "A" {`,
-    "fill \"Bladder\" {level}",
-    cargo,
-    `}`,
+// A file with a bladder behind the rear axle, which holds somewhere from 90 to 110 liters.
+fn bladder(level: Str, cargo: Str = "") -> List<Text> {
+  [
+    trip_with(["fill \"Bladder\" {level}", cargo]),
     `material "Water" 1 kg/l`,
     `tank "Bladder" 100 l +- 10% of "Water" back 5 m`,
-  ])
+  ]
 }
 
 test "a percentage of an estimated capacity is an estimate" {
-  expect bladder_plan("100%").loads() == [estimated(90_000, 110_000, 5000)]
-  expect bladder_plan("0%").loads() == [exact(0, 5000)]
-  expect bladder_plan("40% to 60%").loads()[0].weight
+  expect loads_of(bladder("100%")) == [estimated(90_000, 110_000, 5000)]
+  expect loads_of(bladder("0%")) == [exact(0, 5000)]
+  expect loads_of(bladder("40% to 60%"))[0].weight
     == Weight { low: 36_000, expected: 50_000, high: 66_000 }
 }
 
 test "a fill in liters counts as it's written, or as much of it as turns out to fit" {
-  expect bladder_plan("60 l").loads() == [exact(60_000, 5000)]
-  expect bladder_plan("110 l").loads() == bladder_plan("100%").loads()
-  expect bladder_plan("95 l").loads()[0].weight
+  expect loads_of(bladder("60 l")) == [exact(60_000, 5000)]
+  expect loads_of(bladder("110 l")) == loads_of(bladder("100%"))
+  expect loads_of(bladder("95 l"))[0].weight
     == Weight { low: 90_000, expected: 95_000, high: 95_000 }
-  expect bladder_plan("80 l to 110 l").loads() == [estimated(80_000, 110_000, 5000)]
-  expect bladder_plan(each("110.001 l", "80 l to 111 l")) fails Mistake {
+  expect loads_of(bladder("80 l to 110 l")) == [estimated(80_000, 110_000, 5000)]
+  expect plan_of(bladder(each("110.001 l", "80 l to 111 l"))) fails Mistake {
     line: 2,
     message: "that's more than the tank holds",
   }
@@ -170,16 +153,16 @@ test "a fill in liters counts as it's written, or as much of it as turns out to 
 
 test "either end of an estimated capacity can overload an axle" {
   // At 90 l it takes 22.5 kg off the front, and at 110 l it puts 137.5 kg on the rear.
-  expect bladder_plan("100%", `part "Winch" 622.5 kg back 0 m`).is_within_limits()
-  expect not bladder_plan("100%", `part "Winch" 622.501 kg back 0 m`).is_within_limits()
-  expect bladder_plan("100%", `part "Box" 1262.5 kg back 4 m`).is_within_limits()
-  expect not bladder_plan("100%", `part "Box" 1262.501 kg back 4 m`).is_within_limits()
+  expect plan_of(bladder("100%", `part "Winch" 622.5 kg back 0 m`)).is_within_limits()
+  expect not plan_of(bladder("100%", `part "Winch" 622.501 kg back 0 m`)).is_within_limits()
+  expect plan_of(bladder("100%", `part "Box" 1262.5 kg back 4 m`)).is_within_limits()
+  expect not plan_of(bladder("100%", `part "Box" 1262.501 kg back 4 m`)).is_within_limits()
 }
 
 test "liters that may not fit in the tank can't be counted on to lighten the front" {
   level = each("90 l", "100 l", "110 l", "95 l to 105 l")
-  expect bladder_plan(level, `part "Winch" 622.5 kg back 0 m`).is_within_limits()
-  expect not bladder_plan(level, `part "Winch" 622.501 kg back 0 m`).is_within_limits()
+  expect plan_of(bladder(level, `part "Winch" 622.5 kg back 0 m`)).is_within_limits()
+  expect not plan_of(bladder(level, `part "Winch" 622.501 kg back 0 m`)).is_within_limits()
 }
 
 test "a trip has to fill each tank exactly once" {
@@ -198,7 +181,7 @@ test "a tank is a fitting, with a position and a name of its own" {
 }
 
 test "a passenger counts once, at the seat" {
-  plan = plan_of([
+  lines = [
     `assembly "Rear seats" back 2 m qty 2 {`,
     `  seat "Row" right 300 mm`,
     `}`,
@@ -208,9 +191,10 @@ test "a passenger counts once, at the seat" {
     `}`,
     `trip "Parked" {`,
     `}`,
-  ])
-  expect plan.loads(0) == [estimated(65_000, 75_000, 2000, 300), exact(30_000, 2000, 300)]
-  expect plan.loads(1).is_empty()
+  ]
+  expect loads_of(lines, trip: 0)
+    == [estimated(65_000, 75_000, 2000, 300), exact(30_000, 2000, 300)]
+  expect loads_of(lines, trip: 1).is_empty()
 }
 
 test "a seat is a fitting, with a position and a name of its own" {
@@ -238,9 +222,6 @@ test "a left-out seat keeps its name, and a left-out tank still needs a fill" {
   expect refusal([`trip "A" {`, `}`, gas_locker.replace("qty 2", "qty 0")])
     == "1: this trip has no `fill` for \"Gas\""
 }
-
-const example: [u8] = embed "../examples/panel-van.van"
-const storage_example: [u8] = embed "../examples/storage.van"
 
 // Returns the ways to spoil a line: with a stray word anywhere, or without one of its words.
 fn typos_in(line: Str) -> List<Text> {

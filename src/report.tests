@@ -1,6 +1,7 @@
 import tasks
 import ./reader
-import ./samples { chassis, estimated, exact, in_place, ratings, van_block }
+import ./sample_files { van_block }
+import ./samples { chassis, estimated, exact, in_place, ratings }
 
 fn carrying(take loads: List<statics.Load>, take places: List<Place> = []) -> Loading {
   Loading { chassis, ratings, loads, places }

@@ -30,16 +30,3 @@ pub const strong = Ratings { max_total: 9000, max_front: 9000, max_rear: 9000 }
 pub fn loaded(cargo: [Load], take places: List<Place> = [], rated: Ratings = ratings) -> Loading {
   Loading { chassis, ratings: rated, loads: [exact(1200, 0), exact(800, 4000)] + cargo, places }
 }
-
-// This takes lines 1 to 9 of a file.
-pub const van_block = """
-  van "Test van" \{
-    wheelbase 4 m
-    track 2 m
-    empty-front 1200 kg
-    empty-rear 800 kg
-    max-front 1800 kg
-    max-rear 2200 kg
-    max-total 3500 kg
-  }
-  """

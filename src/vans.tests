@@ -1,5 +1,6 @@
 import ./outline { Mistake }
-import ./samples { estimated, exact, van_block }
+import ./sample_files { van_block }
+import ./samples { estimated, exact }
 
 fn read_text(text: Str) -> Van { read(outline.parse(text)[0]) }
 

@@ -1,26 +1,9 @@
-import ./plans { Plan }
-import ./reader
-import ./samples { exact, van_block }
-import ./statics { Load }
+import ./sample_files { loads_of, plan_of, refusal, stock, trip_with }
+import ./samples { exact }
 
-// The trip opens on line 1, so the first of its lines is line 2. The fittings come after it.
-fn plan_of(trip: [Str], fittings: [Str]) -> Plan {
-  stock = "material \"Water\" 1 kg/l\nmaterial \"Ply\" 8 kg/m2\nmaterial \"Copper\" 100 g/m"
-  reader.read("trip \"A\" \{\n{trip.join("\n")}\n}\n{fittings.join("\n")}\n{stock}\n{van_block}")
-}
-
-// Returns the trip's loads, apart from the empty van's.
-fn loads_of(trip: [Str], fittings: [Str]) -> List<Load> {
-  plan = plan_of(trip, fittings)
-  copy plan.loading(plan.trips[0]).loads[2..]
-}
-
-fn refusal(trip: [Str], fittings: [Str]) -> Text {
-  _ = plan_of(trip, fittings) catch mistake {
-    return "{mistake.line else panic("it has no line")}: {mistake.message}"
-  }
-
-  panic("it was accepted")
+// Returns a file that begins with a trip, so that the first of that trip's lines is line 2.
+fn file(trip: [Str], fittings: [Str]) -> List<Text> {
+  [trip_with(trip), fittings.join("\n"), stock]
 }
 
 const awning = `part "Awning" 30 kg back 1 m`
@@ -34,7 +17,7 @@ test "a part, a sheet, a cable or an assembly stays behind, whatever its quantit
     "assembly \"X\" {placed} \{\npart \"Y\" 1 kg\n}",
     "assembly \"X\" {placed} \{\n}",
   )
-  expect loads_of([`without "X"`], [fitting, awning]) == [exact(30_000, 1000)]
+  expect loads_of(file([`without "X"`], [fitting, awning])) == [exact(30_000, 1000)]
 }
 
 test "nothing but a fitting can be named" {
@@ -45,8 +28,8 @@ test "nothing but a fitting can be named" {
     `place "X" back 3 m`,
     "assembly \"Box\" back 4 m \{\npart \"X\" 3 kg\n}",
   ]
-  expect refusal(trip, others) == `2: there's no fitting named "X"`
-  expect refusal(trip, others + [`part "X" 9 kg back 1 m`])
+  expect refusal(file(trip, others)) == `2: there's no fitting named "X"`
+  expect refusal(file(trip, others + [`part "X" 9 kg back 1 m`]))
     == `2: "X" stays behind, but the seat "X" doesn't: put them in one assembly`
 }
 
@@ -58,43 +41,47 @@ test "any other namesake stays on board, and so does a name that's only alike" {
     `place "X " back 3 m`,
     "assembly \"Box\" back 4 m \{\npart \"X\" 3 kg\n}",
   ]
-  expect loads_of(trip, others + [`part "X" 9 kg back 1 m`]) == loads_of(trip[1..], others)
+  expect loads_of(file(trip, others + [`part "X" 9 kg back 1 m`]))
+    == loads_of(file(trip[1..], others))
 }
 
 test "a fitting with `qty 0` can't leave its namesake on board either" {
-  expect refusal([`without "Awning"`], ["{awning} qty 0", `place "Awning" back 1 m`])
+  expect refusal(file([`without "Awning"`], ["{awning} qty 0", `place "Awning" back 1 m`]))
     == `2: "Awning" stays behind, but the place "Awning" doesn't: put them in one assembly`
 }
 
 test "a name has to match one fitting exactly, and a repeat doesn't hide that" {
   twice = [`without "Awning"`, `without "Awning"`]
-  expect refusal(twice, [`part "awning" 30 kg back 1 m`]) == `2: there's no fitting named "Awning"`
-  expect refusal(twice, [awning, each("{awning} qty 0", "assembly \"Awning\" \{\n}")])
+  expect refusal(file(twice, [`part "awning" 30 kg back 1 m`]))
+    == `2: there's no fitting named "Awning"`
+  expect refusal(file(twice, [awning, each("{awning} qty 0", "assembly \"Awning\" \{\n}")]))
     == `2: there's more than one fitting named "Awning"`
-  expect refusal(twice, [awning]) == `3: "Awning" already stays behind`
+  expect refusal(file(twice, [awning])) == `3: "Awning" already stays behind`
 }
 
 test "fittings that no `without` names can share a name" {
   screw = `part "Screw" 2 g back 1 m`
-  expect loads_of([`without "Awning"`], [screw, awning, screw]) == List.filled(2, exact(2, 1000))
+  expect loads_of(file([`without "Awning"`], [screw, awning, screw]))
+    == List.filled(2, exact(2, 1000))
 }
 
 test "`without` has one name, and goes directly in a trip" {
   line = `without "Awning"`
   refused = "`without` can't be used here"
-  expect refusal([`assembly "Box" {`, line, `}`], [awning]).starts_with("3: {refused}")
-  expect refusal([""], [line, awning]).starts_with("4: {refused}")
-  expect refusal([""], [`assembly "Box" {`, line, `}`, awning]).starts_with("5: {refused}")
-  expect refusal(["without"], [awning]).starts_with("2: expected a name in quotes")
-  expect refusal(["{line} {each("qty 1", `"Awning"`, "\{\n}")}"], [awning])
+  expect refusal(file([`assembly "Box" {`, line, `}`], [awning])).starts_with("3: {refused}")
+  expect refusal(file([""], [line, awning])).starts_with("4: {refused}")
+  expect refusal(file([""], [`assembly "Box" {`, line, `}`, awning])).starts_with("5: {refused}")
+  expect refusal(file(["without"], [awning])).starts_with("2: expected a name in quotes")
+  expect refusal(file(["{line} {each("qty 1", `"Awning"`, "\{\n}")}"], [awning]))
     .starts_with("2: expected the end of the line")
 }
 
 test "a tank that stays behind still needs a valid fill, and holds nothing" {
   box = [`assembly "Box" back 1 m {`, `tank "Can" 20 l of "Water"`, `}`]
-  expect loads_of([`without "Box"`, `fill "Can" 100%`], box).is_empty()
-  expect refusal([`without "Box"`], box) == "1: this trip has no `fill` for \"Can\""
-  expect refusal([`without "Box"`, `fill "Can" 21 l`], box) == "3: that's more than the tank holds"
+  expect loads_of(file([`without "Box"`, `fill "Can" 100%`], box)).is_empty()
+  expect refusal(file([`without "Box"`], box)) == "1: this trip has no `fill` for \"Can\""
+  expect refusal(file([`without "Box"`, `fill "Can" 21 l`], box))
+    == "3: that's more than the tank holds"
 }
 
 const carrier = """
@@ -121,44 +108,46 @@ fn in_rack(quantity: Str) -> Text {
 }
 
 test "the places in a fitting stay behind with it, at any depth, and no others do" {
-  plan = plan_of([`without "Carrier"`, `part "Bag" 5 kg in "Garage"`], [carrier])
+  plan = plan_of(file([`without "Carrier"`, `part "Bag" 5 kg in "Garage"`], [carrier]))
   expect plan.loading(plan.trips[0]).places.map(place => place.is_on_board) == [false, false, true]
 }
 
 test "a line in a place that stays behind is refused, even if it weighs nothing" {
   line = in_rack("")
   trip = [`without "Awning"`, `without "Carrier"`]
-  expect refusal(trip, [line, carrier, awning]) == "3: {not_empty}"
-  expect refusal(trip + [line[..]], [carrier, awning]) == "3: {not_empty}"
+  expect refusal(file(trip, [line, carrier, awning])) == "3: {not_empty}"
+  expect refusal(file(trip + [line[..]], [carrier, awning])) == "3: {not_empty}"
 }
 
 test "a line in a place that stays behind can have `qty 0`, or stay behind too" {
   line = in_rack("qty 0")
-  expect loads_of([line, `without "Carrier"`], [line, carrier]).all(load => load.weight.high == 0)
-  expect loads_of([`without "Carrier"`, `without "X"`], [line.replace("0 in", "2 in"), carrier])
-    .is_empty()
+  expect loads_of(file([line, `without "Carrier"`], [line, carrier]))
+    .all(load => load.weight.high == 0)
+  expect loads_of(
+    file([`without "Carrier"`, `without "X"`], [line.replace("0 in", "2 in"), carrier])
+  ).is_empty()
 }
 
 test "cargo doesn't leave its place by having the name of a fitting that stays behind" {
   trip = [`without "Carrier"`, `without "Awning"`, `part "Awning" 1 kg in "Rack"`]
-  expect refusal(trip, [carrier, awning]) == "2: {not_empty}"
+  expect refusal(file(trip, [carrier, awning])) == "2: {not_empty}"
 }
 
 test "a tank is in its place even when it's empty" {
   trip = [`without "Carrier"`, `fill "Can" 0%`]
   tank = `tank "Can" 20 l of "Water"`
-  expect refusal(trip, [carrier, "{tank} in \"Rack\""]) == "2: {not_empty}"
-  expect plan_of(trip, [carrier, "{tank} qty 0 in \"Rack\""]) succeeds
-  expect plan_of(trip + [`without "Box"`], [
+  expect refusal(file(trip, [carrier, "{tank} in \"Rack\""])) == "2: {not_empty}"
+  expect plan_of(file(trip, [carrier, "{tank} qty 0 in \"Rack\""])) succeeds
+  expect plan_of(file(trip + [`without "Box"`], [
     carrier,
     `assembly "Box" in "Rack" {`,
     tank,
     `}`,
-  ]) succeeds
+  ])) succeeds
 }
 
 test "a misspelled `without` is reported on its own line, and not as a place that isn't empty" {
-  expect refusal([`without "Carrier"`, `withuot "X"`], [carrier, `part "X" 1 kg in "Rack"`])
+  expect refusal(file([`without "Carrier"`, `withuot "X"`], [carrier, `part "X" 1 kg in "Rack"`]))
     .starts_with("3: `withuot` can't be used here")
 }
 
@@ -175,15 +164,15 @@ const bench = """
 test "a passenger is refused if their seat stays behind, above or below that line" {
   passenger = "passenger \"Ann\" {each("0 kg", "70 kg")} in \"Rear\""
   refused = `the seat "Rear" stays behind on this trip`
-  expect refusal([`without "Bench"`, passenger], [bench]) == "3: {refused}"
-  expect refusal([passenger, `without "Bench"`], [bench]) == "2: {refused}"
+  expect refusal(file([`without "Bench"`, passenger], [bench])) == "3: {refused}"
+  expect refusal(file([passenger, `without "Bench"`], [bench])) == "2: {refused}"
 }
 
 test "an empty seat can stay behind, and is still there for another trip" {
   other_trip = "trip \"B\" \{\npassenger \"Bo\" 30 kg in \"Rear\"\n}"
-  plan = plan_of([`without "Bench"`, `passenger "Ann" 70 kg in "Front"`], [bench, other_trip])
-  expect plan.loading(plan.trips[0]).loads[2..] == [exact(70_000, 1000)]
-  expect plan.loading(plan.trips[1]).loads[2..] == [exact(60_000, 2000), exact(30_000, 2000)]
+  lines = file([`without "Bench"`, `passenger "Ann" 70 kg in "Front"`], [bench, other_trip])
+  expect loads_of(lines, trip: 0) == [exact(70_000, 1000)]
+  expect loads_of(lines, trip: 1) == [exact(60_000, 2000), exact(30_000, 2000)]
 }
 
 // Where a seat, a tank or a place is, on a trip that leaves "X" and "Trailer" behind.
@@ -211,9 +200,9 @@ test "a name can stay behind just when no seat, tank or place on board has it" {
 
   trip = [`fill "X" 0%`, `without "X"`, `without "Trailer"`]
   if things.first_where(((_, at)) => at.is_on_board) is some((kind, _)) {
-    expect refusal(trip, [fittings])
+    expect refusal(file(trip, [fittings]))
       == "3: \"X\" stays behind, but the {kind} \"X\" doesn't: put them in one assembly"
   } else {
-    expect plan_of(trip, [fittings]) succeeds
+    expect plan_of(file(trip, [fittings])) succeeds
   }
 }
