@@ -2,6 +2,21 @@
 import tasks
 import server/scenarios { CommandResult, run_command, start_command, write_file }
 import ./sample_files { example, storage_example, van_block }
+import ./small_vans { SmallVan, van_1900_kg, van_2000_kg }
+
+// Runs the command on a machine where `file` is saved as plan.van.
+fn run_file(file: [u8]) -> CommandResult {
+  var ran: CommandResult? = none
+  scenarios.run(main, autostart: false, files: [("plan.van", file)], () => {
+    ran = run_command("plan.van")
+  })
+
+  ran else panic("the scene didn't run")
+}
+
+fn refused(message: Str) -> CommandResult {
+  CommandResult { exit_code: 2, stderr: "camper-weight: {message}\n" }
+}
 
 // Runs a test's commands on a machine where the file `van` has the sample van, and then `lines`.
 fn with_van(lines: [Str], scene: fn()) {
@@ -71,10 +86,6 @@ test "--top and --depth choose the contributors that are listed" with scenarios 
   })
 }
 
-fn refused(message: Str) -> CommandResult {
-  CommandResult { exit_code: 2, stderr: "camper-weight: {message}\n" }
-}
-
 test "a bad file exits with 2, and prints no report" with scenarios {
   with_van([`trip "Bare" {`, `}`, `part "Sink" 3 back 1 m`], () => {
     expect run_command("van") == refused("van:12: expected g or kg after 3, but found `back`")
@@ -89,10 +100,8 @@ test "a bad file exits with 2, and prints no report" with scenarios {
 }
 
 test "a ± that was saved as Latin-1 is refused with its line" with scenarios {
-  with_van([], () => {
-    write_file("van", concat([van_block, "\npart \"Sink\" 3 kg ", [0xb1], " 5% back 1 m"]))
-    expect run_command("van") == refused("van:10: this isn't UTF-8 text")
-  })
+  expect run_file(concat([van_block, "\npart \"Sink\" 3 kg ", [0xb1], " 5% back 1 m"]))
+    == refused("plan.van:10: this isn't UTF-8 text")
 }
 
 test "a reader that goes away ends the tool with 141" with scenarios {
@@ -117,187 +126,152 @@ test "a refusal for a stray byte always names a line" (position: u16, stray: u8)
   index = Int(position) % example.size
   line = example[..index].count(byte => byte == '\n') + 1
   ending = each("\n", "\r\n", "\r")
-  with_van([], () => {
-    write_file("van", concat([
-      example[..index].replace("\n", ending),
-      [stray],
-      example[index..].replace("\n", ending),
-    ]))
-    ran = run_command("van")
-    if stray >= 0x80 {
-      expect ran == refused("van:{line}: this isn't UTF-8 text")
-    } else if ran.exit_code > 1 {
-      // A changed name or an extra brace may only show as a mistake on another line.
-      expect ran.exit_code == 2
-      expect ran.stderr.strip_prefix("camper-weight: van:") is some(rest) and rest[0].is_digit()
-    }
-  })
-}
-
-const small_van = """
-  van "Small van" \{
-    wheelbase 3000 mm
-    track 1600 mm
-    empty-front 1200 kg
-    empty-rear 800 kg
-    max-front 1500 kg
-    max-rear 1400 kg
-    max-total 2150 kg
+  ran = run_file(concat([
+    example[..index].replace("\n", ending),
+    [stray],
+    example[index..].replace("\n", ending),
+  ]))
+  if stray >= 0x80 {
+    expect ran == refused("plan.van:{line}: this isn't UTF-8 text")
+  } else if ran.exit_code > 1 {
+    // A changed name or an extra brace may only show as a mistake on another line.
+    expect ran.exit_code == 2
+    expect ran.stderr.strip_prefix("camper-weight: plan.van:") is some(rest) and rest[0].is_digit()
   }
-  seat "Driver" back 900 mm left 400 mm
-  """
-
-// The first of `lines` is line 11.
-fn run_small_van(lines: [Str]) -> CommandResult {
-  write_file("plan.van", "{small_van}\n{lines.join("\n")}\n")
-  run_command("plan.van")
 }
 
-fn run_family_trip(bench_quantity: Str) -> CommandResult {
-  run_small_van([
-    "assembly \"Bench\" back 2100 mm right 400 mm {bench_quantity} \{",
-    `  part "Belted frame" 60 kg`,
-    `  seat "Bench"`,
-    `}`,
-    `trip "Family" {`,
-    `  passenger "Ann" 70 kg in "Driver"`,
-    `  passenger "Cleo" 40 kg in "Bench"`,
-    `}`,
-  ])
+// This one has room for 150 kg in all.
+const nearly_full_van = SmallVan { ..van_2000_kg, max_total: "2150 kg" }
+
+fn family_trip(bench_quantity: Str) -> Text {
+  nearly_full_van.file("""
+    seat "Driver" back 900 mm left 400 mm
+    assembly "Bench" back 2100 mm right 400 mm {bench_quantity} \{
+      part "Belted frame" 60 kg
+      seat "Bench"
+    }
+    trip "Family" \{
+      passenger "Ann" 70 kg in "Driver"
+      passenger "Cleo" 40 kg in "Bench"
+    }
+    """)
 }
 
 test "taking out a bench doesn't pass a trip that still needs it" with scenarios {
-  with_van([], () => {
-    expect run_family_trip("") == CommandResult {
-      exit_code: 1,
-      stdout: """
-        Small van: 0 of 1 trip within limits
+  stdout = """
+    Small van: 0 of 1 trip within limits
 
-        == Family: OUTSIDE LIMITS ==
+    == Family: OUTSIDE LIMITS ==
 
-        Loads (kg)   Expected  Worst case      Limit   Margin
-        Front axle  1,279.000   1,279.000  1,500.000  221.000
-        Rear axle     891.000     891.000  1,400.000  509.000
-        Total       2,170.000   2,170.000  2,150.000  -20.000  OVER
+    Loads (kg)   Expected  Worst case      Limit   Margin
+    Front axle  1,279.000   1,279.000  1,500.000  221.000
+    Rear axle     891.000     891.000  1,400.000  509.000
+    Total       2,170.000   2,170.000  2,150.000  -20.000  OVER
 
-        Remaining payload  none, until this trip is within limits
-        Balance point      1,232 mm behind the front axle, 6 mm right of the center line
-        Side to side       1,077.500 kg left, 1,092.500 kg right, at worst 15.000 kg apart
+    Remaining payload  none, until this trip is within limits
+    Balance point      1,232 mm behind the front axle, 6 mm right of the center line
+    Side to side       1,077.500 kg left, 1,092.500 kg right, at worst 15.000 kg apart
 
-        Heaviest (kg)   Weight   Front    Rear    Left   Right
-        Passengers     110.000  61.000  49.000  62.500  47.500
-        Bench           60.000  18.000  42.000  15.000  45.000
+    Heaviest (kg)   Weight   Front    Rear    Left   Right
+    Passengers     110.000  61.000  49.000  62.500  47.500
+    Bench           60.000  18.000  42.000  15.000  45.000
 
-        """,
-    }
-
-    expect run_family_trip(each("qty 0", "qty 00"))
-      == refused("plan.van:17: the seat \"Bench\" is left out by `qty 0`")
-  })
+    """
+  expect run_file(family_trip("")) == CommandResult { exit_code: 1, stdout }
+  expect run_file(family_trip(each("qty 0", "qty 00")))
+    == refused("plan.van:17: the seat \"Bench\" is left out by `qty 0`")
 }
 
 test "a left-out seat is refused on any trip, whatever its passenger weighs" with scenarios {
-  with_van([], () => {
-    ran = run_small_van([
-      `seat "Jump seat" back 2000 mm qty 0`,
-      `trip "Alone" {`,
-      `  passenger "Ann" 70 kg in "Driver"`,
-      `}`,
-      `trip "With the baby" {`,
-      `  passenger "Ann" 70 kg in "Driver"`,
-      "  passenger \"Dot\" {each("0 kg", "9999999999 kg")} in \"Jump seat\"",
-      `}`,
-    ])
-    expect ran == refused("plan.van:17: the seat \"Jump seat\" is left out by `qty 0`")
-  })
+  weight = each("0 kg", "9999999999 kg")
+  lines = """
+    seat "Driver" back 900 mm left 400 mm
+    seat "Jump seat" back 2000 mm qty 0
+    trip "Alone" \{
+      passenger "Ann" 70 kg in "Driver"
+    }
+    trip "With the baby" \{
+      passenger "Ann" 70 kg in "Driver"
+      passenger "Dot" {weight} in "Jump seat"
+    }
+    """
+  expect run_file(nearly_full_van.file(lines))
+    == refused("plan.van:17: the seat \"Jump seat\" is left out by `qty 0`")
 }
 
 test "a seat is left out by any assembly that it's in, even below the trip" with scenarios {
-  with_van([], () => {
-    ran = run_small_van([
-      `trip "Family" {`,
-      `  passenger "Cleo" 40 kg in "Rear seat"`,
-      `}`,
-      `assembly "Dinette" back 2400 mm qty 0 {`,
-      `  assembly "Chair" qty 2 {`,
-      `    part "Frame" 20 kg`,
-      `    seat "Rear seat" qty 1`,
-      `  }`,
-      `}`,
-    ])
-    expect ran == refused("plan.van:12: the seat \"Rear seat\" is left out by `qty 0`")
-  })
+  lines = """
+    seat "Driver" back 900 mm left 400 mm
+    trip "Family" \{
+      passenger "Cleo" 40 kg in "Rear seat"
+    }
+    assembly "Dinette" back 2400 mm qty 0 \{
+      assembly "Chair" qty 2 \{
+        part "Frame" 20 kg
+        seat "Rear seat" qty 1
+      }
+    }
+    """
+  expect run_file(nearly_full_van.file(lines))
+    == refused("plan.van:12: the seat \"Rear seat\" is left out by `qty 0`")
 }
 
 test "a left-out seat that nobody is in is fine, and a left-out tank is empty" with scenarios {
-  with_van([], () => {
-    ran = run_small_van([
-      `material "Water" 1 kg/l`,
-      `assembly "Old bench" back 2100 mm qty 0 {`,
-      `  part "Belted frame" 60 kg`,
-      `  seat "Old bench"`,
-      `  tank "Under the bench" 50 l of "Water"`,
-      `}`,
-      `seat "Stool" back 1500 mm qty 2`,
-      `trip "Day out" {`,
-      `  passenger "Ann" 70 kg in "Driver"`,
-      `  passenger "Cleo" 40 kg in "Stool"`,
-      `  fill "Under the bench" 100%`,
-      `}`,
-    ])
-    expect ran == CommandResult {
-      exit_code: 0,
-      stdout: """
-        Small van: 1 of 1 trip within limits
-
-        == Day out: within limits ==
-
-        Loads (kg)   Expected  Worst case      Limit   Margin
-        Front axle  1,269.000   1,269.000  1,500.000  231.000
-        Rear axle     841.000     841.000  1,400.000  559.000
-        Total       2,110.000   2,110.000  2,150.000   40.000
-
-        Remaining payload  40.000 kg in the worst case
-        Balance point      1,196 mm behind the front axle, 13 mm left of the center line
-        Side to side       1,072.500 kg left, 1,037.500 kg right, at worst 35.000 kg apart
-
-        Heaviest (kg)   Weight   Front    Rear    Left   Right
-        Passengers     110.000  69.000  41.000  72.500  37.500
-
-        """,
+  lines = """
+    seat "Driver" back 900 mm left 400 mm
+    material "Water" 1 kg/l
+    assembly "Old bench" back 2100 mm qty 0 \{
+      part "Belted frame" 60 kg
+      seat "Old bench"
+      tank "Under the bench" 50 l of "Water"
     }
-  })
+    seat "Stool" back 1500 mm qty 2
+    trip "Day out" \{
+      passenger "Ann" 70 kg in "Driver"
+      passenger "Cleo" 40 kg in "Stool"
+      fill "Under the bench" 100%
+    }
+    """
+  stdout = """
+    Small van: 1 of 1 trip within limits
+
+    == Day out: within limits ==
+
+    Loads (kg)   Expected  Worst case      Limit   Margin
+    Front axle  1,269.000   1,269.000  1,500.000  231.000
+    Rear axle     841.000     841.000  1,400.000  559.000
+    Total       2,110.000   2,110.000  2,150.000   40.000
+
+    Remaining payload  40.000 kg in the worst case
+    Balance point      1,196 mm behind the front axle, 13 mm left of the center line
+    Side to side       1,072.500 kg left, 1,037.500 kg right, at worst 35.000 kg apart
+
+    Heaviest (kg)   Weight   Front    Rear    Left   Right
+    Passengers     110.000  69.000  41.000  72.500  37.500
+
+    """
+  expect run_file(nearly_full_van.file(lines)) == CommandResult { exit_code: 0, stdout }
+}
+
+fn screws(quantity: Str) -> Text {
+  nearly_full_van.file("""
+    seat "Driver" back 900 mm left 400 mm
+    part "Screw" 1 g back 1 m qty {quantity}
+    trip "Empty" \{
+    }
+    """)
 }
 
 test "a huge quantity is refused as too large, unless it's a fraction" with scenarios {
-  screws = `part "Screw" 1 g back 1 m qty 99999999999999999999`
-  with_van([], () => {
-    expect run_small_van([screws, `trip "Empty" {`, `}`])
-      == refused("plan.van:11: this quantity is too large")
-    expect run_small_van(["{screws}.5", `trip "Empty" {`, `}`])
-      == refused("plan.van:11: `qty` needs a whole number")
-  })
-}
-
-fn expect_run(file: Str, expected: CommandResult) {
-  with_van([], () => {
-    write_file("plan.van", file)
-    expect run_command("plan.van") == expected
-  })
+  expect run_file(screws("99999999999999999999"))
+    == refused("plan.van:11: this quantity is too large")
+  expect run_file(screws("99999999999999999999.5"))
+    == refused("plan.van:11: `qty` needs a whole number")
 }
 
 test "each place has its room left, and the limit that sets it" with scenarios {
-  file = """
-    van "Small van" \{
-      wheelbase 3000 mm
-      track 1600 mm
-      empty-front 1200 kg
-      empty-rear 800 kg
-      max-front 1500 kg
-      max-rear 1400 kg
-      max-total 2800 kg
-      max-side-difference 200 kg
-    }
+  van = SmallVan { ..van_2000_kg, max_side_difference: "200 kg" }
+  lines = """
     part "Solar panel" 12 kg qty 2 forward 600 mm in "Roof"
     place "Roof" max 100 kg back 1800 mm
     place "Rack" back 4200 mm
@@ -347,21 +321,12 @@ test "each place has its room left, and the limit that sets it" with scenarios {
     Pan             4.000    2.000   2.000   3.000   1.000
 
     """
-  expect_run(file, CommandResult { exit_code: 0, stdout })
+  expect run_file(van.file(lines)) == CommandResult { exit_code: 0, stdout }
 }
 
 test "a tie names the first limit, and a place that's left out isn't listed" with scenarios {
-  file = """
-    van "Small van" \{
-      wheelbase 3000 mm
-      track 1600 mm
-      empty-front 1200 kg
-      empty-rear 800 kg
-      max-front 1500 kg
-      max-rear 1400 kg
-      max-total 2600 kg
-      min-front 1100 kg
-    }
+  van = SmallVan { ..van_2000_kg, max_total: "2600 kg", min_front: "1100 kg" }
+  lines = """
     place "Over the axle" max 600 kg back 3000 mm
     place "Rack" back 4500 mm
     place "Cab" back 300 mm
@@ -427,20 +392,11 @@ test "a tie names the first limit, and a place that's left out isn't listed" wit
     Washer           0.001  0.001    0.000    0.001    0.000
 
     """
-  expect_run(file, CommandResult { exit_code: 0, stdout })
+  expect run_file(van.file(lines)) == CommandResult { exit_code: 0, stdout }
 }
 
 test "a tank's contents can break a rating, which only its own place can mend" with scenarios {
-  file = """
-    van "Small van" \{
-      wheelbase 3000 mm
-      track 1600 mm
-      empty-front 1200 kg
-      empty-rear 800 kg
-      max-front 1500 kg
-      max-rear 1400 kg
-      max-total 2800 kg
-    }
+  lines = """
     material "Water" 1 kg/l
     place "Roof" max 60 kg back 1500 mm
     place "Garage" max 150 kg back 3300 mm
@@ -505,20 +461,12 @@ test "a tank's contents can break a rating, which only its own place can mend" w
     Shower         10.000   3.000   7.000   5.000   5.000
 
     """
-  expect_run(file, CommandResult { exit_code: 1, stdout })
+  expect run_file(van_2000_kg.file(lines)) == CommandResult { exit_code: 1, stdout }
 }
 
 test "only cargo at a place's position comes off, and it has to meet every limit" with scenarios {
-  file = """
-    van "Small van" \{
-      wheelbase 3000 mm
-      track 1600 mm
-      empty-front 1200 kg
-      empty-rear 800 kg
-      max-front 1200 kg
-      max-rear 1100 kg
-      max-total 2800 kg
-    }
+  van = SmallVan { ..van_2000_kg, max_front: "1200 kg", max_rear: "1100 kg" }
+  lines = """
     place "Rack" back 4500 mm
     place "Garage" back 3000 mm
     place "Aisle" back 900 mm
@@ -585,20 +533,8 @@ test "only cargo at a place's position comes off, and it has to meet every limit
     Tools           10.000    0.000   10.000   5.000   5.000
 
     """
-  expect_run(file, CommandResult { exit_code: 1, stdout })
+  expect run_file(van.file(lines)) == CommandResult { exit_code: 1, stdout }
 }
-
-const roomy_van = """
-  van "Small van" \{
-    wheelbase 3000 mm
-    track 1600 mm
-    empty-front 1200 kg
-    empty-rear 800 kg
-    max-front 1500 kg
-    max-rear 1400 kg
-    max-total 2800 kg
-  }
-  """
 
 test "cargo in a place that's left out is refused" with scenarios {
   lines = """
@@ -610,10 +546,8 @@ test "cargo in a place that's left out is refused" with scenarios {
       part "Kayak" 25 kg in "Roof"
     }
     """
-  expect_run(
-    "{roomy_van}\n{lines}",
-    refused("plan.van:15: the place \"Roof\" is left out by `qty 0`"),
-  )
+  expect run_file(van_2000_kg.file(lines))
+    == refused("plan.van:15: the place \"Roof\" is left out by `qty 0`")
 }
 
 test "a seat isn't a place" with scenarios {
@@ -624,7 +558,8 @@ test "a seat isn't a place" with scenarios {
       part "Bags" 25 kg in "Bench"
     }
     """
-  expect_run("{roomy_van}\n{lines}", refused("plan.van:13: there's no place named \"Bench\""))
+  expect run_file(van_2000_kg.file(lines))
+    == refused("plan.van:13: there's no place named \"Bench\"")
 }
 
 test "a part in an assembly can't name a place" with scenarios {
@@ -636,7 +571,8 @@ test "a part in an assembly can't name a place" with scenarios {
     trip "Empty" \{
     }
     """
-  expect_run("{roomy_van}\n{lines}", refused("plan.van:12: `in` can't be used inside an assembly"))
+  expect run_file(van_2000_kg.file(lines))
+    == refused("plan.van:12: `in` can't be used inside an assembly")
 }
 
 test "a place can't be in another" with scenarios {
@@ -650,23 +586,9 @@ test "a place can't be in another" with scenarios {
     trip "Empty" \{
     }
     """
-  expect_run(
-    "{roomy_van}\n{lines}",
-    refused("plan.van:13: a place can't be inside an assembly that has `in`"),
-  )
+  expect run_file(van_2000_kg.file(lines))
+    == refused("plan.van:13: a place can't be inside an assembly that has `in`")
 }
-
-const plain_van = """
-  van "Small van" \{
-    wheelbase 3000 mm
-    track 1600 mm
-    empty-front 1150 kg
-    empty-rear 750 kg
-    max-front 1550 kg
-    max-rear 1450 kg
-    max-total 2800 kg
-  }
-  """
 
 test "a fitting stays behind on one trip, and is on board for the other" with scenarios {
   lines = """
@@ -712,7 +634,7 @@ test "a fitting stays behind on one trip, and is on board for the other" with sc
     Bed            60.000  0.000  60.000  30.000  30.000
 
     """
-  expect_run("{plain_van}\n{lines}", CommandResult { exit_code: 0, stdout })
+  expect run_file(van_1900_kg.file(lines)) == CommandResult { exit_code: 0, stdout }
 }
 
 test "every copy stays behind with its tank, and the names are in the trip's order" with scenarios {
@@ -770,21 +692,12 @@ test "every copy stays behind with its tank, and the names are in the trip's ord
     Tools          600.000  0.000  600.000  300.000  300.000
 
     """
-  expect_run("{plain_van}\n{lines}", CommandResult { exit_code: 1, stdout })
+  expect run_file(van_1900_kg.file(lines)) == CommandResult { exit_code: 1, stdout }
 }
 
 test "leaving a fitting behind can take a trip outside limits" with scenarios {
-  file = """
-    van "Small van" \{
-      wheelbase 3000 mm
-      track 1600 mm
-      empty-front 1150 kg
-      empty-rear 750 kg
-      max-front 1550 kg
-      max-rear 1450 kg
-      min-front 1130 kg
-      max-total 2800 kg
-    }
+  van = SmallVan { ..van_1900_kg, min_front: "1130 kg" }
+  lines = """
     part "Front winch" 40 kg forward 750 mm
     place "Garage" back 4500 mm
     trip "Off road" \{
@@ -837,7 +750,7 @@ test "leaving a fitting behind can take a trip outside limits" with scenarios {
     Gear           100.000  -50.000  150.000  50.000  50.000
 
     """
-  expect_run(file, CommandResult { exit_code: 1, stdout })
+  expect run_file(van.file(lines)) == CommandResult { exit_code: 1, stdout }
 }
 
 test "an assembly's member isn't a fitting" with scenarios {
@@ -849,7 +762,8 @@ test "an assembly's member isn't a fitting" with scenarios {
       without "Fridge"
     }
     """
-  expect_run("{plain_van}\n{lines}", refused(`plan.van:14: there's no fitting named "Fridge"`))
+  expect run_file(van_1900_kg.file(lines))
+    == refused(`plan.van:14: there's no fitting named "Fridge"`)
 }
 
 test "a name that two fittings share can't be left behind" with scenarios {
@@ -860,10 +774,8 @@ test "a name that two fittings share can't be left behind" with scenarios {
       without "Awning"
     }
     """
-  expect_run(
-    "{plain_van}\n{lines}",
-    refused(`plan.van:13: there's more than one fitting named "Awning"`),
-  )
+  expect run_file(van_1900_kg.file(lines))
+    == refused(`plan.van:13: there's more than one fitting named "Awning"`)
 }
 
 test "a fitting can only stay behind once" with scenarios {
@@ -874,7 +786,7 @@ test "a fitting can only stay behind once" with scenarios {
       without "Awning"
     }
     """
-  expect_run("{plain_van}\n{lines}", refused(`plan.van:13: "Awning" already stays behind`))
+  expect run_file(van_1900_kg.file(lines)) == refused(`plan.van:13: "Awning" already stays behind`)
 }
 
 test "a place that stays behind is in neither table" with scenarios {
@@ -943,7 +855,7 @@ test "a place that stays behind is in neither table" with scenarios {
     Kayak          35.000  17.500  17.500  17.500  17.500
 
     """
-  expect_run("{plain_van}\n{lines}", CommandResult { exit_code: 0, stdout })
+  expect run_file(van_1900_kg.file(lines)) == CommandResult { exit_code: 0, stdout }
 }
 
 test "cargo can't be in a place that stays behind" with scenarios {
@@ -957,10 +869,8 @@ test "cargo can't be in a place that stays behind" with scenarios {
       part "Bike" 20 kg in "Rack"
     }
     """
-  expect_run(
-    "{plain_van}\n{lines}",
-    refused(`plan.van:15: the place "Rack" stays behind, but isn't empty`),
-  )
+  expect run_file(van_1900_kg.file(lines))
+    == refused(`plan.van:15: the place "Rack" stays behind, but isn't empty`)
 }
 
 test "a bench can't stay behind while its seat carries a passenger" with scenarios {
@@ -974,11 +884,8 @@ test "a bench can't stay behind while its seat carries a passenger" with scenari
       passenger "Cleo" 70 kg in "Bench"
     }
     """
-  expect_run(
-    "{plain_van}\n{lines}",
-    refused(
-      `plan.van:15: "Bench" stays behind, but the seat "Bench" doesn't: put them in one assembly`
-    ),
+  expect run_file(van_1900_kg.file(lines)) == refused(
+    `plan.van:15: "Bench" stays behind, but the seat "Bench" doesn't: put them in one assembly`
   )
 }
 
@@ -993,11 +900,8 @@ test "a can can't stay behind while its tank's water is counted" with scenarios 
       without "Can"
     }
     """
-  expect_run(
-    "{plain_van}\n{lines}",
-    refused(
-      `plan.van:16: "Can" stays behind, but the tank "Can" doesn't: put them in one assembly`
-    ),
+  expect run_file(van_1900_kg.file(lines)) == refused(
+    `plan.van:16: "Can" stays behind, but the tank "Can" doesn't: put them in one assembly`
   )
 }
 
@@ -1012,11 +916,8 @@ test "a rack can't stay behind while its place is on board, even empty" with sce
       place "Rack" max 60 kg
     }
     """
-  expect_run(
-    "{plain_van}\n{lines}",
-    refused(
-      `plan.van:12: "Rack" stays behind, but the place "Rack" doesn't: put them in one assembly`
-    ),
+  expect run_file(van_1900_kg.file(lines)) == refused(
+    `plan.van:12: "Rack" stays behind, but the place "Rack" doesn't: put them in one assembly`
   )
 }
 
@@ -1084,7 +985,7 @@ test "a namesake that stays behind too, or is left out, is no mistake" with scen
     Nothing is added to the empty van.
 
     """
-  expect_run("{plain_van}\n{lines}", CommandResult { exit_code: 0, stdout })
+  expect run_file(van_1900_kg.file(lines)) == CommandResult { exit_code: 0, stdout }
 }
 
 test "a bench that takes its seat with it has no room for a passenger" with scenarios {
@@ -1099,33 +1000,20 @@ test "a bench that takes its seat with it has no room for a passenger" with scen
       passenger "Cleo" 70 kg in "Bench"
     }
     """
-  expect_run(
-    "{plain_van}\n{lines}",
-    refused(`plan.van:17: the seat "Bench" stays behind on this trip`),
-  )
+  expect run_file(van_1900_kg.file(lines))
+    == refused(`plan.van:17: the seat "Bench" stays behind on this trip`)
 }
 
 test "a dot between thousands doesn't lighten an empty axle" with scenarios {
-  file = """
-    van "Small van" \{
-      wheelbase 3000 mm
-      track 1600 mm
-      empty-front 1.150 kg
-      empty-rear 750 kg
-      max-front 1550 kg
-      max-rear 1450 kg
-      max-total 2800 kg
-    }
+  van = SmallVan { ..van_1900_kg, empty_front: "1.150 kg" }
+  lines = """
     material "Water" 1 kg/l
     trip "T" \{
       part "Load" 500 kg back 0 m
     }
     """
-  expect_run(
-    file,
-    refused(
-      "plan.van:4: `1.150` may have a dot between thousands: leave out the dot, or add a 0 if it's a decimal point"
-    ),
+  expect run_file(van.file(lines)) == refused(
+    "plan.van:4: `1.150` may have a dot between thousands: leave out the dot, or add a 0 if it's a decimal point"
   )
 }
 
@@ -1137,26 +1025,15 @@ test "a dot between thousands doesn't shrink a sheet" with scenarios {
     trip "T" \{
     }
     """
-  expect_run(
-    "{plain_van}\n{lines}",
-    refused(
-      "plan.van:12: `1.220` may have a dot between thousands: leave out the dot, or add a 0 if it's a decimal point"
-    ),
+  expect run_file(van_1900_kg.file(lines)) == refused(
+    "plan.van:12: `1.220` may have a dot between thousands: leave out the dot, or add a 0 if it's a decimal point"
   )
 }
 
 test "joined files are read past their byte order marks, and plain decimals stay so"
     with scenarios {
-  file = """
-    \u{feff}van "Small van" \{
-      wheelbase 3.000 m
-      track 1600 mm
-      empty-front 1150 kg
-      empty-rear 888.104 kg
-      max-front 1550 kg
-      max-rear 1450 kg
-      max-total 2800 kg
-    }
+  van = SmallVan { ..van_1900_kg, wheelbase: "3.000 m", empty_rear: "888.104 kg" }
+  lines = """
     material "Water" 1 kg/l
     \u{feff}part "Pump 1.150 g" 1.150 kg back 3.000 m # Not 3.000 mm.
     part "Winch" 30 kg back 4.2000 mm left 0.125 mm
@@ -1183,5 +1060,5 @@ test "joined files are read past their byte order marks, and plain decimals stay
     Pump 1.150 g    1.150   0.000  1.150   0.575   0.575
 
     """
-  expect_run(file, CommandResult { exit_code: 0, stdout })
+  expect run_file("\u{feff}" + van.file(lines)) == CommandResult { exit_code: 0, stdout }
 }
