@@ -5,10 +5,10 @@ import server/scenarios { CommandResult, run_command, start_command, write_file 
 import ./sample_files { example, storage_example, van_block }
 
 // Runs the command on a machine where `file` is saved as plan.van.
-pub fn run_file(file: [u8]) -> CommandResult {
+pub fn run_file(file: [u8], options: Str = "") -> CommandResult {
   var ran: CommandResult? = none
   scenarios.run(main, autostart: false, files: [("plan.van", file)], () => {
-    ran = run_command("plan.van")
+    ran = run_command("plan.van {options}")
   })
 
   ran else panic("the scene didn't run")

@@ -133,3 +133,20 @@ test "a bench that takes its seat with it has no room for a passenger" with scen
   expect run_file(van_1900_kg.file(lines))
     == refused(`plan.van:17: the seat "Bench" stays behind on this trip`)
 }
+
+test "of the namesakes on board, a tank is named before a place" with scenarios {
+  lines = """
+    material "Water" 1 kg/l
+    part "Bench" 40 kg back 2 m
+    place "Bench" back 2 m
+    tank "Bench" 20 l of "Water" back 2 m
+    seat "Bench" back 2 m qty 0
+    trip "Winter" \{
+      fill "Bench" 0%
+      without "Bench"
+    }
+    """
+  expect run_file(van_1900_kg.file(lines)) == refused(
+    `plan.van:17: "Bench" stays behind, but the tank "Bench" doesn't: put them in one assembly`
+  )
+}

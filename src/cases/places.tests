@@ -1,7 +1,7 @@
 // Storage places: their ratings, Room left and Take off, and what can't be in one.
 import server/scenarios { CommandResult }
 import ../main { refused, run_file }
-import ./small_vans { SmallVan, van_2000_kg }
+import ./small_vans { SmallVan, van_1900_kg, van_2000_kg }
 
 test "each place has its room left, and the limit that sets it" with scenarios {
   van = SmallVan { ..van_2000_kg, max_side_difference: "200 kg" }
@@ -268,6 +268,43 @@ test "only cargo at a place's position comes off, and it has to meet every limit
 
     """
   expect run_file(van.file(lines)) == CommandResult { exit_code: 1, stdout }
+}
+
+test "offsets that cancel out leave cargo removable, and a loose bag isn't" with scenarios {
+  lines = """
+    place "Roof" max 50 kg back 1500 mm
+    trip "Skiing" \{
+      assembly "Box" back 300 mm in "Roof" \{
+        part "Shell" 20 kg
+        part "Skis" 30 kg to 40 kg forward 300 mm
+      }
+      part "Loose bag" 10 kg back 1500 mm
+    }
+    """
+  stdout = """
+    Small van: 0 of 1 trip within limits
+
+    == Skiing: OUTSIDE LIMITS ==
+
+    Loads (kg)   Expected  Worst case      Limit   Margin
+    Front axle  1,180.500   1,183.000  1,550.000  367.000
+    Rear axle     784.500     787.000  1,450.000  663.000
+    Total       1,965.000   1,970.000  2,800.000  830.000
+    In Roof        55.000      60.000     50.000  -10.000  OVER
+
+    Remaining payload  none, until this trip is within limits
+    Balance point      1,198 mm behind the front axle, on the center line
+    Side to side       982.500 kg left, 982.500 kg right, at worst 0.000 kg apart
+
+    Any one place (kg)  Removable  Take off
+    Roof                   30.000    10.000
+
+    Heaviest (kg)  Weight   Front    Rear    Left   Right
+    Box            55.000  25.500  29.500  27.500  27.500
+    Loose bag      10.000   5.000   5.000   5.000   5.000
+
+    """
+  expect run_file(van_1900_kg.file(lines)) == CommandResult { exit_code: 1, stdout }
 }
 
 test "cargo in a place that's left out is refused" with scenarios {

@@ -77,3 +77,31 @@ test "joined files are read past their byte order marks, and plain decimals stay
     """
   expect run_file("\u{feff}" + van.file(lines)) == CommandResult { exit_code: 0, stdout }
 }
+
+test "a byte order mark inside a comment is part of that comment" with scenarios {
+  lines = """
+    part "Bed" 60 kg back 3 m
+    # The end of one file.\u{feff}part "Safe" 100 kg back 3 m
+    trip "Joined" \{
+    }
+    """
+  stdout = """
+    Small van: 1 of 1 trip within limits
+
+    == Joined: within limits ==
+
+    Loads (kg)   Expected  Worst case      Limit   Margin
+    Front axle  1,150.000   1,150.000  1,550.000  400.000
+    Rear axle     810.000     810.000  1,450.000  640.000
+    Total       1,960.000   1,960.000  2,800.000  840.000
+
+    Remaining payload  840.000 kg in the worst case
+    Balance point      1,240 mm behind the front axle, on the center line
+    Side to side       980.000 kg left, 980.000 kg right, at worst 0.000 kg apart
+
+    Heaviest (kg)  Weight  Front    Rear    Left   Right
+    Bed            60.000  0.000  60.000  30.000  30.000
+
+    """
+  expect run_file(van_1900_kg.file(lines)) == CommandResult { exit_code: 0, stdout }
+}
