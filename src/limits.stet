@@ -48,6 +48,8 @@ pub data Loading { chassis: Chassis, ratings: Ratings, loads: List<Load>, places
 // and is negative if the limit is broken.
 pub data Comparison { expected: i128, worst: i128, bound: Grams, margin: i128 }
 
+pub fn Comparison.is_broken(self) -> Bool { @margin < 0 }
+
 pub fn Loading.compare(self, limit: Limit) -> Comparison? {
   claim never panics
   claim (result is none) == (@ratings.bound(limit) is none)
@@ -107,6 +109,9 @@ pub fn Loading.compare_places(self) -> List<Comparison?> {
   }))
 }
 
+// Says whether a place is over its rating, given its entry in `compare_places`.
+pub fn is_over(rated: Comparison?) -> Bool { rated is some(comparison) and comparison.is_broken() }
+
 pub fn Loading.may_break(self, limit: Limit) -> Bool {
   claim result == @breaks(limit, @worst_weights(limit))
 
@@ -138,8 +143,7 @@ pub fn Loading.is_within_limits(self) -> Bool {
     == ((every limit: Limit { not @breaks(limit, @worst_weights(limit)) })
       and every place in 0..@places.size { not @overloads(place) })
 
-  not Limit.all.any(limit => @may_break(limit))
-    and not @compare_places().any(rated => rated is some(comparison) and comparison.margin < 0)
+  not Limit.all.any(limit => @may_break(limit)) and not @compare_places().any(is_over)
 }
 
 // Returns how many more grams the van can take in the worst case, if they're well placed. That's

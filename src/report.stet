@@ -70,10 +70,11 @@ fn margins_table(loading: Loading) -> Text {
   var rows: List<List<Text>> = [["Loads (kg)", "Expected", "Worst case", "Limit", "Margin"]]
   for limit in Limit.all {
     comparison = loading.compare(limit) else continue
-    is_broken = comparison.margin < 0
 
     // It goes without saying that the wheels are on the ground.
-    if limit.extreme is :lowest and comparison.bound == 0 and not is_broken { continue }
+    if limit.extreme is :lowest and comparison.bound == 0 and not comparison.is_broken() {
+      continue
+    }
 
     rows.push(margin_row(label(limit), limit.extreme, comparison))
   }
@@ -96,7 +97,7 @@ fn margin_row(title: Str, extreme: Extreme, comparison: Comparison) -> List<Text
     kilograms(comparison.bound),
     kilograms(comparison.margin),
   ]
-  if comparison.margin < 0 {
+  if comparison.is_broken() {
     row.push(if extreme is :highest { "OVER" } else { "UNDER" })
   }
 

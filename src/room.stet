@@ -1,7 +1,7 @@
 // How much can be added in each storage place, or has to come off there.
 part proofs/room
 
-import ./limits { Comparison, Limit, Loading }
+import ./limits { Comparison, Limit, Loading, is_over }
 import ./statics { Load, Position }
 
 // What limits the weight in a place: one of the van's limits, or that place's own rating.
@@ -197,5 +197,3 @@ pub fn take_off(loading: Loading, removable: [i128]) -> List<i128?> {
     least_to_remove(slacks.allowances(loading, place), removable[place])
   })
 }
-
-fn is_over(rated: Comparison?) -> Bool { rated is some(comparison) and comparison.margin < 0 }
