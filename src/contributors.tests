@@ -15,11 +15,11 @@ fn outline_of(trip: Trip, ranked: [Contributor]) -> Text {
 
 fn ranking(water: statics.Grams, top: Count, depth: Count) -> Text {
   trip = Trip { name: "Trip", tank_loads: Map.of_pairs([("Water", exact(water, 0))]), cargo: [] }
-  plumbing: List<Item> = [weighing("Pump", 3), Item { name: "Water", contents: :tank }]
+  plumbing: List<Item> = [weighing("Pump", 3), Item { name: "Water", contents: :fixture(:tank) }]
   items = [
     weighing("Table", 5),
     Item { name: "Plumbing", contents: :assembly(plumbing) },
-    Item { name: "Driver", contents: :seat },
+    Item { name: "Driver", contents: :fixture(:seat) },
     weighing("Bed", 40),
     weighing("Fan", 5),
   ]

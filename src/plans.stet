@@ -6,22 +6,25 @@ import ./vans { Van }
 // `occupies` is the index of the place that it's in, unless its quantity is 0.
 pub data Item { name: Text, contents: Contents, occupies: Size? = none }
 
-// A load already has its final position, and the weight of all its copies. What a tank holds
-// depends on the trip, and seats and places weigh nothing.
-pub type Contents = load(Load) | tank | seat | place | assembly(List<Item>)
+// A load already has its final position, and the weight of all its copies.
+pub type Contents = load(Load) | fixture(Fixture) | assembly(List<Item>)
+
+// A thing that weighs nothing itself, and that other lines name to put weight there. What a tank
+// holds depends on the trip.
+pub type Fixture = seat | tank | place
 
 pub spec fn Item.tank_names(self) -> [Text] {
   match @contents {
-    :load(_) | :seat | :place => []
-    :tank => [@name]
+    :load(_) | :fixture(:seat | :place) => []
+    :fixture(:tank) => [@name]
     :assembly(members) => members.flat_map(member => member.tank_names())
   }
 }
 
 pub spec fn Item.load_count(self) -> Int {
   match @contents {
-    :load(_) | :tank => 1
-    :seat | :place => 0
+    :load(_) | :fixture(:tank) => 1
+    :fixture(:seat | :place) => 0
     :assembly(members) => members.sum(member => member.load_count())
   }
 }
@@ -35,32 +38,32 @@ pub fn Item.stays_behind(self, without: Set<Text>) -> Bool {
 }
 
 // Says whether this is the seat, the tank or the place `name`, or has it inside.
-pub spec fn Item.holds(self, kind: Contents, name: Str) -> Bool {
+pub spec fn Item.holds(self, kind: Fixture, name: Str) -> Bool {
   if @contents is :assembly(members) { return members.any(member => member.holds(kind, name)) }
-  @contents == kind and @name == name
+  @contents == :fixture(kind) and @name == name
 }
 
 // Returns the names of the seats, tanks or places in this item, however deeply they're nested.
-pub fn Item.names_of(self, kind: Contents) -> Set<Text> {
+pub fn Item.names_of(self, kind: Fixture) -> Set<Text> {
   var names = Set<Text>()
   @add_names(kind, edit names)
   names
 }
 
-fn Item.add_names(self, kind: Contents, edit names: Set<Text>) {
+fn Item.add_names(self, kind: Fixture, edit names: Set<Text>) {
   claim every name: Text {
     names.has(name) == ((old names).has(name) or @holds(kind, name))
   }
 
   if @contents is :assembly(members) {
     for member in members { member.add_names(kind, edit names) }
-  } else if @contents == kind {
+  } else if @contents == :fixture(kind) {
     names.add(@name)
   }
 }
 
 // The same, for all the fittings that stay behind.
-pub fn names_left_behind(kind: Contents, fittings: [Item], without: Set<Text>) -> Set<Text> {
+pub fn names_left_behind(kind: Fixture, fittings: [Item], without: Set<Text>) -> Set<Text> {
   claim every name: Text {
     result.has(name)
       == fittings.any(fitting => fitting.stays_behind(without) and fitting.holds(kind, name))
@@ -98,8 +101,8 @@ pub data Plan { van: Van, places: List<Place>, fittings: List<Item>, trips: List
 pub spec fn Trip.loads_within(self, item: Item) -> [Load] {
   match item.contents {
     :load(load) => [load]
-    :tank => if @tank_loads.get(item.name) is some(load) { [load] } else { [] }
-    :seat | :place => []
+    :fixture(:tank) => if @tank_loads.get(item.name) is some(load) { [load] } else { [] }
+    :fixture(:seat | :place) => []
     :assembly(members) => members.flat_map(member => @loads_within(member))
   }
 }
@@ -141,8 +144,8 @@ fn Trip.add_loads(self, item: Item, edit loads: List<Load>) {
 
   match item.contents {
     :load(load) => loads.push(load)
-    :tank => loads.push(@tank_loads.get(item.name) else panic("a trip fills every tank"))
-    :seat | :place => {}
+    :fixture(:tank) => loads.push(@tank_loads.get(item.name) else panic("a trip fills every tank"))
+    :fixture(:seat | :place) => {}
     :assembly(members) => for member in members { @add_loads(member, edit loads) }
   }
 }

@@ -6,7 +6,7 @@ import ./measures
 import ./outline { Line, Mistake, Statement }
 import ./placement { Placement, has_qty_0 }
 import ./places { Places }
-import ./plans { Item, Plan, Trip }
+import ./plans { Fixture, Item, Plan, Trip }
 import ./statics { Load }
 import ./tanks { Tank }
 import ./vans
@@ -357,7 +357,7 @@ fn Reader.read_tank(edit self, statement: Statement, outer: Placement) -> Item {
   name = line.expect_name()
   if @tanks.has(name) { fail statement.defined_twice(name) }
   @tanks[name] = tanks.read(edit line, @materials, @places, outer)
-  Item { name, contents: :tank, occupies: @tanks[name].placed.occupies() }
+  Item { name, contents: :fixture(:tank), occupies: @tanks[name].placed.occupies() }
 }
 
 fn Reader.read_seat(edit self, statement: Statement, outer: Placement) -> Item {
@@ -372,13 +372,13 @@ fn Reader.read_seat(edit self, statement: Statement, outer: Placement) -> Item {
   // Report a missing position here, and not on a passenger's line.
   _ = placed.located(line)
   @seats[name] = placed
-  Item { name, contents: :seat }
+  Item { name, contents: :fixture(:seat) }
 }
 
 // `places.read` has already read the rest of the line.
 fn place_item(statement: Statement) -> Item {
   var line = statement.line()
-  Item { name: line.expect_name(), contents: :place }
+  Item { name: line.expect_name(), contents: :fixture(:place) }
 }
 
 fn Reader.read_trip(edit self, statement: Statement, fittings: [Item]) -> Trip {
@@ -439,20 +439,20 @@ fn Reader.read_trip(edit self, statement: Statement, fittings: [Item]) -> Trip {
   cargo.push(Item { name: "Passengers", contents: :assembly(passengers) })
   trip = Trip { name, tank_loads, cargo, without: left_behind }
   without.check_places(statement, trip, fittings, @places)
-  @check_namesakes(statement, trip, fittings)
+  for kind in Fixture.all {
+    without.check_namesakes(statement, trip, fittings, kind, named => @is_fitted(kind, named))
+  }
+
   trip
 }
 
-fn Reader.check_namesakes(self, statement: Statement, trip: Trip, fittings: [Item]) {
-  without.check_namesakes(statement, trip, fittings, :seat, "seat", name => {
-    @seats.get(name) is some(seat) and seat.quantity > 0
-  })
-
-  without.check_namesakes(statement, trip, fittings, :tank, "tank", name => {
-    @tanks.get(name) is some(tank) and tank.placed.quantity > 0
-  })
-
-  without.check_namesakes(statement, trip, fittings, :place, "place", name => @places.has(name))
+// Says whether there's such a seat, tank or place, and no `qty 0` leaves it out.
+fn Reader.is_fitted(self, kind: Fixture, name: Str) -> Bool {
+  match kind {
+    :seat => @seats.get(name) is some(seat) and seat.quantity > 0
+    :tank => @tanks.get(name) is some(tank) and tank.placed.quantity > 0
+    :place => @places.has(name)
+  }
 }
 
 fn Reader.read_fill(self, statement: Statement, edit tank_loads: Map<Text, Load>) {

@@ -1,7 +1,7 @@
 // Reads the `without` lines, by which a trip leaves fittings behind.
 import ./outline { Statement }
 import ./places { Places }
-import ./plans { Contents, Item, Trip }
+import ./plans { Fixture, Item, Trip }
 
 // The name that follows a line's keyword.
 pub spec fn name_on(statement: Statement) -> Text? {
@@ -18,7 +18,7 @@ pub spec fn leaves_behind(trip: Statement, fitting: Statement) -> Bool {
     and names_in(trip).has(name_on(fitting))
 }
 
-pub spec fn is_behind(kind: Contents, name: Str, trip: Trip, fittings: [Item]) -> Bool {
+pub spec fn is_behind(kind: Fixture, name: Str, trip: Trip, fittings: [Item]) -> Bool {
   fittings.any(fitting => fitting.stays_behind(trip.without) and fitting.holds(kind, name))
 }
 
@@ -77,14 +77,13 @@ pub fn check_places(statement: Statement, trip: Trip, fittings: [Item], places: 
   }
 }
 
-// Refuses a trip that leaves a name behind, and keeps the seat, tank or place of that name. `noun`
-// is the word for `kind`, and `is_fitted` knows the names of that kind that aren't left out.
+// Refuses a trip that leaves a name behind, and keeps the seat, tank or place of that name.
+// `is_fitted` knows the names of that kind that aren't left out.
 pub fn check_namesakes(
   statement: Statement,
   trip: Trip,
   fittings: [Item],
-  kind: Contents,
-  noun: Str,
+  kind: Fixture,
   is_fitted: fn(Str) -> Bool,
 ) {
   claim if succeeds and trip.without.keys().map(name => some(name)) == names_in(statement) {
@@ -105,7 +104,7 @@ pub fn check_namesakes(
     name = read_name(line)
     if is_fitted(name) and not behind.has(name) {
       fail line.mistake(
-        "\"{name}\" stays behind, but the {noun} \"{name}\" doesn't: put them in one assembly"
+        "\"{name}\" stays behind, but the {kind.name} \"{name}\" doesn't: put them in one assembly"
       )
     }
   }
