@@ -35,10 +35,12 @@ fn Ratings.bound(self, limit: Limit) -> Grams? {
   }
 }
 
-// Somewhere to store things. Its rating is for all its copies together.
-pub data Place { name: Text, position: Position, rating: Grams? = none, is_on_board: Bool = true }
+// Somewhere to store things. Its rating is for all its copies together. It's fitted unless a
+// `qty 0` leaves it out, and it's on board for a trip if it's fitted and doesn't stay behind.
+pub data Place { name: Text, position: Position, rating: Grams? = none, is_fitted: Bool = true }
 
-// The van and everything on board, for one trip.
+// The van and everything on board, for one trip. `places` has all the van's places, so that each
+// keeps its index on every trip. One that isn't on board has no weight in it.
 pub data Loading { chassis: Chassis, ratings: Ratings, loads: List<Load>, places: List<Place> = [] }
   where every load in loads {
     if load.place is some(place) { place < places.size }

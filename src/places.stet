@@ -21,9 +21,8 @@ pub fn read(statements: [Statement]) -> Places {
 
 pub fn Places.list(self) -> List<Place> { @by_name.values() }
 
-// A place that's left out doesn't count.
-pub fn Places.has(self, name: Str) -> Bool {
-  @by_name.get(name) is some(place) and place.is_on_board
+pub fn Places.is_fitted(self, name: Str) -> Bool {
+  @by_name.get(name) is some(place) and place.is_fitted
 }
 
 pub fn Places.name_at(self, index: Size) -> Str { @by_name.key_at(index) }
@@ -67,7 +66,7 @@ fn Places.read_place(edit self, statement: Statement, outer: Placement) {
     name,
     position: placed.located(line),
     rating: max_each.map(milligrams => measures.to_limit(milligrams, line, placed.quantity)),
-    is_on_board: placed.quantity > 0,
+    is_fitted: placed.quantity > 0,
   }
 }
 
@@ -86,7 +85,7 @@ pub fn Places.read_placement(self, edit line: Line, outer: Placement) -> Placeme
   name = line.expect_name()
   index = @by_name.position(name) else fail line.mistake("there's no place named \"{name}\"")
   place = @by_name.value_at(index)
-  if not place.is_on_board and inner.quantity != 0 {
+  if not place.is_fitted and inner.quantity != 0 {
     fail line.mistake("the place \"{name}\" is left out by `qty 0`")
   }
 

@@ -29,7 +29,7 @@ test "a place is left out by its own `qty 0`, or an assembly's" {
     `}`,
     bare_trip,
   ])
-  expect plan.places.map(place => place.is_on_board) == [false, false]
+  expect plan.places.map(place => place.is_fitted) == [false, false]
 }
 
 const roof = `place "Roof" back 1 m`

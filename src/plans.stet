@@ -94,6 +94,11 @@ pub spec fn Trip.fills_every_tank(self, fittings: [Item]) -> Bool {
     and every tank in fittings.flat_map(item => item.tank_names()) { @tank_loads.has(tank) }
 }
 
+// Says whether the seat, the tank or the place `name` is in a fitting that stays behind.
+pub spec fn is_behind(kind: Fixture, name: Str, trip: Trip, fittings: [Item]) -> Bool {
+  fittings.any(fitting => fitting.stays_behind(trip.without) and fitting.holds(kind, name))
+}
+
 // The fittings are on board for every trip that doesn't leave them behind.
 pub data Plan { van: Van, places: List<Place>, fittings: List<Item>, trips: List<Trip> }
 
@@ -163,30 +168,25 @@ pub fn Plan.on_board(self, trip: Trip) -> List<read Item> {
   items
 }
 
-// A place that stays behind keeps its index, as one that's left out does.
-fn Plan.places_on(self, trip: Trip) -> List<Place> {
-  if trip.without.is_empty() { return @places }
-
-  gone = names_left_behind(:place, @fittings, trip.without)
-  @places.map(place => {
-    Place { ..place, is_on_board: place.is_on_board and not gone.has(place.name) }
+// Returns the indexes of the places that are on board.
+pub fn Plan.places_on_board(self, trip: Trip) -> List<Size> {
+  // Of the places that are fitted, only those in a fitting that stays behind leave the van.
+  claim result == range_list(0, @places.size).filter(index => {
+    @places[index].is_fitted and not is_behind(:place, @places[index].name, trip, @fittings)
   })
+
+  behind = names_left_behind(:place, @fittings, trip.without)
+  var indexes = List<Size>()
+  for index, place in @places {
+    if place.is_fitted and not behind.has(place.name) { indexes.push(index) }
+  }
+
+  indexes
 }
 
 pub fn Plan.loading(self, trip: Trip) -> Loading {
   claim result.chassis == @van.chassis and result.ratings == @van.ratings
-
-  // The places are the plan's, and only those in a fitting that stays behind leave the van.
-  claim result.places.size == @places.size
-  claim every index, place in @places {
-    result.places[index] == Place {
-      ..place,
-      is_on_board: place.is_on_board
-        and not @fittings.any(
-          item => item.stays_behind(trip.without) and item.holds(:place, place.name)
-        ),
-    }
-  }
+  claim result.places == @places
 
   // The empty van, the fittings that come along and this trip's cargo each count once, and nothing
   // else does.
@@ -203,7 +203,7 @@ pub fn Plan.loading(self, trip: Trip) -> Loading {
   }
 
   for item in trip.cargo { trip.add_loads(item, edit loads) }
-  Loading { chassis: @van.chassis, ratings: @van.ratings, loads, places: @places_on(trip) }
+  Loading { chassis: @van.chassis, ratings: @van.ratings, loads, places: @places }
 }
 
 // For each place, adds up the light ends of the trip's cargo that's in it, at its very position.

@@ -6,11 +6,11 @@ import ./measures
 import ./outline { Line, Mistake, Statement }
 import ./placement { Placement, has_qty_0 }
 import ./places { Places }
-import ./plans { Fixture, Item, Plan, Trip }
+import ./plans { Fixture, Item, Plan, Trip, is_behind }
 import ./statics { Load }
 import ./tanks { Tank }
 import ./vans
-import ./without { is_behind }
+import ./without
 
 // Where a statement is: at the top of the file or in an assembly there, or directly in a trip or in
 // an assembly there.
@@ -112,7 +112,7 @@ spec fn is_everyone_seated(trip: Statement, has_seat: fn(Str) -> Bool) -> Bool {
 // behind.
 spec fn leaves_places_it_names(trip: Trip, all_places: [Place], fittings: [Item]) -> Bool {
   every place in all_places {
-    if place.is_on_board and trip.without.has(place.name) {
+    if place.is_fitted and trip.without.has(place.name) {
       is_behind(:place, place.name, trip, fittings)
     }
   }
@@ -451,7 +451,7 @@ fn Reader.is_fitted(self, kind: Fixture, name: Str) -> Bool {
   match kind {
     :seat => @seats.get(name) is some(seat) and seat.quantity > 0
     :tank => @tanks.get(name) is some(tank) and tank.placed.quantity > 0
-    :place => @places.has(name)
+    :place => @places.is_fitted(name)
   }
 }
 

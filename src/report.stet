@@ -20,18 +20,19 @@ fn summary(plan: Plan) -> Text {
 
 fn trip_paragraphs(plan: Plan, trip: Trip, detail: Detail) -> List<Text> {
   loading = plan.loading(trip)
+  places_on_board = plan.places_on_board(trip)
   ranked = contributors.rank(trip, plan.on_board(trip), detail)
   var paragraphs: List<Text> = [
     heading(trip.name, loading),
-    margins_table(loading),
+    margins_table(loading, places_on_board),
     overview(loading, trip.without.keys()),
   ]
-  if loading.places.any(place => place.is_on_board) {
+  if not places_on_board.is_empty() {
     paragraphs.push(
       if loading.is_within_limits() {
-        room_table(loading)
+        room_table(loading, places_on_board)
       } else {
-        take_off_table(loading, plan.removable(trip))
+        take_off_table(loading, places_on_board, plan.removable(trip))
       }
     )
   }
@@ -66,7 +67,7 @@ table label(limit: Limit) -> Str {
 
 fn rating_label(place: Place) -> Text { "In {place.name}" }
 
-fn margins_table(loading: Loading) -> Text {
+fn margins_table(loading: Loading, places_on_board: [Size]) -> Text {
   var rows: List<List<Text>> = [["Loads (kg)", "Expected", "Worst case", "Limit", "Margin"]]
   for limit in Limit.all {
     comparison = loading.compare(limit) else continue
@@ -79,11 +80,10 @@ fn margins_table(loading: Loading) -> Text {
     rows.push(margin_row(label(limit), limit.extreme, comparison))
   }
 
-  for index, rated in loading.compare_places() {
-    place = loading.places[index]
-    if place.is_on_board and rated is some(comparison) {
-      rows.push(margin_row(rating_label(place), :highest, comparison))
-    }
+  comparisons = loading.compare_places()
+  for index in places_on_board {
+    comparison = comparisons[index] else continue
+    rows.push(margin_row(rating_label(loading.places[index]), :highest, comparison))
   }
 
   unicode.format_table(rows, [:left, :right, :right, :right, :right])
@@ -138,12 +138,12 @@ fn sides(loading: Loading) -> Text {
   "{left} kg left, {right} kg right, at worst {kilograms(difference)} kg apart"
 }
 
-fn room_table(loading: Loading) -> Text {
+fn room_table(loading: Loading, places_on_board: [Size]) -> Text {
   var rows: List<List<Text>> = [["Any one place (kg)", "Room left", "Limited by"]]
-  for index, left in room.room_left(loading) {
+  rooms = room.room_left(loading)
+  for index in places_on_board {
     place = loading.places[index]
-    if not place.is_on_board { continue }
-
+    left = rooms[index]
     limited_by: Text = match left.limited_by {
       :van(limit) => label(limit)
       :rating => rating_label(place)
@@ -155,12 +155,12 @@ fn room_table(loading: Loading) -> Text {
   unicode.format_table(rows, [:left, :right, :left])
 }
 
-fn take_off_table(loading: Loading, removable: [i128]) -> Text {
+fn take_off_table(loading: Loading, places_on_board: [Size], removable: [i128]) -> Text {
   var rows: List<List<Text>> = [["Any one place (kg)", "Removable", "Take off"]]
-  for index, grams in room.take_off(loading, removable) {
-    place = loading.places[index]
-    if not place.is_on_board { continue }
-    rows.push([place.name, kilograms(removable[index]), grams.map(kilograms) else "won't do"])
+  amounts = room.take_off(loading, removable)
+  for index in places_on_board {
+    take_off = amounts[index].map(kilograms) else "won't do"
+    rows.push([loading.places[index].name, kilograms(removable[index]), take_off])
   }
 
   unicode.format_table(rows, [:left, :right, :right])

@@ -49,12 +49,13 @@ test "the balance point is worded for where it is" {
 test "each rated place that's on board has a row at the end of the loads" {
   position = statics.Position {}
   places: List<Place> = [
-    Place { name: "Old rack", position, rating: 0, is_on_board: false },
+    Place { name: "Old rack", position, rating: 0, is_fitted: false },
     Place { name: "Roof", position, rating: 100 },
     Place { name: "Aisle", position },
     Place { name: "Hook", position, rating: 0 },
   ]
-  expect margins_table(carrying([in_place(1, estimated(90, 110, 0))], places)) == """
+  loading = carrying([in_place(1, estimated(90, 110, 0))], places)
+  expect margins_table(loading, places_on_board: [1, 2, 3]) == """
     Loads (kg)  Expected  Worst case  Limit  Margin
     Front axle     0.100       0.110  1.800   1.690
     Rear axle      0.000       0.000  2.200   2.200

@@ -1,7 +1,7 @@
 // Reads the `without` lines, by which a trip leaves fittings behind.
 import ./outline { Statement }
 import ./places { Places }
-import ./plans { Fixture, Item, Trip }
+import ./plans { Fixture, Item, Trip, is_behind }
 
 // The name that follows a line's keyword.
 pub spec fn name_on(statement: Statement) -> Text? {
@@ -16,10 +16,6 @@ pub spec fn names_in(trip: Statement) -> [Text?] {
 pub spec fn leaves_behind(trip: Statement, fitting: Statement) -> Bool {
   fitting.keyword is "part" | "sheet" | "cable" | "assembly"
     and names_in(trip).has(name_on(fitting))
-}
-
-pub spec fn is_behind(kind: Fixture, name: Str, trip: Trip, fittings: [Item]) -> Bool {
-  fittings.any(fitting => fitting.stays_behind(trip.without) and fitting.holds(kind, name))
 }
 
 // Returns the names of the fittings that stay behind on `trip`, in the order of its lines.

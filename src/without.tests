@@ -109,7 +109,8 @@ fn in_rack(quantity: Str) -> Text {
 
 test "the places in a fitting stay behind with it, at any depth, and no others do" {
   plan = plan_of(file([`without "Carrier"`, `part "Bag" 5 kg in "Garage"`], [carrier]))
-  expect plan.loading(plan.trips[0]).places.map(place => place.is_on_board) == [false, false, true]
+  expect plan.places.map(place => place.name) == ["Hook", "Rack", "Garage"]
+  expect plan.places_on_board(plan.trips[0]) == [2]
 }
 
 test "a line in a place that stays behind is refused, even if it weighs nothing" {
