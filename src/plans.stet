@@ -43,40 +43,34 @@ pub spec fn Item.holds(self, kind: Fixture, name: Str) -> Bool {
   @contents == :fixture(kind) and @name == name
 }
 
-// Returns the names of the seats, tanks or places in this item, however deeply they're nested.
-pub fn Item.names_of(self, kind: Fixture) -> Set<Text> {
-  var names = Set<Text>()
-  @add_names(kind, edit names)
-  names
-}
-
-fn Item.add_names(self, kind: Fixture, edit names: Set<Text>) {
-  claim every name: Text {
-    names.has(name) == ((old names).has(name) or @holds(kind, name))
-  }
-
-  if @contents is :assembly(members) {
-    for member in members { member.add_names(kind, edit names) }
-  } else if @contents == :fixture(kind) {
-    names.add(@name)
-  }
-}
-
-// The same, for all the fittings that stay behind.
-pub fn names_left_behind(kind: Fixture, fittings: [Item], without: Set<Text>) -> Set<Text> {
+// Returns the names of the seats, the tanks or the places that stay behind, in the file's order.
+// Each comes with the index of the fitting that it's in.
+pub fn left_behind(kind: Fixture, fittings: [Item], without: Set<Text>) -> Map<Text, Size> {
   claim every name: Text {
     result.has(name)
       == fittings.any(fitting => fitting.stays_behind(without) and fitting.holds(kind, name))
   }
 
-  var names = Set<Text>()
-  if without.is_empty() { return names }
+  var found = Map<Text, Size>()
+  if without.is_empty() { return found }
 
-  for fitting in fittings {
-    if fitting.stays_behind(without) { fitting.add_names(kind, edit names) }
+  for index, fitting in fittings {
+    if fitting.stays_behind(without) { fitting.add_fixtures(kind, index, edit found) }
   }
 
-  names
+  found
+}
+
+fn Item.add_fixtures(self, kind: Fixture, fitting: Size, edit found: Map<Text, Size>) {
+  claim every name: Text {
+    found.has(name) == ((old found).has(name) or @holds(kind, name))
+  }
+
+  if @contents is :assembly(members) {
+    for member in members { member.add_fixtures(kind, fitting, edit found) }
+  } else if @contents == :fixture(kind) {
+    found[@name] = fitting
+  }
 }
 
 // `tank_loads` has the contents of every tank, by its name. `cargo` includes the passengers.
@@ -155,16 +149,14 @@ fn Trip.add_loads(self, item: Item, edit loads: List<Load>) {
   }
 }
 
-// Everything that a trip adds to the empty van.
-pub fn Plan.on_board(self, trip: Trip) -> List<read Item> {
-  claim result == @fittings.filter(fitting => not fitting.stays_behind(trip.without)) + trip.cargo
+// Returns everything that this trip adds to the empty van.
+pub fn Trip.on_board(self, fittings: [Item]) -> List<read Item> {
+  claim result == fittings.filter(fitting => not fitting.stays_behind(@without)) + @cargo
 
-  var items = List<read Item>()
-  for fitting in @fittings {
-    if not fitting.stays_behind(trip.without) { items.push(fitting) }
-  }
-
-  for item in trip.cargo { items.push(item) }
+  // Most trips leave nothing behind, and then no fitting has to be looked at.
+  var items = List<read Item>.filled_by(fittings.size, index => fittings[index])
+  if not @without.is_empty() { items.retain(fitting => not fitting.stays_behind(@without)) }
+  for item in @cargo { items.push(item) }
   items
 }
 
@@ -175,7 +167,7 @@ pub fn Plan.places_on_board(self, trip: Trip) -> List<Size> {
     @places[index].is_fitted and not is_behind(:place, @places[index].name, trip, @fittings)
   })
 
-  behind = names_left_behind(:place, @fittings, trip.without)
+  behind = left_behind(:place, @fittings, trip.without)
   var indexes = List<Size>()
   for index, place in @places {
     if place.is_fitted and not behind.has(place.name) { indexes.push(index) }
@@ -192,18 +184,30 @@ pub fn Plan.loading(self, trip: Trip) -> Loading {
   // else does.
   claim result.loads
     == @van.empty
-      + @fittings.flat_map(item => {
-        if item.stays_behind(trip.without) { [] } else { trip.loads_within(item) }
-      })
+      + @fittings
+        .filter(item => not item.stays_behind(trip.without))
+        .flat_map(item => trip.loads_within(item))
       + trip.cargo.flat_map(item => trip.loads_within(item))
 
   var loads = @van.empty
-  for item in @fittings {
-    if not item.stays_behind(trip.without) { trip.add_loads(item, edit loads) }
+  items = trip.on_board(@fittings)
+  for done, item in items {
+    invariant loads == @van.empty + items[..done].flat_map(each => trip.loads_within(each))
+
+    trip.add_loads(item, edit loads)
   }
 
-  for item in trip.cargo { trip.add_loads(item, edit loads) }
+  spec brought = @fittings.filter(item => not item.stays_behind(trip.without))
+  proof loads_of_both(trip, items, brought, trip.cargo)
   Loading { chassis: @van.chassis, ratings: @van.ratings, loads, places: @places }
+}
+
+proof fn loads_of_both(trip: Trip, items: [read Item], first: [Item], second: [Item]) {
+  require items == first + second
+
+  claim items.flat_map(item => trip.loads_within(item))
+    == first.flat_map(item => trip.loads_within(item))
+      + second.flat_map(item => trip.loads_within(item))
 }
 
 // For each place, adds up the light ends of the trip's cargo that's in it, at its very position.

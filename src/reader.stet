@@ -415,7 +415,7 @@ fn Reader.read_trip(edit self, statement: Statement, fittings: [Item]) -> Trip {
   name = line.expect_name()
   line.expect_block()
   left_behind = without.read(statement, fittings)
-  seats_behind = plans.names_left_behind(:seat, fittings, left_behind)
+  seats_behind = plans.left_behind(:seat, fittings, left_behind)
 
   var tank_loads = Map<Text, Load>(), passengers = List<Item>(), cargo = List<Item>()
   for done, member in statement.block {
@@ -464,7 +464,7 @@ fn Reader.read_fill(self, statement: Statement, edit tank_loads: Map<Text, Load>
 }
 
 // A passenger takes the seat's position, but not its quantity.
-fn Reader.read_passenger(self, statement: Statement, seats_behind: Set<Text>) -> Item {
+fn Reader.read_passenger(self, statement: Statement, seats_behind: Map<Text, Size>) -> Item {
   claim if succeeds {
     statement.line().rest.last() is some(:name(named))
       and @has_seat(named)

@@ -8,20 +8,25 @@ import ./room
 import ./statics { Chassis, Extreme, Gauge }
 
 pub fn render(plan: Plan, detail: Detail) -> Text {
-  paragraphs = [summary(plan)] + plan.trips.flat_map(trip => trip_paragraphs(plan, trip, detail))
+  var passed = 0, paragraphs = List<Text>()
+  for trip in plan.trips {
+    loading = plan.loading(trip)
+    if loading.is_within_limits() { passed += 1 }
+    paragraphs.append(trip_paragraphs(plan, trip, loading, detail))
+  }
+
+  paragraphs.insert(0, summary(plan, passed))
   paragraphs.join("\n")
 }
 
-fn summary(plan: Plan) -> Text {
-  passed = plan.trips.count(trip => plan.loading(trip).is_within_limits())
+fn summary(plan: Plan, passed: Int) -> Text {
   noun = if plan.trips.size == 1 { "trip" } else { "trips" }
   "{plan.van.name}: {passed} of {plan.trips.size} {noun} within limits\n"
 }
 
-fn trip_paragraphs(plan: Plan, trip: Trip, detail: Detail) -> List<Text> {
-  loading = plan.loading(trip)
+fn trip_paragraphs(plan: Plan, trip: Trip, loading: Loading, detail: Detail) -> List<Text> {
   places_on_board = plan.places_on_board(trip)
-  ranked = contributors.rank(trip, plan.on_board(trip), detail)
+  ranked = contributors.rank(trip, trip.on_board(plan.fittings), detail)
   var paragraphs: List<Text> = [
     heading(trip.name, loading),
     margins_table(loading, places_on_board),

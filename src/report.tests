@@ -12,7 +12,8 @@ fn summary_of(within: Size, outside: Size) -> Text {
     "trip \"{i}\" \{\npart \"Box\" {if i < within { 1 } else { 9000 }} kg back 1 m\n}\n"
   })
 
-  summary(reader.read("{van_block}\n{trips.join("")}"))
+  output = render(reader.read("{van_block}\n{trips.join("")}"), Detail { top: 1, depth: 1 })
+  "{output.cut('\n').0}\n"
 }
 
 test "the first line has no comma" {

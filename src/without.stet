@@ -49,26 +49,25 @@ pub fn read(trip: Statement, fittings: [Item]) -> Set<Text> {
 
 // Refuses a trip that has something on board in a place that stays behind.
 pub fn check_places(statement: Statement, trip: Trip, fittings: [Item], places: Places) {
-  if trip.without.is_empty() { return }
+  behind = plans.left_behind(:place, fittings, trip.without)
+  if behind.is_empty() { return }
 
-  var occupied = Set<Text>(), places_by_fitting = Map<Text, Set<Text>>()
-  for fitting in fittings {
-    if fitting.stays_behind(trip.without) {
-      places_by_fitting[fitting.name] = fitting.names_of(:place)
-    } else if fitting.occupies is some(place) {
-      occupied.add(places.name_at(place))
-    }
-  }
-
-  for item in trip.cargo {
+  var occupied = Set<Text>()
+  for item in trip.on_board(fittings) {
     if item.occupies is some(place) { occupied.add(places.name_at(place)) }
   }
 
+  // A fitting's line is refused for the first of its places that isn't empty.
+  var first_occupied = Map<Text, Text>()
+  for place, fitting in behind {
+    if occupied.has(place) {
+      _ = first_occupied.get_or_insert(fittings[fitting].name, place)
+    }
+  }
+
   for line in lines_of(statement) {
-    for place in places_by_fitting[read_name(line)] {
-      if occupied.has(place) {
-        fail line.mistake("the place \"{place}\" stays behind, but isn't empty")
-      }
+    if first_occupied.get(read_name(line)) is some(place) {
+      fail line.mistake("the place \"{place}\" stays behind, but isn't empty")
     }
   }
 }
@@ -90,7 +89,7 @@ pub fn check_namesakes(
 
   if not trip.without.any(name => is_fitted(name)) { return }
 
-  behind = plans.names_left_behind(kind, fittings, trip.without)
+  behind = plans.left_behind(kind, fittings, trip.without)
   lines = lines_of(statement)
   for done, line in lines {
     invariant every each in lines[..done] {
