@@ -1,4 +1,5 @@
 // Reads the `without` lines, by which a trip leaves fittings behind.
+import ./items { Definitions }
 import ./outline { Statement }
 import ./places { Places }
 import ./plans { Fixture, Item, Trip, is_behind }
@@ -12,15 +13,34 @@ pub spec fn names_in(trip: Statement) -> [Text?] {
   trip.block.filter(member => member.keyword == "without").map(name_on)
 }
 
+// Says whether `names` are just those on the `without` lines of `trip`, in order.
+pub spec fn are_named_in(names: Set<Text>, trip: Statement) -> Bool {
+  names.keys().map(name => some(name)) == names_in(trip)
+}
+
 // Says whether `trip` has a `without` line for the outermost line `fitting`.
 pub spec fn leaves_behind(trip: Statement, fitting: Statement) -> Bool {
   fitting.keyword is "part" | "sheet" | "cable" | "assembly"
     and names_in(trip).has(name_on(fitting))
 }
 
+// Says whether each fitted seat, tank or place whose name stays behind does so too.
+pub spec fn leaves_namesakes(
+  kind: Fixture,
+  trip: Trip,
+  fittings: [Item],
+  defined: Definitions,
+) -> Bool {
+  every name: Text {
+    if trip.without.has(name) and defined.is_fitted(kind, name) {
+      is_behind(kind, name, trip, fittings)
+    }
+  }
+}
+
 // Returns the names of the fittings that stay behind on `trip`, in the order of its lines.
 pub fn read(trip: Statement, fittings: [Item]) -> Set<Text> {
-  claim if succeeds { result.keys().map(name => some(name)) == names_in(trip) }
+  claim if succeeds { are_named_in(result, trip) }
 
   lines = lines_of(trip)
   var names = Set<Text>()
@@ -73,31 +93,36 @@ pub fn check_places(statement: Statement, trip: Trip, fittings: [Item], places: 
 }
 
 // Refuses a trip that leaves a name behind, and keeps the seat, tank or place of that name.
-// `is_fitted` knows the names of that kind that aren't left out.
-pub fn check_namesakes(
+pub fn check_namesakes(statement: Statement, trip: Trip, fittings: [Item], defined: Definitions) {
+  claim if succeeds and are_named_in(trip.without, statement) {
+    every kind: Fixture { leaves_namesakes(kind, trip, fittings, defined) }
+  }
+
+  for kind in Fixture.all { check_namesakes_of(kind, statement, trip, fittings, defined) }
+}
+
+fn check_namesakes_of(
+  kind: Fixture,
   statement: Statement,
   trip: Trip,
   fittings: [Item],
-  kind: Fixture,
-  is_fitted: fn(Str) -> Bool,
+  defined: Definitions,
 ) {
-  claim if succeeds and trip.without.keys().map(name => some(name)) == names_in(statement) {
-    every name: Text {
-      if trip.without.has(name) and is_fitted(name) { is_behind(kind, name, trip, fittings) }
-    }
+  claim if succeeds and are_named_in(trip.without, statement) {
+    leaves_namesakes(kind, trip, fittings, defined)
   }
 
-  if not trip.without.any(name => is_fitted(name)) { return }
+  if not trip.without.any(name => defined.is_fitted(kind, name)) { return }
 
   behind = plans.left_behind(kind, fittings, trip.without)
   lines = lines_of(statement)
   for done, line in lines {
     invariant every each in lines[..done] {
-      if name_on(each) is some(named) and is_fitted(named) { behind.has(named) }
+      if name_on(each) is some(named) and defined.is_fitted(kind, named) { behind.has(named) }
     }
 
     name = read_name(line)
-    if is_fitted(name) and not behind.has(name) {
+    if defined.is_fitted(kind, name) and not behind.has(name) {
       fail line.mistake(
         "\"{name}\" stays behind, but the {kind.name} \"{name}\" doesn't: put them in one assembly"
       )
