@@ -1,96 +1,16 @@
 // Checks the whole path from a file's text to the printed report against a slow model. The model
 // tries every combination of the estimates' ends, and calls none of the program's code.
 import ./contributors { Detail }
+import ./model/loads { Setting, Slacks, is_safe, rows_of, van_settings }
+import ./model/masses { Laden, Mass, nearest }
+import ./model/reports { expected_report }
+import ./model/sketches {
+  Amount, Axle, Distance, Few, Material, Nook, Sketch, Spot, Step, Stock, max_trips, track,
+  wheelbase,
+}
 import ./outline { Mistake }
 import ./reader
 import ./report
-
-type Distance = Int where -5000 <= it <= 5000
-type Copies = Int where 0 <= it <= 3
-type Few = Int where 1 <= it <= 4
-type Small = Int where 0 <= it <= 20_000
-
-// How much room a limit leaves at its worst case, so that every verdict is a close one.
-type Slack = Int where -1 <= it <= 2
-
-// `place` picks the place that the line names, if it may name one. In a place, a line that
-// `stays_put` gives no offsets. `is_unwanted` says which trips would leave it behind, if it's a
-// fitting, or leave its namesake behind, if it's a seat, a tank or a place.
-data Spot {
-  back: Distance,
-  right: Distance,
-  copies: Copies,
-  place: Few = 1,
-  stays_put: Bool = false,
-  is_unwanted: [Bool; max_trips] = [false; max_trips],
-}
-
-// A place, and the assembly that it may be in. It's rated if it has a slack.
-data Nook { spot: Spot, assembly: Spot?, slack: Slack? }
-
-type Nooks = List<Nook> where it.size <= 3
-
-const max_trips = 3
-
-type Notation = exact | range | tolerance | percentage
-
-// The seeds of a measure, which `amount` spreads over whatever range suits it.
-data Guess { notation: Notation, value: Small, spread: Small }
-
-data Level { guess: Guess, is_in_liters: Bool }
-
-type Step =
-  | open(Spot)
-  | close
-  | part(Spot, weight: Guess)
-  | sheet(Spot, length: Guess, width: Guess, thickness: Guess?)
-  | cable(Spot, length: Guess)
-  | tank(Spot, capacity: Guess, levels: [Level; max_trips])
-  | seat(Spot, passengers: [Guess?; max_trips])
-
-type Steps = List<Step> where it.size <= 8
-type Cargo = List<Step> where it.size <= 5
-type Trips = List<Cargo> where 1 <= it.size <= max_trips
-
-data Axle { weight: Guess, right: Distance }
-data Stock { ply: Guess, wire: Guess, metal: Guess, fuel: Guess }
-
-// All that's drawn for one file.
-data Sketch {
-  front: Axle,
-  rear: Axle,
-  is_light: Bool,
-  stock: Stock,
-  fittings: Steps,
-  trips: Trips,
-  places: Nooks,
-  has_without: [Bool; max_trips],
-}
-
-// A measure as it's written, and its ends in hundredths of its unit. `skew` is twice as much as its
-// expected value is above its middle.
-data Amount { text: Text, low: Int, high: Int, skew: Int = 0 }
-
-fn Amount.poured_into(self, capacity: Amount) -> Amount {
-  low = min(@low, capacity.low)
-  twice_expected = min(@low + @high, capacity.low + capacity.high)
-  Amount { ..self, low, skew: twice_expected - low - @high }
-}
-
-// In grams and millimeters. `path` names the assemblies that it's in, and then the thing itself.
-// It's empty for the van's own weight.
-data Mass {
-  path: List<Text>,
-  low: Int,
-  expected: Int,
-  high: Int,
-  back: Int,
-  right: Int,
-  place: Size?,
-}
-
-const wheelbase = 3665
-const track = 1730
 
 // A line that would be refused if it were added to a trip.
 data Refusal { line: Text, message: Text }
@@ -115,84 +35,20 @@ type Model {
   refusals: List<Refusal> = [],  // These are kept out of `trip`, so that there's still a report.
 }
 
-// Drawn numbers lean toward 0, and a product of those would seldom weigh a gram.
-fn scatter(seed: Small, most: Int) -> Int { seed * 2_654_435_761 % (most + 1) }
-
-// Returns a measure whose ends are both from 0 to `most`.
-fn Guess.amount(self, most: Int, unit: Str) -> Amount {
-  low = scatter(@value, most)
-  width = scatter(@spread, most - low)
-  match @notation {
-    :exact => Amount { text: "{low} {unit}", low: 100 * low, high: 100 * low }
-    :range => Amount {
-      text: "{low} {unit} to {low + width} {unit}",
-      low: 100 * low,
-      high: 100 * (low + width),
-    }
-    :percentage if unit != "%" => {
-      middle = low / 2
-      percent = scatter(@spread, 100)
-      Amount {
-        text: "{middle} {unit} +- {percent}%",
-        low: middle * (100 - percent),
-        high: middle * (100 + percent),
-      }
-    }
-    else => {
-      half = width / 2
-      Amount {
-        text: "{low + half} {unit} +- {half} {unit}",
-        low: 100 * low,
-        high: 100 * (low + 2 * half),
-      }
-    }
-  }
-}
-
-type Material = ply | wire | metal | fuel
-
-fn Stock.rate(self, material: Material) -> Amount {
-  match material {
-    :ply => @ply.amount(9000, "g/m2")
-    :wire => @wire.amount(400, "g/m")
-    :metal => @metal.amount(2700, "kg/m3")
-    :fuel => @fuel.amount(1000, "kg/m3")
-  }
-}
-
 fn sideways(right: Int) -> Text {
   if right < 0 { "left {-right} mm" } else { "right {right} mm" }
 }
 
-fn Spot.words(self) -> Text {
-  along = if @back < 0 { "forward" } else { "back" }
-  "{along} {@back.abs()} mm {sideways(@right)} qty {@copies}"
+fn words_of(spot: Spot) -> Text {
+  along = if spot.back < 0 { "forward" } else { "back" }
+  "{along} {spot.back.abs()} mm {sideways(spot.right)} qty {spot.copies}"
 }
 
-fn Nook.spots(self) -> List<Spot> {
-  if @assembly is some(outer) { [outer, @spot] } else { [@spot] }
-}
-
-fn Nook.copies(self) -> Int { @spot.copies * (@assembly?.copies else 1) }
-
-// Returns an exact weight at this place's position. A negative one comes off both ends alike.
-fn Nook.holding(self, place: Size, grams: Int) -> Mass {
-  back = @spots().sum(spot => spot.back)
-  right = @spots().sum(spot => spot.right)
-  Mass { path: [], low: grams, expected: grams, high: grams, back, right, place }
-}
-
-fn Nook.lines(self, place: Size, rating: Int?) -> Text {
-  max_each = rating.map(grams => "max {grams / max(@copies(), 1)} g") else ""
-  line = "place \"Place {place}\" {max_each} {@spot.words()}\n"
-  outer = @assembly else return line
-  "assembly \"Unit {place}\" {outer.words()} \{\n{line}}\n"
-}
-
-// A half is rounded away from zero.
-fn nearest(numerator: i128, denominator: i128) -> Int {
-  size = Int((2 * numerator.abs() + denominator) / (2 * denominator))
-  if numerator < 0 { -size } else { size }
+fn place_lines(nook: Nook, place: Size, rating: Int?) -> Text {
+  max_each = rating.map(grams => "max {grams / max(nook.copies(), 1)} g") else ""
+  line = "place \"Place {place}\" {max_each} {words_of(nook.spot)}\n"
+  outer = nook.assembly else return line
+  "assembly \"Unit {place}\" {words_of(outer)} \{\n{line}}\n"
 }
 
 // One copy weighs the product of `amounts`, in units of which `per_gram` make a gram.
@@ -317,7 +173,7 @@ fn Model.settle(edit self, drawn: Spot, name: Str?) -> (Spot, Text) {
     if may_name and drawn.copies > 0 and not @is_behind { @occupied.add(pick) }
   }
 
-  if @place is none or not drawn.stays_put { return (drawn, drawn.words() + ending) }
+  if @place is none or not drawn.stays_put { return (drawn, words_of(drawn) + ending) }
   (Spot { ..drawn, back: 0, right: 0 }, "qty {drawn.copies}{ending}")
 }
 
@@ -374,7 +230,7 @@ fn Model.apply(edit self, step: Step, name: Str, stock: Stock) {
 
       if @place is not none { return }  // A seat can't be in a place.
 
-      @write("seat {name} {spot.words()}\n")
+      @write("seat {name} {words_of(spot)}\n")
       @add_namesake("seat", name, spot, not @is_left_out(spot) and not @is_behind)
       guess = passengers[@trip_index] else return
       weight = guess.amount(120_000, "g")
@@ -391,46 +247,6 @@ fn Model.apply(edit self, step: Step, name: Str, stock: Stock) {
   }
 }
 
-// The total, and its moments about the front axle and the center line, at one choice of ends.
-data Case { grams: Int = 0, back: Int = 0, right: Int = 0 }
-
-fn Case.adding(self, grams: Int, mass: Mass) -> Case {
-  Case {
-    grams: @grams + grams,
-    back: @back + grams * mass.back,
-    right: @right + grams * mass.right,
-  }
-}
-
-fn Model.cases(self) -> List<Case> {
-  var cases: List<Case> = [Case {}]
-  for mass in @masses {
-    lighter = cases.map(case => case.adding(mass.low, mass))
-    cases = if mass.low == mass.high {
-      lighter
-    } else {
-      lighter + cases.map(case => case.adding(mass.high, mass))
-    }
-  }
-
-  cases
-}
-
-// The expected loads. The rear and the right take what the front and the left leave.
-data Shares { total: Int, front: Int, rear: Int, left: Int, right: Int }
-
-fn shares_of(masses: [Mass]) -> Shares {
-  total = masses.sum(mass => mass.expected)
-  front = nearest(masses.sum(mass => mass.expected * (wheelbase - mass.back)), wheelbase)
-  left = nearest(masses.sum(mass => mass.expected * (track / 2 - mass.right)), track)
-  Shares { total, front, rear: total - front, left, right: total - left }
-}
-
-// A row of the table of loads, before it's compared with a limit.
-data Row { label: Text, expected: Int, worst: Int, setting: Setting?, is_minimum: Bool }
-
-type Setting = max_front | max_rear | max_total | min_front | max_side_difference | rating(Size)
-
 table keyword(setting: Setting) -> Str? {
   :max_front           => "max-front"
   :max_rear            => "max-rear"
@@ -440,299 +256,6 @@ table keyword(setting: Setting) -> Str? {
   :rating(_)           => none
 }
 
-const van_settings: List<Setting> = [
-  :max_front,
-  :max_rear,
-  :max_total,
-  :min_front,
-  :max_side_difference,
-]
-
-// Returns the highest `moment` of any case, in grams and rounded up.
-fn highest(cases: [Case], divisor: Int, moment: fn(Case) -> Int) -> Int {
-  (cases.map(moment).max() else panic("there's always a case")).ceil_div(divisor)
-}
-
-fn lowest(cases: [Case], divisor: Int, moment: fn(Case) -> Int) -> Int {
-  -highest(cases, divisor, case => -moment(case))
-}
-
-fn Row.new(label: Str, setting: Setting?, expected: Int, worst: Int) -> Row {
-  Row { label, expected, worst, setting, is_minimum: label.ends_with("minimum") }
-}
-
-fn Model.rows(self) -> List<Row> {
-  var rows = @van_rows()
-  for place in @places_on_board() {
-    stored = @masses.filter(mass => mass.place == place)
-    expected = stored.sum(mass => mass.expected)
-    rows.push(Row("In Place {place}", :rating(place), expected, stored.sum(mass => mass.high)))
-  }
-
-  rows
-}
-
-fn Model.van_rows(self) -> List<Row> {
-  cases = @cases()
-  Shares { total, front, rear, left, right } = shares_of(@masses)
-  [
-    Row(
-      "Front axle",
-      :max_front,
-      front,
-      highest(cases, wheelbase, c => c.grams * wheelbase - c.back),
-    ),
-    Row("Rear axle", :max_rear, rear, highest(cases, wheelbase, c => c.back)),
-    Row("Total", :max_total, total, highest(cases, 1, c => c.grams)),
-    Row(
-      "Front axle, minimum",
-      :min_front,
-      front,
-      lowest(cases, wheelbase, c => c.grams * wheelbase - c.back),
-    ),
-    Row("Rear axle, minimum", none, rear, lowest(cases, wheelbase, c => c.back)),
-    Row("Left side, minimum", none, left, lowest(cases, track, c => c.grams * track / 2 - c.right)),
-    Row(
-      "Right side, minimum",
-      none,
-      right,
-      lowest(cases, track, c => c.grams * track / 2 + c.right),
-    ),
-    Row(
-      "Left minus right",
-      :max_side_difference,
-      left - right,
-      highest(cases, track, c => -2 * c.right),
-    ),
-    Row(
-      "Right minus left",
-      :max_side_difference,
-      right - left,
-      highest(cases, track, c => 2 * c.right),
-    ),
-  ]
-}
-
-// An optional limit that has no slack is left out of the file.
-data Slacks { front: Slack, rear: Slack, total: Slack, min_front: Slack?, sides: Slack? }
-
-// Each slack is in steps of `step` grams.
-fn Slacks.limits_near(self, rows: [Row], places: [Nook], step: Int) -> Map<Setting, Int> {
-  var limits = Map<Setting, Int>()
-  for setting in Set.of(rows.filter_map(row => row.setting)) {
-    slack: Slack? = match setting {
-      :max_front => @front
-      :max_rear => @rear
-      :max_total => @total
-      :min_front => @min_front
-      :max_side_difference => @sides
-      :rating(place) => places[place].slack
-    }
-
-    spare = step * (slack else continue)
-    worst = rows.filter(row => row.setting == setting).map(row => row.worst).sorted()
-    limits[setting] =
-      max(0, if setting is :min_front { worst[0] - spare } else { worst[worst.size - 1] + spare })
-
-    // Each copy's rating is in whole grams.
-    if setting is :rating(place) {
-      limits[setting] = limits[setting].round_up(places[place].copies())
-    }
-  }
-
-  limits
-}
-
-fn Row.limit(self, limits: Map<Setting, Int>) -> Int? {
-  if @setting is some(setting) and limits.get(setting) is some(limit) { return limit }
-  if @is_minimum { 0 } else { none }
-}
-
-fn Row.margin(self, limit: Int) -> Int {
-  if @is_minimum { @worst - limit } else { limit - @worst }
-}
-
-fn broken_labels(rows: [Row], limits: Map<Setting, Int>) -> List<Text> {
-  rows
-    .filter(row => row.limit(limits) is some(limit) and row.margin(limit) < 0)
-    .map(row => row.label)
-}
-
-fn is_safe(rows: [Row], limits: Map<Setting, Int>) -> Bool {
-  broken_labels(rows, limits).is_empty()
-}
-
-fn kilograms(grams: Int) -> Text {
-  sign = if grams < 0 { "-" } else { "" }
-  "{sign}{(grams.abs() / 1000).with_commas()}.{(grams.abs() % 1000).zero_pad(3)}"
-}
-
-fn loads_lines(rows: [Row], limits: Map<Setting, Int>) -> List<Text> {
-  var lines: List<Text> = ["Loads (kg) Expected Worst case Limit Margin"]
-  for row in rows {
-    limit = row.limit(limits) else continue
-    margin = row.margin(limit)
-    if row.is_minimum and limit == 0 and margin >= 0 { continue }
-
-    flag = if margin >= 0 { "" } else if row.is_minimum { " UNDER" } else { " OVER" }
-    cells = [row.expected, row.worst, limit, margin].map(kilograms)
-    lines.push("{row.label} {cells.join(" ")}{flag}")
-  }
-
-  lines
-}
-
-fn find_row(rows: [Row], label: Str) -> Row {
-  rows.first_where(row => row.label == label) else panic("there's no such row")
-}
-
-fn payload_line(rows: [Row], limits: Map<Setting, Int>) -> Text {
-  if not is_safe(rows, limits) {
-    return "Remaining payload none, until this trip is within limits"
-  }
-
-  on_axles = find_row(rows, "Front axle").worst + find_row(rows, "Rear axle").worst
-  grams = min(
-    limits[:max_total] - find_row(rows, "Total").worst,
-    limits[:max_front] + limits[:max_rear] - on_axles,
-  )
-  "Remaining payload {kilograms(grams)} kg in the worst case"
-}
-
-fn balance_line(masses: [Mass]) -> Text {
-  grams = masses.sum(mass => mass.expected)
-  if grams == 0 { return "Balance point none, since nothing has any weight" }
-
-  back = nearest(masses.sum(mass => mass.expected * mass.back), grams)
-  right = nearest(masses.sum(mass => mass.expected * mass.right), grams)
-  along = if back < 0 {
-    "{(-back).with_commas()} mm ahead of"
-  } else {
-    "{back.with_commas()} mm behind"
-  }
-
-  across = match right.sign() {
-    0 => "on"
-    1 => "{right.with_commas()} mm right of"
-    else => "{(-right).with_commas()} mm left of"
-  }
-
-  "Balance point {along} the front axle, {across} the center line"
-}
-
-fn sides_line(rows: [Row]) -> Text {
-  left = kilograms(find_row(rows, "Left side, minimum").expected)
-  right = kilograms(find_row(rows, "Right side, minimum").expected)
-  apart = max(find_row(rows, "Left minus right").worst, find_row(rows, "Right minus left").worst)
-  "Side to side {left} kg left, {right} kg right, at worst {kilograms(apart)} kg apart"
-}
-
-fn Model.stays_behind_lines(self) -> List<Text> {
-  if @left_behind.is_empty() { [] } else { ["Stays behind {@left_behind.join(", ")}"] }
-}
-
-fn Model.broken_with(self, place: Size, grams: Int, limits: Map<Setting, Int>) -> List<Text> {
-  changed = Model { ..self, masses: @masses + [@places[place].holding(place, grams)] }
-  broken_labels(changed.rows(), limits)
-}
-
-// Searches for the least amount that's enough, given that 0 isn't and that more always is.
-fn least_grams(is_enough: fn(Int) -> Bool) -> Int {
-  var too_few = 0, enough = 1
-  while not is_enough(enough) {
-    too_few = enough
-    enough *= 16
-  }
-
-  while enough - too_few > 1 {
-    middle = (too_few + enough) / 2
-    if is_enough(middle) { enough = middle } else { too_few = middle }
-  }
-
-  enough
-}
-
-fn Model.room_cells(self, place: Size, limits: Map<Setting, Int>) -> Text {
-  too_much = least_grams(grams => not @broken_with(place, grams, limits).is_empty())
-  "{kilograms(too_much - 1)} {@broken_with(place, too_much, limits)[0]}"
-}
-
-fn Model.take_off_cells(self, place: Size, limits: Map<Setting, Int>) -> Text {
-  there = @places[place].holding(place, 0)
-  removable = @masses
-    .filter(mass => mass.place == place and mass.path[0].starts_with("Cargo"))
-    .filter(mass => mass.back == there.back and mass.right == there.right)
-    .sum(mass => mass.low)
-
-  broken = broken_labels(@rows(), limits)
-  needed = least_grams(grams => {
-    grams > removable or not @broken_with(place, -grams, limits).any(label => broken.has(label))
-  })
-
-  will_do = needed <= removable and @broken_with(place, -needed, limits).is_empty()
-  "{kilograms(removable)} {if will_do { kilograms(needed) } else { "won't do" }}"
-}
-
-fn Model.places_lines(self, limits: Map<Setting, Int>) -> List<Text> {
-  is_within = is_safe(@rows(), limits)
-  columns = if is_within { "Room left Limited by" } else { "Removable Take off" }
-  var lines: List<Text> = ["Any one place (kg) {columns}"]
-  for place in @places_on_board() {
-    cells = if is_within { @room_cells(place, limits) } else { @take_off_cells(place, limits) }
-    lines.push("Place {place} {cells}")
-  }
-
-  lines
-}
-
-fn heaviest_lines(masses: [Mass], top: Int, depth: Int) -> List<Text> {
-  // Among equals, the passengers come after the cargo.
-  added = masses
-    .filter(mass => not mass.path.is_empty() and mass.high > 0)
-    .sorted_by(mass => mass.path[0] == "Passengers")
-  if added.is_empty() { return ["Nothing is added to the empty van."] }
-
-  ["Heaviest (kg) Weight Front Rear Left Right"] + ranked_lines(added, 0, top, depth)
-}
-
-// Takes out the heaviest name at `level`, again and again.
-fn ranked_lines(masses: [Mass], level: Size, top: Int, depth: Int) -> List<Text> {
-  if level == depth { return [] }
-
-  var lines = List<Text>(), rest = masses.filter(mass => mass.path.size > level)
-  for _ in 0..top {
-    if rest.is_empty() { break }
-
-    var name = "", most = -1
-    for mass in rest {
-      grams =
-        rest.filter(other => other.path[level] == mass.path[level]).sum(other => other.expected)
-      if grams > most {
-        name = mass.path[level]
-        most = grams
-      }
-    }
-
-    members = rest.filter(mass => mass.path[level] == name)
-    rest.retain(mass => mass.path[level] != name)
-    lines.push(contributor_line(name, members, level))
-    lines.append(ranked_lines(members, level + 1, top, depth))
-  }
-
-  unnamed = Set.of(rest.map(mass => mass.path[level])).size
-  if unnamed > 0 {
-    lines.push(contributor_line("({unnamed} more)", rest, level))
-  }
-
-  lines
-}
-
-fn contributor_line(name: Str, masses: [Mass], level: Size) -> Text {
-  Shares { total, front, rear, left, right } = shares_of(masses)
-  cells = [total, front, rear, left, right].map(kilograms)
-  "{"  ".repeat(level)}{name} {cells.join(" ")}"
-}
-
 // Returns the lines of each paragraph. They keep their indents, but not the padding of columns.
 fn paragraphs_of(output: Str) -> List<List<Text>> {
   output.split_text("\n\n").map(paragraph => paragraph.lines().map(line => {
@@ -740,21 +263,26 @@ fn paragraphs_of(output: Str) -> List<List<Text>> {
   }))
 }
 
-fn Sketch.model(self, trip_index: Size) -> Model {
-  var model = Model { trip_index, has_without: @has_without[trip_index], places: @places }
-  model.add_axle("empty-front", @front, 0, @is_light)
-  model.add_axle("empty-rear", @rear, wheelbase, @is_light)
-  model.apply_all(@fittings, "Fitting", @stock)
+fn model_of(sketch: Sketch, trip_index: Size) -> Model {
+  var model = Model {
+    trip_index,
+    has_without: sketch.has_without[trip_index],
+    places: sketch.places,
+  }
+
+  model.add_axle("empty-front", sketch.front, 0, sketch.is_light)
+  model.add_axle("empty-rear", sketch.rear, wheelbase, sketch.is_light)
+  model.apply_all(sketch.fittings, "Fitting", sketch.stock)
 
   // A trip can't define a tank or a seat.
   model.is_in_trip = true
-  cargo = @trips[trip_index].filter(step => step is not :tank(_, _, _) | :seat(_, _))
-  model.apply_all(cargo, "Cargo", @stock)
+  cargo = sketch.trips[trip_index].filter(step => step is not :tank(_, _, _) | :seat(_, _))
+  model.apply_all(cargo, "Cargo", sketch.stock)
   model.leave_places()
   model
 }
 
-fn Sketch.file(self, models: [Model], limits: Map<Setting, Int>) -> Text {
+fn file_of(sketch: Sketch, models: [Model], limits: Map<Setting, Int>) -> Text {
   var text = "van \"Model\" \{\nwheelbase {wheelbase} mm\ntrack {track} mm\n{models[0].axles}"
   for setting, grams in limits {
     if keyword(setting) is some(word) { text.add("{word} {grams} g\n") }
@@ -762,12 +290,15 @@ fn Sketch.file(self, models: [Model], limits: Map<Setting, Int>) -> Text {
 
   text.add("}\n")
   for material in Material.all {
-    text.add("material \"{material.name}\" {@stock.rate(material).text}\n")
+    text.add("material \"{material.name}\" {sketch.stock.rate(material).text}\n")
   }
 
   for i, model in models { text.add("trip \"Trip {i}\" \{\n{model.trip}}\n") }
   text.add(models[0].fittings + models[0].namesakes)
-  for place, nook in @places { text.add(nook.lines(place, limits.get(:rating(place)))) }
+  for place, nook in sketch.places {
+    text.add(place_lines(nook, place, limits.get(:rating(place))))
+  }
+
   text
 }
 
@@ -777,38 +308,30 @@ test "the report agrees with trying every end of every estimate" (
   top: Few,
   depth: Few,
 ) {
-  models = List.filled_by(sketch.trips.size, i => sketch.model(i))
-  tables = models.map(model => model.rows())
+  models = List.filled_by(sketch.trips.size, i => model_of(sketch, i))
+  trips = models.map(model => Laden {
+    masses: model.masses,
+    places: model.places,
+    places_on_board: model.places_on_board(),
+    left_behind: model.left_behind,
+  })
+
+  tables = trips.map(rows_of)
   limits = slacks.limits_near(tables.flat_map(rows => rows), sketch.places, each(1, 997))
-  plan = reader.read(sketch.file(models, limits))
+  plan = reader.read(file_of(sketch, models, limits))
+  expect plan.is_within_limits() == tables.all(rows => is_safe(rows, limits))
+
   printed = paragraphs_of(report.render(plan, Detail { top, depth }))
-
-  passed = tables.count(rows => is_safe(rows, limits))
-  expect plan.is_within_limits() == (passed == models.size)
-  plural = if models.size > 1 { "s" } else { "" }
-  expect printed[0] == ["Model: {passed} of {models.size} trip{plural} within limits"]
-
-  sizes: List<Int> = models.map(model => if model.places_on_board().is_empty() { 4 } else { 5 })
-  expect printed.size == 1 + sizes.sum()
-
-  for i, rows in tables {
-    section = printed[1 + sizes[..i].sum()..]
-    verdict = if is_safe(rows, limits) { "within limits" } else { "OUTSIDE LIMITS" }
-    expect section[0] == ["== Trip {i}: {verdict} =="]
-    expect section[1] == loads_lines(rows, limits)
-    expect section[2]
-      == [payload_line(rows, limits), balance_line(models[i].masses), sides_line(rows)]
-        + models[i].stays_behind_lines()
-    if sizes[i] == 5 { expect section[3] == models[i].places_lines(limits) }
-    expect section[sizes[i] - 1] == heaviest_lines(models[i].masses, top, depth)
-  }
+  expected = expected_report(trips, limits, top, depth)
+  expect printed.size == expected.size
+  for at, paragraph in expected { expect printed[at] == paragraph }
 }
 
 test "a trip is refused just when it uses what isn't on board, or keeps a namesake" (
   sketch: Sketch,
 ) {
-  models = List.filled_by(sketch.trips.size, i => sketch.model(i))
-  file = sketch.file(models, Map.of(van_settings, setting => (setting, 1)))
+  models = List.filled_by(sketch.trips.size, i => model_of(sketch, i))
+  file = file_of(sketch, models, Map.of(van_settings, setting => (setting, 1)))
   expect reader.read(file) succeeds
 
   for i, model in models {
@@ -829,8 +352,8 @@ test "a trip's `without` lines change no other trip" (sketch: Sketch) {
   alone.has_without[kept] = sketch.has_without[kept]
 
   sections = [sketch, alone].map(version => {
-    models = List.filled_by(version.trips.size, i => version.model(i))
-    plan = reader.read(version.file(models, Map.of(van_settings, setting => (setting, 1))))
+    models = List.filled_by(version.trips.size, i => model_of(version, i))
+    plan = reader.read(file_of(version, models, Map.of(van_settings, setting => (setting, 1))))
     report.render(plan, Detail { top: 9, depth: 9 }).split_text("\n== ").list()[1 + kept] + ""
   })
 
