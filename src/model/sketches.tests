@@ -69,12 +69,6 @@ pub data Sketch {
 // expected value is above its middle.
 pub data Amount { text: Text, low: Int, high: Int, skew: Int = 0 }
 
-pub fn Amount.poured_into(self, capacity: Amount) -> Amount {
-  low = min(@low, capacity.low)
-  twice_expected = min(@low + @high, capacity.low + capacity.high)
-  Amount { ..self, low, skew: twice_expected - low - @high }
-}
-
 // Drawn numbers lean toward 0, and a product of those would seldom weigh a gram.
 fn scatter(seed: Small, most: Int) -> Int { seed * 2_654_435_761 % (most + 1) }
 
