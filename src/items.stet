@@ -55,9 +55,7 @@ pub fn read_fittings(
   }
 
   var fittings = List<Item>(), defined = Definitions { materials, places }
-  for done, statement in statements {
-    invariant are_fittings_of(fittings, statements[..done]) and defined.are_of(fittings, statements)
-
+  for statement in statements {
     if statement.keyword is "van" | "material" | "trip" { continue }
     fittings.push(defined.read_fitting(statement, Placement {}))
   }

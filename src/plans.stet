@@ -191,12 +191,9 @@ pub fn Plan.loading(self, trip: Trip) -> Loading {
 
   var loads = @van.empty
   items = trip.on_board(@fittings)
-  for done, item in items {
-    invariant loads == @van.empty + items[..done].flat_map(each => trip.loads_within(each))
+  for item in items { trip.add_loads(item, edit loads) }
 
-    trip.add_loads(item, edit loads)
-  }
-
+  // The items' loads are those of the fittings that come along, and then the cargo's.
   spec brought = @fittings.filter(item => not item.stays_behind(trip.without))
   proof loads_of_both(trip, items, brought, trip.cargo)
   Loading { chassis: @van.chassis, ratings: @van.ratings, loads, places: @places }

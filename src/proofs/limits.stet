@@ -53,6 +53,7 @@ pub proof fn within_limits_is_safe_at_any_weights(loading: Loading, actual: [Int
   prove every place in 0..loading.places.size {
     loading.weight_in(place, actual) <= loading.heaviest_in(place)
   } by {
+    // Each load in the place weighs at most its heavy end, and so does their sum.
     no_place_exceeds_its_heaviest(loading, place, actual)
   }
 }

@@ -84,14 +84,5 @@ pub proof fn seats_come_along(
   spec lines = fitting_lines(statements)
   prove every at, fitting in fittings {
     fitting.stays_behind(trip.without) == without.leaves_behind(statement, lines[at])
-  } by {
-    stays_behind_if_named(fitting, lines[at], trip, statement)
   }
-}
-
-proof fn stays_behind_if_named(item: Item, fitting: Statement, trip: Trip, statement: Statement) {
-  require is_named_as(item, fitting)
-  require without.are_named_in(trip.without, statement)
-
-  claim item.stays_behind(trip.without) == without.leaves_behind(statement, fitting)
 }
