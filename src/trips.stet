@@ -2,7 +2,7 @@
 part proofs/trips
 
 import ./items {
-  Definitions, are_fittings_of, brings_seat, fitting_lines, is_named_as, load_count, weighed_lines,
+  Definitions, are_fittings_of, brings_seat, fitting_lines, load_count, weighed_lines,
 }
 import ./limits { Place }
 import ./measures

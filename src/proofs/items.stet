@@ -14,7 +14,7 @@ pub spec fn weighed_lines(statement: Statement) -> Int {
 pub spec fn load_count(items: [Item]) -> Int { items.sum(item => item.load_count()) }
 
 // Says whether `item` answers to the name on its line, if `without` can name such a line.
-pub spec fn is_named_as(item: Item, statement: Statement) -> Bool {
+spec fn is_named_as(item: Item, statement: Statement) -> Bool {
   without.name_on(statement) == item.name
     and item.can_stay_behind() == (statement.keyword is "part" | "sheet" | "cable" | "assembly")
 }
